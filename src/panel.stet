@@ -2,6 +2,7 @@
 //
 // Positions are kept as seen from the front: x runs right from the left edge, y runs down from the
 // top edge, and depth runs back from the panel's rear face.
+import ./geometry { Outline, Solid }
 import ./mm { Extent, Length }
 
 // The defaults are those of an 8 HP Eurorack module.
@@ -45,4 +46,53 @@ pub fn Panel.narrower_width(self) -> Extent? { Extent.of(width_of_hp(@hp() - 1))
 pub fn Panel.wider_width(self) -> Extent? {
   filled = width_of_hp(@hp())
   Extent.of(if filled > @width { filled } else { width_of_hp(@hp() + 1) })
+}
+
+pub fn Panel.outline(self) -> Outline { geometry.between(0, 0, @width, @height) }
+
+// The rails run on past both sides of the panel, behind its neighbors. So they reach beyond
+// anywhere that a part can be.
+const rail_reach = 4 * mm.limit
+
+pub fn Panel.rails(self) -> List<Solid> {
+  if @rail_height == 0 { return [] }
+  [0, @height - @rail_height].map(top => Solid {
+    outline: geometry.between(-rail_reach, top, rail_reach, top + @rail_height),
+    near: 0,
+    far: @rail_depth,
+  })
+}
+
+// There's no board if its margins take up the whole panel.
+pub fn Panel.board(self) -> Solid? {
+  right = @width - @board_side_margin
+  bottom = @height - @board_end_margin
+  if right <= @board_side_margin or bottom <= @board_end_margin { return none }
+  Solid {
+    outline: geometry.between(@board_side_margin, @board_end_margin, right, bottom),
+    near: @board_depth,
+    far: @board_depth + @board_thickness,
+  }
+}
+
+// These are Eurorack's M3 mounting screws.
+pub const screw_hole = 32
+pub const screw_head = 56
+const screw_from_side = 75
+const screw_from_end = 30
+const least_width_for_four_screws = 500
+
+// The center of each mounting screw, as (x, y).
+pub fn Panel.screws(self) -> List<(Int, Int)> {
+  if not @has_screws { return [] }
+
+  is_too_narrow = @width < screw_from_side + screw_hole / 2
+  var columns: List<Int> = [if is_too_narrow { @width / 2 } else { screw_from_side }]
+  if @width >= least_width_for_four_screws {
+    // A rail has a thread at every HP. This takes the last that's 7 mm or more from the edge.
+    threads = (@width - screw_from_side - 70) * 10 / 508
+    columns.push(screw_from_side + (threads * 508 + 5) / 10)
+  }
+
+  columns.flat_map(x => [(x, screw_from_end), (x, @height - screw_from_end)])
 }

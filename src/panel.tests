@@ -20,3 +20,22 @@ test "an odd width mirrors with no rounding" {
   expect Panel {}.x_from(:rear, 201) == 202 and Panel {}.x_from(:front, 201) == 201
   expect Panel {}.x_from(:rear, 500) == -97
 }
+
+test "the rails are at both ends, and the board is between them" {
+  [top, bottom] = Panel {}.rails() else panic("there are two rails")
+  expect top.outline.top == 0 and top.outline.bottom == 2 * 90
+  expect bottom.outline.top == 2 * 1195 and bottom.outline.bottom == 2 * 1285
+  expect Panel {}.board()
+    == Solid { outline: geometry.between(10, 100, 393, 1185), near: 100, far: 116 }
+}
+
+expect Panel { rail_height: 0 }.rails().is_empty()
+expect Panel { width: 20 }.board() is none and Panel { height: 200 }.board() is none
+
+test "the screws meet the rails' threads" {
+  expect Panel {}.screws() == [(75, 30), (75, 1255)]
+  expect Panel { width: 505 }.screws() == [(75, 30), (75, 1255), (431, 30), (431, 1255)]
+  expect Panel { width: 1013 }.screws()[2] == (939, 30)
+  expect Panel { width: 47 }.screws()[0] == (23, 30)
+  expect Panel { has_screws: false }.screws().is_empty()
+}

@@ -1,0 +1,89 @@
+// Outlines, and the solids that they make behind the panel. All of the arithmetic is exact.
+//
+// Callers give tenths of a millimeter. An outline stores twentieths, so that half of an odd width
+// or diameter is still a whole number.
+
+pub const twentieths_per_tenth = 2
+
+// Everything within `radius` of a rectangle. With no radius it's that rectangle, and if the
+// rectangle is a point it's a circle.
+pub data Outline { left: Int, top: Int, right: Int, bottom: Int, radius: Int }
+  where left <= right, top <= bottom, radius >= 0
+
+pub fn circle(x: Int, y: Int, diameter: Size) -> Outline {
+  Outline { left: 2 * x, top: 2 * y, right: 2 * x, bottom: 2 * y, radius: diameter }
+}
+
+// A rectangle that's centered on (x, y).
+pub fn rectangle(x: Int, y: Int, width: Size, height: Size) -> Outline {
+  Outline {
+    left: 2 * x - width,
+    top: 2 * y - height,
+    right: 2 * x + width,
+    bottom: 2 * y + height,
+    radius: 0,
+  }
+}
+
+// Like `rectangle`, but its short sides are half circles. If the sides are equal, it's a circle.
+pub fn rounded(x: Int, y: Int, width: Size, height: Size) -> Outline {
+  diameter = min(width, height)
+  Outline { ..rectangle(x, y, width - diameter, height - diameter), radius: diameter }
+}
+
+// The rectangle that has these edges.
+pub fn between(left: Int, top: Int, right: Int, bottom: Int) -> Outline {
+  require left <= right, top <= bottom
+
+  Outline { left: 2 * left, top: 2 * top, right: 2 * right, bottom: 2 * bottom, radius: 0 }
+}
+
+// Whether the two share any area. Outlines that only touch don't.
+pub fn Outline.overlaps(self, other: Outline) -> Bool {
+  // A gap is negative if the rectangles overlap along that axis.
+  gap_x = max(@left - other.right, other.left - @right)
+  gap_y = max(@top - other.bottom, other.top - @bottom)
+  if gap_x < 0 and gap_y < 0 { return true }
+
+  across = max(gap_x, 0)
+  down = max(gap_y, 0)
+  reach = @radius + other.radius
+  across * across + down * down < reach * reach
+}
+
+// The outline with a margin of this many tenths all around it.
+pub fn Outline.grown(self, margin: Size) -> Outline {
+  Outline { ..self, radius: @radius + 2 * margin }
+}
+
+// The smallest rectangle that holds the outline.
+pub fn Outline.bounds(self) -> Outline {
+  Outline {
+    left: @left - @radius,
+    top: @top - @radius,
+    right: @right + @radius,
+    bottom: @bottom + @radius,
+    radius: 0,
+  }
+}
+
+// Whether all of the outline is inside a rectangle, which it may touch.
+pub fn Outline.is_within(self, area: Outline) -> Bool {
+  edges = @bounds()
+  area.left <= edges.left
+    and edges.right <= area.right
+    and area.top <= edges.top
+    and edges.bottom <= area.bottom
+}
+
+// The outline as seen from the other side of a panel that's this many tenths wide.
+pub fn Outline.mirrored(self, width: Int) -> Outline {
+  Outline { ..self, left: 2 * width - @right, right: 2 * width - @left }
+}
+
+// An outline that fills the depths from `near` to `far`, in tenths behind the panel.
+pub data Solid { outline: Outline, near: Int, far: Int } where near < far
+
+pub fn Solid.collides(self, other: Solid) -> Bool {
+  @near < other.far and other.near < @far and @outline.overlaps(other.outline)
+}
