@@ -1,0 +1,54 @@
+// The room that a placed item takes up, on both sides of the panel. The checks and the drawing both
+// work from this, so they can't disagree.
+import unicode
+import ./design { Design, Item, Label }
+import ./geometry { Outline, Solid }
+import ./mm { Length }
+
+// An outline is none if the item has no such thing.
+pub data Footprint {
+  center: Outline,
+  label: Outline? = none,
+  hole: Outline? = none,
+  // The knob, nut or hole, whichever is largest.
+  face: Outline? = none,
+  plug: Outline? = none,
+  // The face or the plug, whichever is larger.
+  patched_face: Outline? = none,
+  finger_room: Length = 0,
+  solids: List<Solid> = [],
+  is_on_board: Bool = false,
+}
+
+// With no font to measure, this takes a character to be 0.8 of the label's height, which suits
+// capitals.
+fn label_width(label: Label) -> Size {
+  (unicode.display_width(label.text) * label.height * 8).ceil_div(10)
+}
+
+fn circle_around(item: Item, diameter: Length) -> Outline? {
+  if diameter == 0 { none } else { geometry.circle(item.x, item.y, diameter) }
+}
+
+pub fn footprint_of(layout: Design, item: Item) -> Footprint {
+  center = geometry.circle(item.x, item.y, 0)
+  match item.kind {
+    :label(label) => Footprint {
+      center,
+      label: geometry.rectangle(item.x, item.y, label_width(label), label.height),
+    }
+    :part(placed) => {
+      part_type = layout.part_types[placed.part_type]
+      Footprint {
+        center,
+        hole: circle_around(item, part_type.hole),
+        face: circle_around(item, part_type.face()),
+        plug: circle_around(item, part_type.plug),
+        patched_face: circle_around(item, max(part_type.face(), part_type.plug)),
+        finger_room: part_type.finger_room,
+        solids: part_type.solids(item.x, item.y, placed.turns),
+        is_on_board: part_type.is_on_board,
+      }
+    }
+  }
+}
