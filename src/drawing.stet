@@ -1,0 +1,204 @@
+// The picture of the panel. From the front it shows knobs, plugs and labels. From the rear it shows
+// the bodies, rails and board, with a view from the side that shows their depths.
+import extra/tui { Frame, Style }
+import ./editor { Editor }
+import ./footprint { Footprint, footprint_of }
+import ./geometry { Outline, Solid, twentieths_per_tenth }
+import ./panel { Panel, Side }
+import ./sketch { Sketch, Viewport, dots_across, dots_down }
+
+// At 0 the whole panel fits, and each step doubles its size.
+pub const max_zoom = 4
+pub type Zoom = Int where 0 <= it <= max_zoom
+
+const faint = Style { dim: true }
+const rail_style = Style { color: :blue }
+const board_style = Style { color: :green }
+const pointer_style = Style { color: :cyan, bold: true }
+
+// An item as it's drawn.
+type Figure { at: Size, shape: Footprint, style: Style }
+
+// Red means a problem on this side, and yellow one that's only on the other. The chosen items come
+// last, so that they're drawn on top.
+fn figures(state: Editor, side: Side) -> List<Figure> {
+  var colors = List<tui.Color>.filled(state.layout.items.size, :usual)
+  var is_chosen = List.filled(state.layout.items.size, false)
+  for at in state.chosen() { (colors[at], is_chosen[at]) = (:cyan, true) }
+  for problem in state.problems.value {
+    for at in problem.items() {
+      colors[at] = if problem.side() == side or colors[at] is :red { :red } else { :yellow }
+    }
+  }
+
+  List<Figure>
+    .filled_by(colors.size, at => Figure {
+      at,
+      shape: footprint_of(state.layout.value, state.layout.items[at]),
+      style: Style { color: colors[at], bold: is_chosen[at] },
+    })
+    .sorted_by(figure => figure.style.bold)
+}
+
+fn seen_from(side: Side, blank: Panel, outline: Outline) -> Outline {
+  if side is :front { outline } else { outline.mirrored(blank.width) }
+}
+
+fn twentieths(tenths: Int) -> F64 { F64(tenths * twentieths_per_tenth) }
+
+// Where the view starts along one axis. It shows as much of the panel as it can, but always has the
+// focus at least `margin` inside it.
+fn view_start(view_length: F64, panel_length: F64, focus: F64, margin: F64) -> F64 {
+  spare = view_length - panel_length
+  start = if spare >= 0.0 {
+    -spare / 2.0
+  } else {
+    (focus - view_length / 2.0).clamp(-margin, margin - spare)
+  }
+
+  min(max(start, focus + margin - view_length), focus - margin)
+}
+
+// The size of a dot at which the panel fits, with a cell to spare for the pointers.
+fn fitting_dot_size(blank: Panel, columns: Size, rows: Size) -> F64 {
+  max(
+    twentieths(blank.width) / F64(max(columns - 2, 1) * dots_across),
+    twentieths(blank.height) / F64(max(rows - 1, 1) * dots_down),
+  )
+}
+
+// The view follows the current item.
+fn viewport_for(state: Editor, side: Side, zoom: Zoom, columns: Size, rows: Size) -> Viewport {
+  blank = state.layout.panel
+  (x, y) = if state.current() is some(at) {
+    (blank.x_from(side, state.layout.items[at].x), Int(state.layout.items[at].y))
+  } else {
+    (blank.width / 2, blank.height / 2)
+  }
+
+  dot_size = fitting_dot_size(blank, columns, rows) / F64(1 << zoom)
+  width = F64(columns * dots_across) * dot_size
+  height = F64(rows * dots_down) * dot_size
+  margin = dot_size * 2.0
+  Viewport {
+    columns,
+    rows,
+    dot_size,
+    left: view_start(width, twentieths(blank.width), twentieths(x), margin),
+    top: view_start(height, twentieths(blank.height), twentieths(y), margin),
+  }
+}
+
+fn draw_front(edit paper: Sketch, blank: Panel, shown: [Figure]) {
+  for (x, y) in blank.screws() { paper.draw(geometry.circle(x, y, panel.screw_hole), faint) }
+  for figure in shown {
+    shape = figure.shape
+    if shape.plug is some(plug) { paper.draw(plug, figure.style, :dotted) }
+    if shape.label is some(label) { paper.draw(label, figure.style, :dotted) }
+    if shape.face is some(face) { paper.draw(face, figure.style) }
+    if figure.style.bold and shape.finger_room > 0 and shape.patched_face is some(face) {
+      paper.draw(face.grown(shape.finger_room), figure.style, :dotted)
+    }
+  }
+}
+
+fn draw_rear(edit paper: Sketch, blank: Panel, shown: [Figure]) {
+  for rail in blank.rails() { paper.draw(rail.outline, rail_style) }
+  if blank.board() is some(board) {
+    paper.draw(board.outline.mirrored(blank.width), board_style, :dotted)
+  }
+
+  for figure in shown {
+    for solid in figure.shape.solids {
+      paper.draw(solid.outline.mirrored(blank.width), figure.style)
+    }
+  }
+}
+
+fn put_centered(edit frame: Frame, cell: (Size, Size)?, text: Str, style: Style) {
+  (column, row) = cell else return
+  frame.put(column - (tui.display_width(text) - 1) / 2, row, text, style)
+}
+
+// Writes each label's text, and the name of each part that's large enough to hold it.
+fn put_captions(edit frame: Frame, view: Viewport, state: Editor, side: Side, shown: [Figure]) {
+  for figure in shown {
+    item = state.layout.items[figure.at]
+    if item.kind is :label(label) {
+      if side is :front {
+        put_centered(edit frame, view.cell_of(figure.shape.center), label.text, figure.style)
+      }
+
+      continue
+    }
+
+    outline = if side is :front {
+      figure.shape.face else continue
+    } else {
+      figure.shape.solids[0].outline
+    }
+
+    if view.spans(outline, tui.display_width(item.name) + 2, 2) {
+      cell = view.cell_of(seen_from(side, state.layout.panel, outline))
+      put_centered(edit frame, cell, item.name, figure.style)
+    }
+  }
+}
+
+fn face_view(state: Editor, side: Side, view: Viewport, shown: [Figure]) -> Frame {
+  blank = state.layout.panel
+  var paper = Sketch.new(view)
+  paper.draw(blank.outline(), Style {})
+  match side {
+    :front => draw_front(edit paper, blank, shown)
+    :rear => draw_rear(edit paper, blank, shown)
+  }
+
+  var frame = paper.frame()
+  put_captions(edit frame, view, state, side, shown)
+
+  // These point at the current item, even if it has nothing on this side or there are no colors.
+  if state.current() is some(at) {
+    item = state.layout.items[at]
+    if view.cell_of(geometry.circle(blank.x_from(side, item.x), item.y, 0)) is some((column, row)) {
+      frame.put(column, 0, "▼", pointer_style)
+      frame.put(0, row, "▶", pointer_style)
+    }
+  }
+
+  frame
+}
+
+// A solid as seen from the side, with depth running to the right.
+fn profile(solid: Solid) -> Outline {
+  left = solid.near * twentieths_per_tenth
+  Outline { ..solid.outline.bounds(), left, right: solid.far * twentieths_per_tenth }
+}
+
+// This has the scale of the face that's drawn in `beside`, and is level with it.
+fn side_view(blank: Panel, beside: Viewport, columns: Size, shown: [Figure]) -> Frame {
+  var paper = Sketch.new(Viewport { ..beside, columns, left: -2.0 * beside.dot_size })
+  paper.draw(geometry.between(0, 0, 0, blank.height), Style {})
+  for rail in blank.rails() { paper.draw(profile(rail), rail_style) }
+  if blank.board() is some(board) { paper.draw(profile(board), board_style) }
+  for figure in shown {
+    for solid in figure.shape.solids { paper.draw(profile(solid), figure.style) }
+  }
+
+  var frame = paper.frame()
+  frame.put(2, 0, "side", faint)
+  frame
+}
+
+const least_columns_for_side_view = 32
+
+pub fn draw(edit frame: Frame, state: Editor, side: Side, zoom: Zoom) {
+  has_side_view = side is :rear and frame.columns >= least_columns_for_side_view
+  side_columns = if has_side_view { frame.columns / 4 } else { 0 }
+  view = viewport_for(state, side, zoom, frame.columns - side_columns, frame.rows)
+  shown = figures(state, side)
+  frame.put_frame(0, 0, face_view(state, side, view, shown))
+  if has_side_view {
+    frame.put_frame(view.columns, 0, side_view(state.layout.panel, view, side_columns, shown))
+  }
+}

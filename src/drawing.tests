@@ -1,0 +1,57 @@
+import ./helpers { design_with, socket }
+import ./mm { Position }
+import ./sample
+
+fn picture(state: Editor, side: Side, zoom: Zoom = 0, size: (Int, Int) = (80, 45)) -> Text {
+  var frame = Frame.new(size)
+  draw(edit frame, state, side, zoom)
+  frame.text()
+}
+
+// Whether a row has both words, in this order.
+fn reads(shown: Str, first: Str, second: Str) -> Bool {
+  shown.lines().any(row => row.cut_text(first).1 is some(rest) and rest.contains(second))
+}
+
+test "flipping swaps left and right, and shows only that side's things" {
+  state = Editor.new(sample.oscillator())
+  front = picture(state, :front)
+  rear = picture(state, :rear)
+  expect reads(front, "RV2", "RV3") and reads(rear, "RV3", "RV2")
+  expect front.contains("TUNE") and not rear.contains("TUNE")
+  expect rear.contains("P1") and not front.contains("P1")
+  expect rear.contains("side") and not front.contains("side")
+}
+
+test "a problem is red on its own side, and yellow from the other" {
+  state = Editor.new(sample.oscillator())
+  for (side, cramped, colliding) in [
+    (Side.front, tui.Color.red, tui.Color.yellow),
+    (Side.rear, tui.Color.yellow, tui.Color.red),
+  ] {
+    colors = figures(state, side).sorted_by(figure => figure.at).map(figure => figure.style.color)
+    expect colors[..8] == [:cyan, cramped, cramped, :usual, :usual, :usual, :red, colliding]
+  }
+}
+
+test "the current item is in view, wherever it is" (
+  x: Position,
+  y: Position,
+  side: Side,
+  zoom: Zoom,
+) {
+  shown = picture(Editor.new(design_with([(socket, x, y)])), side, zoom, (44, 21))
+  expect shown.contains("▶")
+}
+
+test "any panel can be drawn in any room" (
+  blank: Panel,
+  side: Side,
+  zoom: Zoom,
+  columns: u8,
+  rows: u8,
+) {
+  var layout = sample.oscillator()
+  layout.set_panel(blank)
+  expect picture(Editor.new(layout), side, zoom, (columns, rows)).lines().size <= rows
+}
