@@ -1,0 +1,132 @@
+// The state of the interface, and what each command does to it. There are no ports here.
+import ./arrange { Axis }
+import ./design { Design }
+import ./drawing { Zoom }
+import ./editor { Editor }
+import ./keys { Command }
+import ./mm { Extent }
+import ./panel { Panel, Side }
+
+// How far an arrow key moves things.
+pub table Step | tenths: Int | next: Step {
+  fine         | 1           | :coarse
+  medium       | 10          | :fine
+  coarse       | 50          | :medium
+}
+
+pub data App {
+  editor: Editor,
+  side: Side = :front,
+  zoom: Zoom = 0,
+  step: Step = :medium,
+  // The position in the editor's problems that was last visited.
+  visited_problem: Size? = none,
+  // Whether the last command moved something, so that a run of moves is undone as one.
+  is_nudging: Bool = false,
+  // This is shown until the next command.
+  notice: Text = "",
+  has_quit: Bool = false,
+}
+
+pub fn App.new(layout: Design) -> App { App { editor: Editor.new(layout) } }
+
+pub fn App.run(edit self, command: Command) {
+  @notice.clear()
+  if command is not :nudge(_, _) { @is_nudging = false }
+
+  match command {
+    :nudge(axis, direction) => @nudge(axis, direction)
+    :cycle_step => @step = @step.next
+    :select_next(step) => @editor.select_next(step)
+    :visit_problem(step) => @visit_problem(step)
+    :toggle_mark => @editor.toggle_mark()
+    :clear_marks => @editor.clear_marks()
+    :align(axis) => @align(axis)
+    :spread(axis) => @spread(axis)
+    :center => @center()
+    :turn => @turn()
+    :duplicate => @duplicate()
+    :remove => @editor.remove()
+    :narrow => @resize(@editor.layout.panel.narrower_width())
+    :widen => @resize(@editor.layout.panel.wider_width())
+    :flip => @side = @side.flipped()
+    :zoom(step) => if Zoom.of(@zoom + step) is some(zoom) { @zoom = zoom }
+    :undo => if not @editor.undo() { @notice = "There's nothing to undo." }
+    :redo => if not @editor.redo() { @notice = "There's nothing to redo." }
+    :quit => @has_quit = true
+  }
+}
+
+const too_far = "That's too far from the panel."
+
+// Things move the way that the arrow points, so from the rear it's the opposite way on the front.
+fn App.nudge(edit self, axis: Axis, direction: Int) {
+  chosen = @editor.chosen()
+  is_mirrored = @side is :rear and axis is :across
+  distance = @step.tenths * if is_mirrored { -direction } else { direction }
+  @editor.change(
+    @is_nudging,
+    (edit draft) => arrange.shift(edit draft, chosen, axis, distance),
+  ) catch _ {
+    @notice = too_far
+    return
+  }
+
+  @is_nudging = not chosen.is_empty()
+}
+
+// Selects the later of the problem's items, and turns to the side where the problem shows.
+fn App.visit_problem(edit self, step: Int) {
+  count = @editor.problems.size
+  if count == 0 { return @notice.add("There are no problems.") }
+
+  first_visit = if step > 0 { 0 } else { count - 1 }
+  at = @visited_problem.map(last => (last + step).floor_mod(count)) else first_visit
+  problem = @editor.problems[at]
+  @visited_problem = at
+  @side = problem.side()
+  @notice = problem.describe(@editor.layout.value)
+  @editor.clear_marks()
+  if problem.items().last() is some(item) { @editor.select(item) }
+}
+
+fn App.align(edit self, axis: Axis) {
+  chosen = @editor.chosen()
+  if chosen.size < 2 {
+    return @notice.add("Mark items with Space, then Tab to the one to line them up with.")
+  }
+
+  to = arrange.position_of(@editor.layout.items[@editor.selection.current], axis)
+  @editor.change((edit draft) => arrange.align(edit draft, chosen, axis, to))
+}
+
+fn App.spread(edit self, axis: Axis) {
+  chosen = @editor.chosen()
+  if chosen.size < 3 {
+    return @notice.add("Mark three or more items with Space to space them evenly.")
+  }
+
+  @editor.change((edit draft) => arrange.spread(edit draft, chosen, axis))
+}
+
+fn App.center(edit self) {
+  chosen = @editor.chosen()
+  @editor.change((edit draft) => arrange.center(edit draft, chosen)) catch _ { @notice = too_far }
+}
+
+fn App.turn(edit self) {
+  chosen = @editor.chosen()
+  @editor.change((edit draft) => for at in chosen { draft.turn(at) })
+}
+
+fn App.duplicate(edit self) {
+  if @editor.current() is none { return }
+
+  @editor.duplicate()
+  @notice = "Copied in place. The arrows move the copy."
+}
+
+fn App.resize(edit self, next_width: Extent?) {
+  width = next_width else return @notice.add("There's no standard width beyond this one.")
+  @editor.change((edit draft) => draft.set_panel(Panel { ..draft.panel, width }))
+}

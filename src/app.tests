@@ -1,0 +1,59 @@
+import ./helpers { design_with, positions, socket }
+import ./sample
+
+fn after(layout: Design, commands: [Command]) -> App {
+  var state = App.new(layout)
+  for command in commands { state.run(command) }
+  state
+}
+
+fn placed_after(commands: [Command]) -> List<(Int, Int)> {
+  layout = design_with([(socket, 100, 200), (socket, 150, 300), (socket, 300, 900)])
+  positions(after(layout, commands).editor.layout.value)
+}
+
+const right: Command = :nudge(:across, 1)
+const down: Command = :nudge(:down, 1)
+const next: Command = :select_next(1)
+
+test "an arrow moves a part the way it points, on either side" {
+  expect placed_after([right, down])[0] == (110, 210)
+  expect placed_after([:flip, right, down])[0] == (90, 210)
+  expect placed_after([:cycle_step, right, :cycle_step, down])[0] == (101, 250)
+}
+
+test "a run of moves is undone as one" {
+  expect placed_after([right, :cycle_step, right, down, :undo])[0] == (110, 200)
+  expect placed_after([right, down, :undo, down, :undo])[0] == (100, 200)
+}
+
+test "marked items line up with the current one" {
+  expect placed_after([:toggle_mark, next, :align(:across)]) == [(150, 200), (150, 300), (300, 900)]
+  expect placed_after([:toggle_mark, next, :align(:down)]) == [(100, 300), (150, 300), (300, 900)]
+  expect placed_after([:toggle_mark, next, :toggle_mark, next, :spread(:down)])[1] == (150, 550)
+}
+
+test "visiting a problem turns to its side, and selects one item to move" {
+  state = after(sample.oscillator(), [:toggle_mark, :visit_problem(1), :visit_problem(1)])
+  expect state.side == :rear and state.editor.chosen() == [7]
+  expect state.notice == "J3, J4: bodies collide"
+  expect after(sample.oscillator(), [:visit_problem(-1)]).notice == "J3, T6: plug hides label"
+}
+
+test "no command harms an empty design" {
+  command: Command = each(
+    right,
+    next,
+    :visit_problem(1),
+    :toggle_mark,
+    :align(:down),
+    :spread(:down),
+    :center,
+    :turn,
+    :duplicate,
+    :remove,
+    :undo,
+    :redo,
+  )
+  expect after(Design.new(), [command]).editor.layout.value == Design.new()
+}

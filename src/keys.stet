@@ -1,0 +1,55 @@
+// What each key asks for.
+import extra/tui { Key }
+import ./arrange { Axis }
+
+pub type Command =
+  | nudge(Axis, Int)  // The number is 1 for right or down on the screen, and -1 for left or up.
+  | cycle_step
+  | select_next(Int)
+  | visit_problem(Int)
+  | toggle_mark
+  | clear_marks
+  | align(Axis)
+  | spread(Axis)
+  | center
+  | turn
+  | duplicate
+  | remove
+  | narrow
+  | widen
+  | flip
+  | zoom(Int)
+  | undo
+  | redo
+  | quit
+
+pub table command_for(key: Key, is_shifted: Bool) -> Command? {
+  :left or :char('h')      | _     => :nudge(:across, -1)
+  :right or :char('l')     | _     => :nudge(:across, 1)
+  :up or :char('k')        | _     => :nudge(:down, -1)
+  :down or :char('j')      | _     => :nudge(:down, 1)
+  :char('s')               | _     => :cycle_step
+  :tab                     | false => :select_next(1)
+  :tab                     | true  => :select_next(-1)
+  :char('n')               | _     => :visit_problem(1)
+  :char('N')               | _     => :visit_problem(-1)
+  :char(' ')               | _     => :toggle_mark
+  :escape                  | _     => :clear_marks
+  :char('c')               | _     => :align(:across)
+  :char('r')               | _     => :align(:down)
+  :char('C')               | _     => :spread(:down)
+  :char('R')               | _     => :spread(:across)
+  :char('m')               | _     => :center
+  :char('o')               | _     => :turn
+  :char('d')               | _     => :duplicate
+  :delete or :char('x')    | _     => :remove
+  :char('[')               | _     => :narrow
+  :char(']')               | _     => :widen
+  :char('f')               | _     => :flip
+  :char('+') or :char('=') | _     => :zoom(1)
+  :char('-')               | _     => :zoom(-1)
+  :char('u')               | _     => :undo
+  :char('U')               | _     => :redo
+  :char('q')               | _     => :quit
+  _                        | _     => none
+}
