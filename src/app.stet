@@ -1,5 +1,6 @@
 // The state of the interface, and what each command does to it. There are no ports here.
 import ./arrange { Axis }
+import ./checks { Problem }
 import ./design { Design }
 import ./drawing { Zoom }
 import ./editor { Editor }
@@ -14,17 +15,20 @@ pub table Step | tenths: Int | next: Step {
   coarse       | 50          | :medium
 }
 
+pub type Dialog = help
+
 pub data App {
   editor: Editor,
   side: Side = :front,
   zoom: Zoom = 0,
   step: Step = :medium,
-  // The position in the editor's problems that was last visited.
-  visited_problem: Size? = none,
+  // The problem that was last visited, and its position in the editor's list at the time.
+  visited: (Size, Problem)? = none,
   // Whether the last command moved something, so that a run of moves is undone as one.
   is_nudging: Bool = false,
   // This is shown until the next command.
   notice: Text = "",
+  dialog: Dialog? = none,
   has_quit: Bool = false,
 }
 
@@ -53,6 +57,7 @@ pub fn App.run(edit self, command: Command) {
     :zoom(step) => if Zoom.of(@zoom + step) is some(zoom) { @zoom = zoom }
     :undo => if not @editor.undo() { @notice = "There's nothing to undo." }
     :redo => if not @editor.redo() { @notice = "There's nothing to redo." }
+    :help => @dialog = :help
     :quit => @has_quit = true
   }
 }
@@ -75,15 +80,23 @@ fn App.nudge(edit self, axis: Axis, direction: Int) {
   @is_nudging = not chosen.is_empty()
 }
 
+// The position that's one step from the last problem visited. It may be past an end of the list.
+fn App.next_problem(self, step: Int) -> Int {
+  (was_at, problem) = @visited else return min(step, 0)
+  if @editor.problems.find(problem) is some(at) { return at + step }
+
+  // That problem has been mended, so the one after it has taken its place.
+  was_at + min(step, 0)
+}
+
 // Selects the later of the problem's items, and turns to the side where the problem shows.
 fn App.visit_problem(edit self, step: Int) {
   count = @editor.problems.size
   if count == 0 { return @notice.add("There are no problems.") }
 
-  first_visit = if step > 0 { 0 } else { count - 1 }
-  at = @visited_problem.map(last => (last + step).floor_mod(count)) else first_visit
+  at = @next_problem(step).floor_mod(count)
   problem = @editor.problems[at]
-  @visited_problem = at
+  @visited = (at, problem)
   @side = problem.side()
   @notice = problem.describe(@editor.layout.value)
   @editor.clear_marks()

@@ -21,6 +21,7 @@ pub type Command =
   | zoom(Int)
   | undo
   | redo
+  | help
   | quit
 
 pub table command_for(key: Key, is_shifted: Bool) -> Command? {
@@ -50,6 +51,23 @@ pub table command_for(key: Key, is_shifted: Bool) -> Command? {
   :char('-')               | _     => :zoom(-1)
   :char('u')               | _     => :undo
   :char('U')               | _     => :redo
+  :char('?')               | _     => :help
   :char('q')               | _     => :quit
   _                        | _     => none
 }
+
+// The keys and what they do, for the help.
+pub const guide: List<(Text, Text)> = [
+  ("Tab, Shift-Tab", "go to the next or the previous item"),
+  ("Space, Esc", "mark or unmark the item, unmark all"),
+  ("arrows or hjkl, s", "move, change the step (1, 0.1 or 5 mm)"),
+  ("o, d, x", "turn, duplicate, delete"),
+  ("c, r", "line up with this item in a column, in a row"),
+  ("C, R", "space evenly down a column, along a row"),
+  ("m", "move to the middle of the panel's width"),
+  ("[, ]", "make the panel one HP narrower, wider"),
+  ("f, +, -", "flip between front and rear, zoom in, zoom out"),
+  ("n, N", "go to the next or the previous problem"),
+  ("u, U", "undo, redo"),
+  ("q", "quit"),
+]

@@ -6,19 +6,26 @@ import io
 import screen_io { ScreenIo }
 import terminal
 import extra/term_ui as ui
-import ./panel { Panel }
+import ./app { App }
+import ./design { Design }
+import ./sample
 import ./view
 
 // Drafts a synthesizer panel.
-data Options is cli.Cli {}
+data Options is cli.Cli {
+  sample: Bool,  // start from a sample oscillator
+}
+
+// Every command is one key, so Esc and a quick second key are two commands.
+const screen_options = ui.Options { uses_mouse: false, uses_alt: false }
 
 // How long the program has to finish after a signal such as SIGTERM.
 const time_to_stop = 5s
 
 // Takes over the terminal, runs the view until it ends, and then puts the terminal back.
-fn run_on_screen(edit blank: Panel) -> ui.Ending {
+fn run_on_screen(edit state: App) -> ui.Ending {
   (ending, received) = terminal.full_screen(time_to_stop, screen => with ScreenIo = screen.io() {
-    ui.run(edit blank, (edit draft, edit provider) => with ui.View = edit provider {
+    ui.run(edit state, screen_options, (edit draft, edit provider) => with ui.View = edit provider {
       view.show(edit draft)
     })
   })
@@ -29,9 +36,9 @@ fn run_on_screen(edit blank: Panel) -> ui.Ending {
 }
 
 fn main() -> u8 {
-  _ = cli.read<Options>("drafter") catch e { return cli.report(e) }
-  var blank = Panel {}
-  ending = run_on_screen(edit blank) catch e {
+  options = cli.read<Options>("drafter") catch e { return cli.report(e) }
+  var state = App.new(if options.sample { sample.oscillator() } else { Design.new() })
+  ending = run_on_screen(edit state) catch e {
     return io.report(1, "drafter: can't use the terminal: {e}")
   }
 

@@ -1,18 +1,126 @@
-// What the screen shows, and what each key does.
+// The screen: the drawing on the left, the items and the problems on the right, and a dialog on top
+// if one is open.
+import unicode
 import extra/term_ui as ui
+import extra/tui { Style }
+import ./app { App }
+import ./checks
+import ./dialogs
+import ./drawing
+import ./editor { Editor }
+import ./keys
 import ./mm
-import ./panel { Panel }
 
-pub fn show(edit blank: Panel) {
-  ui.label("{mm.text(blank.width)} × {mm.text(blank.height)} mm, {blank.hp()} HP")
-  if ui.is_pressed(:char('['), help: "narrower") and blank.narrower_width() is some(width) {
-    blank.width = width
+const sidebar_columns = 38
+const hints = "f flip  n next problem  ? all keys  q quit"
+
+pub fn show(edit state: App) {
+  ui.intercept_keys(event => handle_key(edit state, event))
+  title_line(state)
+  ui.row(height: :fill, () => {
+    ui.canvas((edit frame) => drawing.draw(edit frame, state.editor, state.side, state.zoom))
+    ui.column(width: :fixed(sidebar_columns), () => {
+      item_list(state)
+      problem_list(state)
+    })
+  })
+
+  ui.label(position_line(state))
+  if state.notice.is_empty() {
+    ui.label(hints, style: Style { dim: true })
+  } else {
+    ui.label(state.notice, style: Style { color: :yellow, bold: true })
   }
 
-  if ui.is_pressed(:char(']'), help: "wider") and blank.wider_width() is some(width) {
-    blank.width = width
+  dialogs.show(edit state)
+}
+
+// Returns false for a key that's left to a dialog or to the terminal, as Ctrl-C is.
+fn handle_key(edit state: App, event: tui.Event) -> Bool {
+  if state.dialog is not none { return false }
+  :key(key, mods) = event else return false
+  if mods is not :plain | :shift { return false }
+
+  state.run(keys.command_for(key, mods.has_shift) else return false)
+  if state.has_quit { ui.quit() }
+  true
+}
+
+fn title_line(state: App) {
+  blank = state.editor.layout.panel
+  ui.row(gap: 2, () => {
+    ui.label(" {state.side.name.upper_ascii()} ", style: Style { reverse: true, bold: true })
+    ui.label("{mm.text(blank.width)} × {mm.text(blank.height)} mm, {blank.hp()} HP")
+    ui.label("step {mm.text(state.step.tenths)} mm")
+    ui.label("zoom {1 << state.zoom}×")
+  })
+}
+
+// Draws as many of `count` rows as fit, with the row `focus` among them.
+fn rows_around(count: Size, focus: Size, row: fn(Size)) {
+  ui.with_size((_, room) => {
+    first = max(min(focus - room / 2, count - room), 0)
+    for at in first..min(first + room, count) { row(at) }
+  })
+}
+
+fn cell(text: Str, columns: Size) -> Text { unicode.pad_end(tui.truncate(text, columns), columns) }
+
+// Positions are listed as seen from the side that's in view.
+fn item_list(state: App) {
+  layout = state.editor.layout.value
+  selection = state.editor.selection
+  marks = if selection.marked.is_empty() { "" } else { ", {selection.marked.size} marked" }
+  ui.panel("{layout.items.size.with_noun("item", "items")}{marks}", height: :weighted(3), () => {
+    rows_around(layout.items.size, selection.current, at => {
+      item = layout.items[at]
+      mark = if selection.marked.has(at) { "*" } else { " " }
+      x = mm.text(layout.panel.x_from(state.side, item.x))
+      ui.label(
+        "{mark}{cell(item.name, 5)} {cell(layout.describe(item), 14)} {x.pad_start(6)} {mm.text(item.y).pad_start(6)}",
+        style: Style { reverse: at == selection.current },
+      )
+    })
+  })
+}
+
+fn is_about_current(problem: checks.Problem, state: Editor) -> Bool {
+  state.current() is some(at) and problem.items().has(at)
+}
+
+// This lists the problems of both sides, in the drawing's colors, and keeps to the current item's.
+fn problem_list(state: App) {
+  problems = state.editor.problems.value
+  border = Style { color: if problems.is_empty() { :green } else { :red } }
+  title = problems.size.with_noun("problem", "problems")
+  ui.panel(title, height: :weighted(2), border_style: border, () => {
+    if problems.is_empty() { return ui.label("Front and rear are both clear.") }
+
+    focus = problems.find_where(problem => is_about_current(problem, state.editor)) else 0
+    rows_around(problems.size, focus, at => {
+      problem = problems[at]
+      style = Style {
+        color: if problem.side() == state.side { :red } else { :yellow },
+        bold: is_about_current(problem, state.editor),
+      }
+
+      ui.label(
+        "{cell(problem.side().name, 5)} {problem.describe(state.editor.layout.value)}",
+        style: style,
+      )
+    })
+  })
+}
+
+fn position_line(state: App) -> Text {
+  layout = state.editor.layout.value
+  item = layout.items[state.editor.current() else return "The panel is empty."]
+  rear_x = layout.panel.x_from(:rear, item.x)
+  turned = if item.kind is :part(placed) and placed.turns > 0 {
+    "  turned {placed.turns * 90}°"
+  } else {
+    ""
   }
 
-  if ui.is_pressed(:char('q'), help: "quit") { ui.quit() }
-  ui.key_help()
+  "{item.name}  front x {mm.text(item.x)}  rear x {mm.text(rear_x)}  y {mm.text(item.y)}{turned}"
 }
