@@ -1,12 +1,18 @@
 // The state of the interface, and what each command does to it. There are no ports here.
+part app_dialogs
+
 import ./arrange { Axis }
 import ./checks { Problem }
-import ./design { Design }
+import ./design { Design, Part }
 import ./drawing { Zoom }
 import ./editor { Editor }
+import ./form { Form }
+import ./forms
 import ./keys { Command }
 import ./mm { Extent }
 import ./panel { Panel, Side }
+import ./part
+import ./placement
 
 // How far an arrow key moves things.
 pub table Step | tenths: Int | next: Step {
@@ -15,7 +21,12 @@ pub table Step | tenths: Int | next: Step {
   coarse       | 50          | :medium
 }
 
-pub type Dialog = help
+// What a form is for. The numbers are positions in the design's `items` or `part_types`.
+pub type Subject = panel | new_label | item(Size) | new_part_type | part_type(Size)
+
+pub data Editing { subject: Subject, form: Form, complaint: Text = "" }
+
+pub type Dialog = help | library | editing(Editing)
 
 pub data App {
   editor: Editor,
@@ -29,6 +40,8 @@ pub data App {
   // This is shown until the next command.
   notice: Text = "",
   dialog: Dialog? = none,
+  // The part type that's selected in the library.
+  library_row: Size = 0,
   has_quit: Bool = false,
 }
 
@@ -43,6 +56,10 @@ pub fn App.run(edit self, command: Command) {
     :cycle_step => @step = @step.next
     :select_next(step) => @editor.select_next(step)
     :visit_problem(step) => @visit_problem(step)
+    :open_library => @dialog = :library
+    :add_label => @open_form(:new_label)
+    :edit_item => if @editor.current() is some(at) { @open_form(:item(at)) }
+    :edit_panel => @open_form(:panel)
     :toggle_mark => @editor.toggle_mark()
     :clear_marks => @editor.clear_marks()
     :align(axis) => @align(axis)

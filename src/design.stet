@@ -3,9 +3,11 @@ import ./mm { Extent, Position }
 import ./panel { Panel }
 import ./part { Name, PartType, Turns }
 
+pub const usual_label_height = 25
+
 // `part_type` is a position in the design's `part_types`.
 pub data Part { part_type: Size, turns: Turns = 0 }
-pub data Label { text: Name, height: Extent = 25 }
+pub data Label { text: Name, height: Extent = usual_label_height }
 pub type Kind = part(Part) | label(Label)
 
 // Something that's placed with its center at (x, y), as seen from the front.

@@ -1,12 +1,16 @@
 // The dialogs that open on top of the drawing. While one is open, it gets all of the keys.
 import extra/term_ui as ui
 import extra/tui { Style }
-import ./app { App }
+import ./app { App, Editing, Subject }
 import ./keys
+import ./mm
+import ./part { PartType }
 
 pub fn show(edit state: App) {
   match state.dialog else return {
     :help => help(edit state)
+    :library => library(edit state)
+    :editing(editing) => form_dialog(edit state, editing.subject)
   }
 }
 
@@ -26,9 +30,106 @@ fn help(edit state: App) {
     if ui.is_pressed(:escape, help: "close")
         or ui.is_pressed(:char('?'))
         or ui.is_pressed(:char('q')) {
-      state.dialog = none
+      state.close_dialog()
     }
 
     ui.key_help()
+  })
+}
+
+const library_columns = [
+  ui.TableColumn { title: "Type", width: :fill },
+  ui.TableColumn { title: "Hole", width: :fixed(5), align: :right },
+  ui.TableColumn { title: "Knob", width: :fixed(5), align: :right },
+  ui.TableColumn { title: "Plug", width: :fixed(5), align: :right },
+  ui.TableColumn { title: "Body", width: :fixed(13), align: :right },
+  ui.TableColumn { title: "Depth", width: :fixed(13), align: :right },
+]
+
+fn diameter_text(tenths: Int) -> Text {
+  if tenths == 0 { "-" } else { mm.text(tenths) }
+}
+
+fn library_cell(part_type: PartType, column: Size) -> Text {
+  body = part_type.body
+  match column {
+    0 => part_type.name
+    1 => diameter_text(part_type.hole)
+    2 => diameter_text(part_type.knob)
+    3 => diameter_text(part_type.plug)
+    4 => "{mm.text(body.width)} × {mm.text(body.height)}"
+    else => "{mm.text(body.near)} to {mm.text(body.far)}"
+  }
+}
+
+fn library(edit state: App) {
+  ui.dialog("library", "Parts", width: :fixed(72), () => {
+    part_types = state.editor.layout.part_types
+    state.library_row = ui.table_list(
+      "types",
+      library_columns,
+      part_types.size,
+      state.library_row,
+      height: :fixed(12),
+      (row, column) => {
+        ui.label(library_cell(part_types[row], column), align: library_columns[column].align)
+      },
+    )
+    ui.label(state.notice, style: ui.theme().error)
+
+    if not part_types.is_empty() {
+      if ui.is_pressed(:enter, help: "place") { state.place_part() }
+      if ui.is_pressed(:char('e'), help: "edit") { state.open_form(:part_type(state.library_row)) }
+      if ui.is_pressed(:char('x'), help: "delete") { state.remove_part_type() }
+    }
+
+    if ui.is_pressed(:char('n'), help: "new, like this one") { state.open_form(:new_part_type) }
+    if ui.is_pressed(:escape, help: "close") { state.close_dialog() }
+    ui.key_help()
+  })
+}
+
+fn form_title(state: App, subject: Subject) -> Text {
+  match subject {
+    :panel => "Panel, rails and board (mm)"
+    :new_label => "New label (mm)"
+    :item(at) => "{state.editor.layout.items[at].name}, from the {state.side.name} (mm)"
+    :new_part_type => "New part type (mm, 0 for none)"
+    :part_type(_) => "Part type (mm, 0 for none)"
+  }
+}
+
+// Returns true if Enter was pressed in a text field.
+fn form_fields(edit editing: Editing) -> Bool {
+  var is_submitted = false
+  for edit entry in editing.form.entries {
+    ui.row(() => {
+      ui.label(
+        entry.field.title,
+        style: Style { bold: ui.has_focus(entry.field.name) },
+        width: :fixed(24),
+      )
+      match edit entry.value {
+        :typed(text) => if ui.text_input(entry.field.name, edit text) { is_submitted = true }
+        :checked(is_checked) => ui.checkbox(entry.field.name, "", edit is_checked)
+      }
+    })
+  }
+
+  ui.text(editing.complaint, style: ui.theme().error)
+  is_submitted
+}
+
+fn form_dialog(edit state: App, subject: Subject) {
+  ui.dialog("form", form_title(state, subject), width: :fixed(62), () => {
+    is_submitted = edit state.dialog is some(:editing(editing)) and form_fields(edit editing)
+    if (ui.is_pressed(:enter) or is_submitted) and state.submit_form() is some(wrong) {
+      ui.focus(wrong.name)
+    }
+
+    if ui.is_pressed(:escape) { state.close_dialog() }
+    ui.label("↑↓ field  Ctrl-U clear  Space tick  Enter accept  Esc cancel", style: Style {
+      dim: true,
+    })
   })
 }

@@ -44,7 +44,7 @@ pub fn footprint_of(layout: Design, item: Item) -> Footprint {
         hole: circle_around(item, part_type.hole),
         face: circle_around(item, part_type.face()),
         plug: circle_around(item, part_type.plug),
-        patched_face: circle_around(item, max(part_type.face(), part_type.plug)),
+        patched_face: circle_around(item, part_type.patched_face()),
         finger_room: part_type.finger_room,
         solids: part_type.solids(item.x, item.y, placed.turns),
         is_on_board: part_type.is_on_board,

@@ -7,6 +7,10 @@ pub type Command =
   | cycle_step
   | select_next(Int)
   | visit_problem(Int)
+  | open_library
+  | add_label
+  | edit_item
+  | edit_panel
   | toggle_mark
   | clear_marks
   | align(Axis)
@@ -41,6 +45,10 @@ pub table command_for(key: Key, is_shifted: Bool) -> Command? {
   :char('C')               | _     => :spread(:down)
   :char('R')               | _     => :spread(:across)
   :char('m')               | _     => :center
+  :char('a')               | _     => :open_library
+  :char('t')               | _     => :add_label
+  :enter                   | _     => :edit_item
+  :char('p')               | _     => :edit_panel
   :char('o')               | _     => :turn
   :char('d')               | _     => :duplicate
   :delete or :char('x')    | _     => :remove
@@ -58,6 +66,8 @@ pub table command_for(key: Key, is_shifted: Bool) -> Command? {
 
 // The keys and what they do, for the help.
 pub const guide: List<(Text, Text)> = [
+  ("a, t", "add or define a part, add a label"),
+  ("Enter", "type the item's position, name or text"),
   ("Tab, Shift-Tab", "go to the next or the previous item"),
   ("Space, Esc", "mark or unmark the item, unmark all"),
   ("arrows or hjkl, s", "move, change the step (1, 0.1 or 5 mm)"),
@@ -65,7 +75,7 @@ pub const guide: List<(Text, Text)> = [
   ("c, r", "line up with this item in a column, in a row"),
   ("C, R", "space evenly down a column, along a row"),
   ("m", "move to the middle of the panel's width"),
-  ("[, ]", "make the panel one HP narrower, wider"),
+  ("[, ], p", "one HP narrower, wider, set up panel and board"),
   ("f, +, -", "flip between front and rear, zoom in, zoom out"),
   ("n, N", "go to the next or the previous problem"),
   ("u, U", "undo, redo"),

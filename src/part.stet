@@ -36,6 +36,9 @@ pub data PartType {
 // The diameter that the part always takes up on the front.
 pub fn PartType.face(self) -> Length { max(@hole, @knob) }
 
+// The diameter that it takes up with a plug in it.
+pub fn PartType.patched_face(self) -> Length { max(@face(), @plug) }
+
 // What a part that's centered on (x, y) fills behind the panel: its body, and then its shaft if the
 // body stands away from the hole.
 pub fn PartType.solids(self, x: Position, y: Position, turns: Turns) -> List<Solid> {

@@ -12,7 +12,7 @@ import ./keys
 import ./mm
 
 const sidebar_columns = 38
-const hints = "f flip  n next problem  ? all keys  q quit"
+const hints = "a part  t label  Tab next  f flip  n problem  ? all keys  q quit"
 
 pub fn show(edit state: App) {
   ui.intercept_keys(event => handle_key(edit state, event))
@@ -114,7 +114,8 @@ fn problem_list(state: App) {
 
 fn position_line(state: App) -> Text {
   layout = state.editor.layout.value
-  item = layout.items[state.editor.current() else return "The panel is empty."]
+  item =
+    layout.items[state.editor.current() else return "The panel is empty. Press a to add a part."]
   rear_x = layout.panel.x_from(:rear, item.x)
   turned = if item.kind is :part(placed) and placed.turns > 0 {
     "  turned {placed.turns * 90}°"

@@ -54,3 +54,87 @@ test "the help takes the keys until it's closed" {
   expect sample_after("?x").contains("undo, redo")
   expect sample_after("?x{escape}") == sample_after("")
 }
+
+const down = "\x1b[B"
+const clear = "\x15"
+
+fn blank_after(typed: Str) -> Text { screen_after(Design.new(), typed) }
+
+test "a new part goes below the last, and a new label above its part" {
+  shown = blank_after("a\ra{down}{down}\rtOUT\r")
+  expect shown.contains("RV1   Small knob       20.1   64.2")
+  expect shown.contains("J1    Socket           20.1   84.2")
+  expect shown.contains(`T1    "OUT"            20.1   77.4`) and shown.contains("0 problems")
+}
+
+test "a position is typed from the side that's in view" {
+  expect blank_after("a\rf\r{clear}10\t{clear}30.5\r").contains("front x 30.3  rear x 10.0  y 30.5")
+}
+
+test "a wrong field gets the cursor, and Esc changes nothing" {
+  expect blank_after("p\t{clear}tall\t\r").contains("Panel height needs millimeters")
+  expect blank_after("p\t{clear}tall\t\r{clear}100\r").contains("40.3 × 100.0 mm")
+  expect blank_after("p{clear}20\t{clear}tall\r{escape}") == blank_after("")
+  expect sample_after("\r\t\t{clear}J1\r").contains("Name belongs to another item.")
+}
+
+test "Enter accepts a form from its checkbox too" {
+  expect blank_after("a\r\r{clear}7.5\t{clear}3\r").contains("in the way of a screw")
+  shown = blank_after("a\r\r{clear}7.5\t{clear}3\rp{back_tab} \r")
+  expect not shown.contains("screw") and shown.contains("body hits a rail")
+}
+
+test "the maker defines a part, and places it" {
+  shown = blank_after("an{clear}Fader{down}{clear}F{"\t".repeat(5)}{clear}45\r\r")
+  expect shown.contains("F1    Fader") and shown.contains("F1: body overhangs the edge")
+}
+
+test "editing a type checks its parts again, and can be undone" {
+  smaller_knobs = "ae\t\t\t{clear}11\r{escape}"
+  expect sample_after(smaller_knobs).contains("2 problems")
+  expect sample_after("{smaller_knobs}u").contains("3 problems")
+}
+
+test "only a type that's unused can be deleted, and an empty library can be refilled" {
+  expect sample_after("ax").contains("RV2 has this type")
+  expect blank_after("axxxxxxxe\rn\r\r").contains("RV1   Small knob 2")
+}
+
+table Press   | keys: Str {
+  add         | "a\r"
+  library     | "a"
+  label       | "tA\r"
+  enter       | "\r"
+  cancel      | "\x1b"
+  tab         | "\t"
+  mark        | " "
+  down        | "\x1b[B"
+  far         | "\x1510000"
+  digit       | "1"
+  delete      | "x"
+  duplicate   | "d"
+  new_or_next | "n"
+  edit_type   | "e"
+  panel       | "p"
+  tools       | "cRmo"
+  move        | "lj"
+  narrow      | "[[[["
+  flip        | "f+"
+  undo        | "u"
+  redo        | "U"
+}
+
+test "whatever is typed, undo leads back to the start" (
+  presses: List<Press>,
+  columns: u8,
+  rows: u8,
+) {
+  var state = App.new(sample.oscillator()), session = ui.Session.new((columns / 2, rows / 4))
+  for press in presses {
+    session.send_keys(press.keys, uses_alt: false)
+    _ = render(edit session, edit state)
+  }
+
+  while state.editor.undo() {}
+  expect state.editor.layout.value == sample.oscillator()
+}

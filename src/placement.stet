@@ -1,0 +1,32 @@
+// Where a new item starts out. It goes beside the current item, or in the middle of the panel if
+// there's none or that would be off the panel.
+import ./design { Label }
+import ./editor { Editor }
+import ./mm { Position }
+
+const part_spacing = 200
+const label_gap = 5
+
+fn spot(state: Editor, distance_down: Int) -> (Position, Position) {
+  blank = state.layout.panel
+  if state.current() is some(at) {
+    item = state.layout.items[at]
+    y = item.y + distance_down
+    if 0 <= item.x <= blank.width and 0 <= y <= blank.height { return (item.x, y) }
+  }
+
+  (blank.width / 2, blank.height / 2)
+}
+
+pub fn for_part(state: Editor) -> (Position, Position) { spot(state, part_spacing) }
+
+// A label goes just above the current item, clear of its knob and its plug.
+pub fn for_label(state: Editor, label: Label) -> (Position, Position) {
+  at = state.current() else return spot(state, 0)
+  current_height = match state.layout.items[at].kind {
+    :label(other) => Int(other.height)
+    :part(placed) => state.layout.part_types[placed.part_type].patched_face()
+  }
+
+  spot(state, -((current_height + label.height).ceil_div(2) + label_gap))
+}
