@@ -1,4 +1,5 @@
 // A design is a panel, the types of part that it can use, and the items that are placed on it.
+import json { Json }
 import ./mm { Extent, Position }
 import ./panel { Panel }
 import ./part { Name, PartType, Turns }
@@ -23,9 +24,12 @@ pub type Design {
     if item.kind is :part(placed) { placed.part_type < @part_types.size }
   }
   // A name means one item, in a report or an exported list.
+  // allow(slow-guard): the checks compare every pair of items anyway.
   claim every i in 0..@items.size {
     every j in 0..i { @items[i].name != @items[j].name }
   }
+
+pub Design is Json { is_saved = true }
 
 pub data NameTaken { name: Text }
 pub data TypeInUse { by: Text }

@@ -79,5 +79,5 @@ pub const guide: List<(Text, Text)> = [
   ("f, +, -", "flip between front and rear, zoom in, zoom out"),
   ("n, N", "go to the next or the previous problem"),
   ("u, U", "undo, redo"),
-  ("q", "quit"),
+  ("q", "quit (changes are saved as you go)"),
 ]

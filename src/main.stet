@@ -1,48 +1,115 @@
-// drafter
+// drafter FOLDER
 //
-// Shows a screen on the terminal until the user quits.
+// Drafts the panel of one synthesizer module. The design is saved in FOLDER as it changes.
 import cli
 import io
+import json
 import screen_io { ScreenIo }
 import terminal
 import extra/term_ui as ui
 import ./app { App }
 import ./design { Design }
+import ./folder { Saved }
 import ./sample
 import ./view
 
-// Drafts a synthesizer panel.
-data Options is cli.Cli {
-  sample: Bool,  // start from a sample oscillator
+// Drafts a synthesizer panel, and keeps it in FOLDER.
+data Options {
+  folder: cli.File,
+  sample: Bool,  // start a new folder with a sample oscillator
 }
+
+Options is cli.Cli { folder as "FOLDER" }
 
 // Every command is one key, so Esc and a quick second key are two commands.
 const screen_options = ui.Options { uses_mouse: false, uses_alt: false }
 
 // How long the program has to finish after a signal such as SIGTERM.
 const time_to_stop = 5s
+const save_interval = 500ms
 
-// Takes over the terminal, runs the view until it ends, and then puts the terminal back.
-fn run_on_screen(edit state: App) -> ui.Ending {
+type Failure { message: LogLine }
+
+type State { app: App, saved: Saved }
+
+fn open(path: Path, wants_sample: Bool) -> State {
+  saved = folder.load(path) catch e {
+    fail match e {
+      io.Error(reason) => Failure { message: "drafter: can't read the design: {reason}" }
+      json.Error(reason) => Failure {
+        message: "drafter: panel.json isn't a valid design: {reason}",
+      }
+    }
+  }
+
+  if saved.layout is some(layout) {
+    if wants_sample {
+      fail Failure { message: "drafter: --sample needs a folder with no design in it" }
+    }
+
+    return State { app: App.new(layout.value), saved }
+  }
+
+  State { app: App.new(if wants_sample { sample.oscillator() } else { Design.new() }), saved }
+}
+
+// A blank design isn't worth a folder, so a mistyped name leaves nothing behind. After a save has
+// failed, the file may hold either version.
+fn State.needs_saving(self) -> Bool {
+  layout = @app.editor.layout
+  if not @app.save_failure.is_empty() { return true }
+  if @saved.layout is some(saved) { saved != layout } else { layout.value != Design.new() }
+}
+
+// Editing goes on after a failure, and the save is tried again.
+fn autosave(path: Path, edit state: State) {
+  if state.needs_saving() and ui.every("save", save_interval) {
+    state.app.save_failure.clear()
+    folder.save(path, edit state.saved, state.app.editor.layout) catch e {
+      state.app.save_failure = if e.reason is :changed {
+        "something else changed panel.json. Quit to keep both versions."
+      } else {
+        "{e.reason}"
+      }
+    }
+  }
+}
+
+// If the design can't go in its own file, it goes in another, or else on the terminal.
+fn save_at_exit(path: Path, edit state: State) {
+  if not state.needs_saving() { return }
+
+  layout = state.app.editor.layout
+  folder.save(path, edit state.saved, layout) catch e {
+    name = folder.rescue(path, layout.value) catch _ {
+      Console.print(folder.to_json(layout.value))
+      fail Failure { message: "drafter: can't save the design, so it's printed above: {e}" }
+    }
+
+    fail Failure { message: "drafter: can't save the design, so it's in {name}: {e}" }
+  }
+}
+
+fn run(path: Path, wants_sample: Bool) -> ui.Ending {
+  var state = open(path, wants_sample)
   (ending, received) = terminal.full_screen(time_to_stop, screen => with ScreenIo = screen.io() {
     ui.run(edit state, screen_options, (edit draft, edit provider) => with ui.View = edit provider {
-      view.show(edit draft)
+      view.show(edit draft.app)
+      autosave(path, edit draft)
     })
-  })
+  }) catch e {
+    fail Failure { message: "drafter: can't use the terminal: {e}" }
+  }
 
   // If a signal stopped the program, it exits by that signal once main has returned.
   if received is some(signal) { Signals.exit_with_signal(signal) }
+  save_at_exit(path, edit state)
   ending
 }
 
 fn main() -> u8 {
   options = cli.read<Options>("drafter") catch e { return cli.report(e) }
-  var state = App.new(if options.sample { sample.oscillator() } else { Design.new() })
-  ending = run_on_screen(edit state) catch e {
-    return io.report(1, "drafter: can't use the terminal: {e}")
-  }
-
-  // Save the user's work however it ended, but act on what they chose only after a quit.
+  ending = run(options.folder.path(), options.sample) catch e { return io.report(1, e.message) }
   match ending {
     :quit => 0
     :interrupted => 130  // as a shell reports Ctrl-C

@@ -1,38 +1,87 @@
 // These tests run the real main on a fake terminal. Time is simulated, so waiting takes no time.
 import sockets { FakeSignals }
-import system { FakeEnv, FakeLog, FakeStdin, FakeStdout }
+import system { FakeDisk, FakeEnv, FakeLog, FakeStdin, FakeStdout }
 import unix { FakeTerminal }
 
-with Env = FakeEnv.new(),
+with Env = FakeEnv { vars: Map(), arguments: ["vco"] },
+  Fs, Disk, FileInfo, FileControl = FakeDisk.new(),
   Log = FakeLog.new(),
   Signals = FakeSignals.new(),
   Stdin = FakeStdin { input: [], stays_open: true },
   Stdout, Console = FakeStdout.new(),
   Terminal = FakeTerminal.new()
 
-test "q quits, and the terminal is put back" {
+fn saved_names() -> List<Text> {
+  layout = folder.load("vco").layout else return []
+  layout.items.map(item => item.name)
+}
+
+fn has_logged(words: Str) -> Bool { Log.lines.any(line => line.contains(words)) }
+
+test "q saves and quits, and the next run carries on" {
   // If the q were lost, the program would rightly keep running.
   run_as_written()
-  Stdin.after(1s, "]")
-  Stdin.after(2s, "q")
-  expect main() == 0 and Terminal.mode is :normal
-  expect Stdout.out.contains("8 HP")
+  Stdin.after(1s, "a\rq")
+  expect main() == 0 and Terminal.mode is :normal and saved_names() == ["RV1"]
+  Stdin.after(1s, "dq")
+  expect main() == 0 and saved_names() == ["RV1", "RV2"]
 }
 
-test "Ctrl-C isn't a success" {
+test "a blank design leaves nothing behind" {
   run_as_written()
-  Stdin.after(1s, "\x03")
-  expect main() == 130
+  Stdin.after(5s, "q")
+  expect main() == 0 and not io.exists("vco")
 }
 
-test "the terminal is put back after SIGTERM" {
+test "Ctrl-C saves, but isn't a success" {
+  run_as_written()
+  Stdin.after(1s, "a\r\x03")
+  expect main() == 130 and saved_names() == ["RV1"]
+}
+
+test "after SIGTERM, the design is saved and the terminal is put back" {
   run_as_written()  // If the signal were lost, the program would rightly keep running.
-  Signals.after(1s, :term)
+  Stdin.after(1s, "a\r")
+  Signals.after(1100ms, :term)
   _ = main()
-  expect Terminal.mode is :normal and Signals.exit_signal == :term
+  expect Terminal.mode is :normal and Signals.exit_signal == :term and saved_names() == ["RV1"]
+}
+
+test "a design that can't be saved is printed at the end" {
+  run_as_written()
+  Fs.free_bytes = 0
+  Stdin.after(1s, "a\r")
+  Stdin.after(3s, "q")
+  expect main() == 1 and has_logged("printed above")
+  expect Stdout.out.contains("Not saved") and Stdout.out.contains(`"name": "RV1"`)
+}
+
+test "a file that isn't a valid design is left alone" {
+  run_as_written()
+  valid = folder.to_json(sample.oscillator())
+  damaged = each(
+    "shopping list",
+    valid.replace(`"part_type": 5`, `"part_type": 6`),
+    valid.replace(`"J2"`, `"J1"`),
+    valid.replace(`"x": 420`, `"x": 100001`),
+    valid.replace(`"far": 206`, `"far": 116`),
+    valid.replace(`"has_screws"`, `"has_skrews"`),
+  )
+  io.make_folders("vco")
+  io.save("vco/panel.json", damaged)
+  expect main() == 1 and has_logged("isn't a valid design")
+  expect io.read_text("vco/panel.json") == damaged
+}
+
+test "the sample never replaces a design"
+    with Env = FakeEnv { vars: Map(), arguments: ["vco", "--sample"] } {
+  run_as_written()
+  Stdin.after(1s, "xq")
+  expect main() == 0 and saved_names().size == 14
+  expect main() == 1 and saved_names().size == 14
 }
 
 test "it says so if there's no terminal" {
   Terminal.attached = false
-  expect main() == 1 and Log.lines.any(line => line.contains("can't use the terminal"))
+  expect main() == 1 and has_logged("can't use the terminal")
 }

@@ -17,6 +17,10 @@ const hints = "a part  t label  Tab next  f flip  n problem  ? all keys  q quit"
 pub fn show(edit state: App) {
   ui.intercept_keys(event => handle_key(edit state, event))
   title_line(state)
+  if not state.save_failure.is_empty() {
+    ui.label("Not saved: {state.save_failure}", style: Style { color: :red, bold: true })
+  }
+
   ui.row(height: :fill, () => {
     ui.canvas((edit frame) => drawing.draw(edit frame, state.editor, state.side, state.zoom))
     ui.column(width: :fixed(sidebar_columns), () => {

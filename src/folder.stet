@@ -1,0 +1,51 @@
+// A module's folder, which holds its design in panel.json.
+import file_changes { Snapshot }
+import io
+import json
+import ./design { Design }
+
+// What panel.json held when this program last read or wrote it. Both are none if it was missing.
+pub type Saved { pub readonly layout: Frozen<Design>?, bytes: Frozen<List<u8>>? }
+
+pub fn to_json(layout: Design) -> Text { "{json.pretty(json.encode(layout))}\n" }
+
+pub fn load(folder: Path) -> Saved {
+  bytes = file_changes.snapshot("{folder}/panel.json").bytes
+    else return Saved { layout: none, bytes: none }
+  Saved { layout: Frozen.of(json.decode_saved<Design>(bytes)), bytes: Frozen.of(bytes) }
+}
+
+// Fails with `changed`, and leaves the file alone, if something else has written it meanwhile.
+pub fn save(folder: Path, edit saved: Saved, layout: Frozen<Design>) {
+  path: Path = "{folder}/panel.json"
+  bytes = to_json(layout.value).into_bytes()
+  io.make_folders(folder)
+  Snapshot { bytes: saved.bytes.map(seen => seen.value) }.replace_if_unchanged(
+    path, bytes,
+  ) catch e {
+    // A save can fail after its file is in place. The next try mustn't take that for another's.
+    if holds(path, bytes) { saved.bytes = Frozen.of(bytes) }
+    fail e
+  }
+
+  saved = Saved { layout, bytes: Frozen.of(bytes) }
+}
+
+fn holds(path: Path, bytes: [u8]) -> Bool {
+  (io.read(path) catch _ { return false }) == bytes
+}
+
+// Saves the design beside panel.json under a name that's free, and returns that name.
+pub fn rescue(folder: Path, layout: Design) -> Text {
+  io.make_folders(folder)
+  var number = 0
+  loop {
+    number += 1
+    name = "rescued-{number}.json"
+    io.save_new("{folder}/{name}", to_json(layout)) catch io.Error { reason: :exists, .. } {
+      continue
+    }
+
+    return name
+  }
+}

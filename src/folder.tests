@@ -1,0 +1,53 @@
+import system { FakeDisk }
+import tasks
+import ./helpers { design_with, led, socket }
+import ./sample
+
+with Fs, Disk, FileInfo, FileControl = FakeDisk.new()
+
+fn save_over(path: Path, layout: Design) {
+  var saved = load(path)
+  save(path, edit saved, Frozen.of(layout))
+}
+
+fn on_disk() -> Design? { load("vco").layout.map(layout => layout.value) }
+
+test "of two editors that save at once, one wins and the other is told" {
+  save_over("vco", Design.new())
+  seen = load("vco")
+  versions: List<Design> = [design_with([(led, 1, 1)]), design_with([(socket, 2, 2)])]
+  won = tasks.map(versions, layout => {
+    var saved = copy seen
+    save("vco", edit saved, Frozen.of(layout)) catch io.Error { reason: :changed, .. } {
+      return false
+    }
+
+    true
+  })
+
+  expect won.count(has_won => has_won) == 1 and on_disk() == versions[if won[0] { 0 } else { 1 }]
+}
+
+test "a rescue replaces nothing" {
+  expect rescue("vco", Design.new()) == "rescued-1.json"
+  expect rescue("vco", sample.oscillator()) == "rescued-2.json"
+  expect json.decode<Design>(io.read("vco/rescued-1.json")) == Design.new()
+}
+
+test "a save that fails at any step can be tried again" {
+  var saved = load("vco")
+  Fs.failing_changes = [each(0..12)]
+  save("vco", edit saved, Frozen.of(Design.new())) catch _ {}
+  Fs.failing_changes = []
+  save("vco", edit saved, Frozen.of(sample.oscillator()))
+  expect on_disk() == sample.oscillator()
+}
+
+test "a power cut leaves the old design or the new one" {
+  save_over("vco", Design.new())
+  Disk.power_loss_after = each(0..10)
+  var is_saved = true
+  save_over("vco", sample.oscillator()) catch _ { is_saved = false }
+  Disk.restart(each(0..10))
+  expect on_disk() == sample.oscillator() or (not is_saved and on_disk() == Design.new())
+}
