@@ -26,7 +26,7 @@ pub type Subject = panel | new_label | item(Size) | new_part_type | part_type(Si
 
 pub data Editing { subject: Subject, form: Form, complaint: Text = "" }
 
-pub type Dialog = help | library | editing(Editing)
+pub type Dialog = help | library | confirming_export | editing(Editing)
 
 pub data App {
   editor: Editor,
@@ -44,6 +44,8 @@ pub data App {
   dialog: Dialog? = none,
   // The part type that's selected in the library.
   library_row: Size = 0,
+  // Whoever has the files acts on this, and then clears it.
+  wants_export: Bool = false,
   has_quit: Bool = false,
 }
 
@@ -76,6 +78,11 @@ pub fn App.run(edit self, command: Command) {
     :zoom(step) => if Zoom.of(@zoom + step) is some(zoom) { @zoom = zoom }
     :undo => if not @editor.undo() { @notice = "There's nothing to undo." }
     :redo => if not @editor.redo() { @notice = "There's nothing to redo." }
+    :export => if @editor.problems.is_empty() {
+      @wants_export = true
+    } else {
+      @dialog = :confirming_export
+    }
     :help => @dialog = :help
     :quit => @has_quit = true
   }

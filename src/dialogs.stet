@@ -9,6 +9,7 @@ import ./part { PartType }
 pub fn show(edit state: App) {
   match state.dialog else return {
     :help => help(edit state)
+    :confirming_export => export_question(edit state)
     :library => library(edit state)
     :editing(editing) => form_dialog(edit state, editing.subject)
   }
@@ -33,6 +34,19 @@ fn help(edit state: App) {
       state.close_dialog()
     }
 
+    ui.key_help()
+  })
+}
+
+fn export_question(edit state: App) {
+  ui.dialog("export", "Export anyway?", () => {
+    ui.text("This panel still has {state.editor.problems.size.with_noun("problem", "problems")}.")
+    if ui.is_pressed(:char('y'), help: "export") {
+      state.wants_export = true
+      state.close_dialog()
+    }
+
+    if ui.is_pressed(:char('n'), help: "go back") or ui.is_pressed(:escape) { state.close_dialog() }
     ui.key_help()
   })
 }

@@ -1,8 +1,9 @@
-// A module's folder, which holds its design in panel.json.
+// A module's folder, which holds its design in panel.json, and the lists that are exported from it.
 import file_changes { Snapshot }
 import io
 import json
 import ./design { Design }
+import ./export
 
 // What panel.json held when this program last read or wrote it. Both are none if it was missing.
 pub type Saved { pub readonly layout: Frozen<Design>?, bytes: Frozen<List<u8>>? }
@@ -48,4 +49,14 @@ pub fn rescue(folder: Path, layout: Design) -> Text {
 
     return name
   }
+}
+
+// The old board.csv goes first, so that a failure partway can't leave it beside a new drill.csv.
+// The lock keeps another copy of the program from mixing its lists with these.
+pub fn write_lists(folder: Path, layout: Design) {
+  io.make_folders(folder)
+  _lock = io.lock("{folder}/", wait: 2s)
+  io.remove("{folder}/board.csv")
+  io.save("{folder}/drill.csv", export.drilling_list(layout))
+  io.save("{folder}/board.csv", export.board_positions(layout))
 }

@@ -51,3 +51,25 @@ test "a power cut leaves the old design or the new one" {
   Disk.restart(each(0..10))
   expect on_disk() == sample.oscillator() or (not is_saved and on_disk() == Design.new())
 }
+
+fn lists_match(versions: [Design]) -> Bool {
+  drilling = io.read_text("vco/drill.csv")
+  board = io.read_text("vco/board.csv")
+  versions.any(
+    layout => drilling == export.drilling_list(layout) and board == export.board_positions(layout)
+  )
+}
+
+test "a power cut never leaves lists from two different designs" {
+  write_lists("vco", Design.new())
+  Disk.power_loss_after = each(0..16)
+  write_lists("vco", sample.oscillator()) catch _ {}
+  Disk.restart(each(0..10))
+  expect not io.exists("vco/board.csv") or lists_match([Design.new(), sample.oscillator()])
+}
+
+test "two exports at once leave the lists of one" {
+  versions: List<Design> = [design_with([(led, 1, 1)]), design_with([(socket, 2, 2)])]
+  _ = tasks.map(versions, layout => write_lists("vco", layout))
+  expect lists_match(versions)
+}

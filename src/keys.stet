@@ -25,6 +25,7 @@ pub type Command =
   | zoom(Int)
   | undo
   | redo
+  | export
   | help
   | quit
 
@@ -59,6 +60,7 @@ pub table command_for(key: Key, is_shifted: Bool) -> Command? {
   :char('-')               | _     => :zoom(-1)
   :char('u')               | _     => :undo
   :char('U')               | _     => :redo
+  :char('e')               | _     => :export
   :char('?')               | _     => :help
   :char('q')               | _     => :quit
   _                        | _     => none
@@ -79,5 +81,6 @@ pub const guide: List<(Text, Text)> = [
   ("f, +, -", "flip between front and rear, zoom in, zoom out"),
   ("n, N", "go to the next or the previous problem"),
   ("u, U", "undo, redo"),
+  ("e", "export drill.csv and board.csv"),
   ("q", "quit (changes are saved as you go)"),
 ]

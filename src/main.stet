@@ -75,6 +75,12 @@ fn autosave(path: Path, edit state: State) {
   }
 }
 
+fn export_lists(path: Path, edit state: App) {
+  state.wants_export = false
+  state.notice = "Wrote drill.csv and board.csv."
+  folder.write_lists(path, state.editor.layout.value) catch e { state.notice = "Not exported: {e}" }
+}
+
 // If the design can't go in its own file, it goes in another, or else on the terminal.
 fn save_at_exit(path: Path, edit state: State) {
   if not state.needs_saving() { return }
@@ -96,6 +102,7 @@ fn run(path: Path, wants_sample: Bool) -> ui.Ending {
     ui.run(edit state, screen_options, (edit draft, edit provider) => with ui.View = edit provider {
       view.show(edit draft.app)
       autosave(path, edit draft)
+      if draft.app.wants_export { export_lists(path, edit draft.app) }
     })
   }) catch e {
     fail Failure { message: "drafter: can't use the terminal: {e}" }

@@ -85,3 +85,27 @@ test "it says so if there's no terminal" {
   Terminal.attached = false
   expect main() == 1 and has_logged("can't use the terminal")
 }
+
+test "a clear panel is exported at once" {
+  run_as_written()
+  Stdin.after(1s, "a\re")
+  Stdin.after(2s, "q")
+  expect main() == 0 and Stdout.out.contains("Wrote drill.csv")
+  expect io.read_text("vco/drill.csv").contains("RV1,Small knob,20.1,20.2,64.2,7.0")
+  expect io.read_text("vco/board.csv").contains("RV1,Small knob,19.1,19.2,54.2,front,0")
+}
+
+test "a panel with problems is exported only after y" {
+  run_as_written()
+  answer = each("y", "n", "\x1b")
+  Stdin.after(1s, "a\rde\r{answer}q")
+  expect main() == 0 and io.exists("vco/drill.csv") == (answer == "y")
+}
+
+test "an export that fails says so" {
+  run_as_written()
+  Fs.free_bytes = 0
+  Stdin.after(1s, "e")
+  Stdin.after(2s, "q")
+  expect main() == 0 and Stdout.out.contains("Not exported") and not Stdout.out.contains("Wrote")
+}

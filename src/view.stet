@@ -12,7 +12,7 @@ import ./keys
 import ./mm
 
 const sidebar_columns = 38
-const hints = "a part  t label  Tab next  f flip  n problem  ? all keys  q quit"
+const hints = "a part  t label  Tab next  f flip  n problem  e export  ? all keys  q quit"
 
 pub fn show(edit state: App) {
   ui.intercept_keys(event => handle_key(edit state, event))

@@ -1,0 +1,93 @@
+// The two lists that go to the workshop: the holes to drill, and where the parts sit on the board.
+// Both give x from the front and from the rear, and a part has the same name in each.
+import csv
+import ./design { Design, Item }
+import ./mm { Length }
+import ./panel { Panel }
+
+// A position in tenths from the top left corner of the panel or the board, as seen from each side.
+data Spot { front_x: Int, rear_x: Int, y: Int }
+
+data Hole { name: Text, part_type: Text, diameter: Length, spot: Spot }
+data BoardPart { name: Text, part_type: Text, is_on_back: Bool, degrees: Int, spot: Spot }
+
+fn on_panel(blank: Panel, x: Int, y: Int) -> Spot {
+  Spot { front_x: x, rear_x: blank.x_from(:rear, x), y }
+}
+
+fn on_board(blank: Panel, x: Int, y: Int) -> Spot {
+  Spot {
+    front_x: x - blank.board_side_margin,
+    rear_x: blank.x_from(:rear, x) - blank.board_side_margin,
+    y: y - blank.board_end_margin,
+  }
+}
+
+fn hole_for(layout: Design, item: Item) -> Hole? {
+  :part(placed) = item.kind else return none
+  part_type = layout.part_types[placed.part_type]
+  if part_type.hole == 0 { return none }
+
+  spot = on_panel(layout.panel, item.x, item.y)
+  Hole { name: item.name, part_type: part_type.name, diameter: part_type.hole, spot }
+}
+
+fn board_part_for(layout: Design, item: Item) -> BoardPart? {
+  :part(placed) = item.kind else return none
+  part_type = layout.part_types[placed.part_type]
+  if not part_type.is_on_board { return none }
+
+  BoardPart {
+    name: item.name,
+    part_type: part_type.name,
+    is_on_back: part_type.body.near > layout.panel.board_depth,
+    degrees: placed.turns * 90,
+    spot: on_board(layout.panel, item.x, item.y),
+  }
+}
+
+// Holes of one size are together, so that each drill bit is fitted once.
+fn holes(layout: Design) -> List<Hole> {
+  screws = layout.panel.screws().map(((x, y)) => Hole {
+    name: "",
+    part_type: "Mounting screw",
+    diameter: panel.screw_hole,
+    spot: on_panel(layout.panel, x, y),
+  })
+
+  all = screws + layout.items.filter_map(item => hole_for(layout, item))
+  all.sorted_by(hole => (hole.diameter, hole.spot.y, hole.spot.front_x))
+}
+
+fn board_parts(layout: Design) -> List<BoardPart> {
+  layout.items.filter_map(item => board_part_for(layout, item))
+}
+
+fn write_row(edit writer: csv.Writer, name: Str, part_type: Str, spot: Spot, rest: [Text]) {
+  writer.write_cell(name)
+  writer.write_cell(part_type)
+  for tenths in [spot.front_x, spot.rear_x, spot.y] { writer.write_cell(mm.text(tenths)) }
+  for cell in rest { writer.write_cell(cell) }
+  writer.end_row()
+}
+
+pub fn drilling_list(layout: Design) -> Text {
+  var writer = csv.Writer.for_people(',', line_ending: :lf)
+  writer.write_row(["name", "type", "front_x_mm", "rear_x_mm", "y_mm", "diameter_mm"])
+  for hole in holes(layout) {
+    write_row(edit writer, hole.name, hole.part_type, hole.spot, [mm.text(hole.diameter)])
+  }
+
+  writer.take_text()
+}
+
+pub fn board_positions(layout: Design) -> Text {
+  var writer = csv.Writer.for_people(',', line_ending: :lf)
+  writer.write_row(["name", "type", "front_x_mm", "rear_x_mm", "y_mm", "board_side", "degrees"])
+  for row in board_parts(layout) {
+    side = if row.is_on_back { "back" } else { "front" }
+    write_row(edit writer, row.name, row.part_type, row.spot, [side, "{row.degrees}"])
+  }
+
+  writer.take_text()
+}

@@ -1,0 +1,55 @@
+import ./design { Part }
+import ./helpers { design_with, led, out_label, power_header, small_knob, socket }
+import ./mm { Position }
+import ./part { PartType }
+
+// The writer quotes the cells from a minus sign on, to be safe in a spreadsheet.
+test "the two lists for a small panel" {
+  var layout = design_with([
+    (small_knob, 201, 300),
+    (socket, 100, 900),
+    (out_label, 100, 800),
+    (power_header, 300, 600),
+    (socket, -5, 700),
+  ])
+  layout.turn(1)
+  layout.add_type(PartType { ..layout.part_types[3], name: "Toggle, wired", is_on_board: false })
+  layout.add(:part(Part { part_type: 6 }), 300, 1000)
+  expect drilling_list(layout) == """
+    name,type,front_x_mm,rear_x_mm,y_mm,diameter_mm
+    ,Mounting screw,7.5,32.8,3.0,3.2
+    ,Mounting screw,7.5,32.8,125.5,3.2
+    SW1,"Toggle, wired",30.0,10.3,100.0,5.0
+    J2,Socket,"-0.5","40.8","70.0","6.0"
+    J1,Socket,10.0,30.3,90.0,6.0
+    RV1,Small knob,20.1,20.2,30.0,7.0
+
+    """
+  expect board_positions(layout) == """
+    name,type,front_x_mm,rear_x_mm,y_mm,board_side,degrees
+    RV1,Small knob,19.1,19.2,20.0,front,0
+    J1,Socket,9.0,29.3,80.0,front,90
+    P1,Power header,29.0,9.3,50.0,back,0
+    J2,Socket,"-1.5","39.8","60.0","front","0"
+
+    """
+}
+
+fn spot_in(list: Str, name: Str) -> List<Int> {
+  [row] = csv.rows(list, ',').filter(cells => cells[0] == name) else panic("{name} needs one row")
+  row[2..5].map(cell => mm.read(cell) else panic("{cell} isn't a length"))
+}
+
+test "a board that's made from one list fits a panel that's drilled from the other" (
+  blank: Panel,
+  places: List<(Position, Position)>,
+) {
+  var layout = design_with(places.first_items(20).map(((x, y)) => (led, x, y)))
+  layout.set_panel(blank)
+  (drilling, board) = (drilling_list(layout), board_positions(layout))
+  (side, end) = (blank.board_side_margin, blank.board_end_margin)
+  for item in layout.items {
+    expect spot_in(drilling, item.name) == [item.x, blank.width - item.x, item.y]
+    expect spot_in(board, item.name) == [item.x - side, blank.width - item.x - side, item.y - end]
+  }
+}
