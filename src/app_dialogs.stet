@@ -33,6 +33,8 @@ pub fn App.open_form(edit self, subject: Subject) {
     :new_part_type => {
       // The maker may have deleted every type.
       model = layout.part_types.get(@library_row) else part.starter_types[0]
+
+      // allow(slow-guard): it looks at one name, once for a key.
       forms.for_part_type(part.PartType { ..model, name: "{model.name} 2" })
     }
   }

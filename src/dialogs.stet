@@ -135,7 +135,7 @@ fn form_fields(edit editing: Editing) -> Bool {
 }
 
 fn form_dialog(edit state: App, subject: Subject) {
-  ui.dialog("form", form_title(state, subject), width: :fixed(62), () => {
+  ui.dialog("form", form_title(state, subject), width: :fixed(66), () => {
     is_submitted = edit state.dialog is some(:editing(editing)) and form_fields(edit editing)
     if (ui.is_pressed(:enter) or is_submitted) and state.submit_form() is some(wrong) {
       ui.focus(wrong.name)

@@ -169,21 +169,34 @@ fn face_view(state: Editor, side: Side, view: Viewport, shown: [Figure]) -> Fram
   frame
 }
 
-// A solid as seen from the side, with depth running to the right.
-fn profile(solid: Solid) -> Outline {
-  left = solid.near * twentieths_per_tenth
-  Outline { ..solid.outline.bounds(), left, right: solid.far * twentieths_per_tenth }
+fn scaled(depth: Int, scale: F64) -> Int {
+  (F64(depth) * scale).round().to_int() else panic("a depth and its scale are both small")
 }
 
-// This has the scale of the face that's drawn in `beside`, and is level with it.
+// A solid as seen from the side, with depth running to the right. Each tenth of depth is drawn
+// `scale` twentieths long.
+fn profile(solid: Solid, scale: F64) -> Outline {
+  Outline {
+    ..solid.outline.bounds(),
+    left: scaled(solid.near, scale),
+    right: scaled(solid.far, scale),
+  }
+}
+
+// This is level with the face that's drawn in `beside`. Depths are squeezed if they wouldn't fit.
 fn side_view(blank: Panel, beside: Viewport, columns: Size, shown: [Figure]) -> Frame {
+  var solids = blank.rails().map(rail => (rail, rail_style))
+  if blank.board() is some(board) { solids.push((board, board_style)) }
+  for figure in shown {
+    solids.extend(figure.shape.solids.map(solid => (solid, figure.style)))
+  }
+
+  deepest = solids.map(((solid, _)) => solid.far).max() else 1
+  room = F64((columns - 2) * dots_across) * beside.dot_size
+  scale = min(twentieths(1), room / F64(deepest))
   var paper = Sketch.new(Viewport { ..beside, columns, left: -2.0 * beside.dot_size })
   paper.draw(geometry.between(0, 0, 0, blank.height), Style {})
-  for rail in blank.rails() { paper.draw(profile(rail), rail_style) }
-  if blank.board() is some(board) { paper.draw(profile(board), board_style) }
-  for figure in shown {
-    for solid in figure.shape.solids { paper.draw(profile(solid), figure.style) }
-  }
+  for (solid, style) in solids { paper.draw(profile(solid, scale), style) }
 
   var frame = paper.frame()
   frame.put(2, 0, "side", faint)

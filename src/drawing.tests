@@ -55,3 +55,13 @@ test "any panel can be drawn in any room" (
   layout.set_panel(blank)
   expect picture(Editor.new(layout), side, zoom, (columns, rows)).lines().size <= rows
 }
+
+test "the side view shows how deep a body goes, at any zoom" {
+  state = Editor.new(design_with([(socket, 200, 600)]))
+  view = viewport_for(state, :rear, each(0, 2, 4), 33, 21)
+  rows = side_view(state.layout.panel, view, 11, figures(state, :rear)).text()
+
+  // The middle row crosses the panel, the back of the body and the board, with a gap between.
+  middle = rows.lines()[10].trim()
+  expect middle.contains(" ") and middle.char_count() <= 7
+}
