@@ -3,6 +3,8 @@
 // Callers give tenths of a millimeter. An outline stores twentieths, so that half of an odd width
 // or diameter is still a whole number.
 
+part geometry_proofs
+
 pub const twentieths_per_tenth = 2
 
 // Everything within `radius` of a rectangle. With no radius it's that rectangle, and if the
@@ -85,5 +87,8 @@ pub fn Outline.mirrored(self, width: Int) -> Outline {
 pub data Solid { outline: Outline, near: Int, far: Int } where near < far
 
 pub fn Solid.collides(self, other: Solid) -> Bool {
+  claim result
+    == (max(@near, other.near) < min(@far, other.far) and @outline.overlaps(other.outline))
+
   @near < other.far and other.near < @far and @outline.overlaps(other.outline)
 }
