@@ -11,6 +11,21 @@ pub fn position_of(item: Item, axis: Axis) -> Position {
   if axis is :across { item.x } else { item.y }
 }
 
+// Whether nothing has changed but where the chosen items are along the axis.
+spec fn only_slid(was: Design, now: Design, chosen: [Size], axis: Axis) -> Bool {
+  now.panel == was.panel
+    and now.part_types == was.part_types
+    and now.items.size == was.items.size
+    and every at in 0..was.items.size {
+      item = now.items[at]
+      before = was.items[at]
+      item.name == before.name
+        and item.kind == before.kind
+        and (item.x == before.x or (axis is :across and chosen.has(at)))
+        and (item.y == before.y or (axis is :down and chosen.has(at)))
+    }
+}
+
 fn slide(edit layout: Design, at: Size, axis: Axis, to: Position) {
   match axis {
     :across => layout.move_to(at, to, layout.items[at].y)
@@ -20,6 +35,8 @@ fn slide(edit layout: Design, at: Size, axis: Axis, to: Position) {
 
 // Moves the chosen items by the same distance. If one would go out of range, none moves.
 pub fn shift(edit layout: Design, chosen: [Size], axis: Axis, distance: Int) {
+  claim only_slid(old layout, layout, chosen, axis)
+
   targets = chosen.map(at => {
     Position.of(position_of(layout.items[at], axis) + distance) else fail TooFar {}
   })
@@ -28,6 +45,11 @@ pub fn shift(edit layout: Design, chosen: [Size], axis: Axis, distance: Int) {
 }
 
 pub fn align(edit layout: Design, chosen: [Size], axis: Axis, to: Position) {
+  claim only_slid(old layout, layout, chosen, axis)
+  claim every at in chosen {
+    at < layout.items.size and position_of(layout.items[at], axis) == to
+  }
+
   for at in chosen { slide(edit layout, at, axis, to) }
 }
 
@@ -48,8 +70,23 @@ fn even_position(first: Position, last: Position, gaps: Size, rank: Size) -> Pos
   first + ((last - first) * rank + gaps / 2) / gaps
 }
 
+// The ends are kept, and each gap is the exact one, rounded down or up.
+pub proof fn gaps_are_even(first: Position, last: Position, gaps: Size, rank: Size) {
+  require first <= last, rank < gaps
+
+  claim even_position(first, last, gaps, 0) == first
+  claim even_position(first, last, gaps, gaps) == last
+  claim 0
+    <= even_position(first, last, gaps, rank + 1)
+      - even_position(first, last, gaps, rank)
+      - (last - first) / gaps
+    <= 1
+}
+
 // Spaces the chosen items evenly between the outer two, and keeps their order.
 pub fn spread(edit layout: Design, chosen: [Size], axis: Axis) {
+  claim only_slid(old layout, layout, chosen, axis)
+
   if chosen.size < 3 { return }
 
   ordered = chosen.sorted_by(at => position_of(layout.items[at], axis))

@@ -1,9 +1,10 @@
 // Finds what would make a panel impossible to assemble or awkward to play. Both sides are always
 // checked together.
-import ./design { Design }
+import ./design { Design, Item }
 import ./footprint { Footprint, footprint_of }
 import ./geometry { Outline }
 import ./panel { Panel, Side }
+import ./part { PartType }
 
 // What can be wrong with one item, and the side on which it shows.
 pub table Fault  | side: Side | message: Str {
@@ -69,6 +70,15 @@ fn plug_hides_label(first: Footprint, second: Footprint) -> Bool {
 
 // Parts that collide in front aren't also cramped, and a hidden label isn't also covered.
 pub fn has_clash(clash: Clash, first: Footprint, second: Footprint) -> Bool {
+  // Bodies collide just when both their outlines and their depth ranges overlap.
+  claim if clash is :bodies_collide {
+    result == any a in first.solids {
+      any b in second.solids {
+        a.outline.overlaps(b.outline) and max(a.near, b.near) < min(a.far, b.far)
+      }
+    }
+  }
+
   match clash {
     :bodies_collide => first.solids.any(a => second.solids.any(b => a.collides(b)))
     :fronts_collide => overlap(first.patched_face, second.patched_face)
@@ -84,24 +94,57 @@ fn board_hits_rail(blank: Panel) -> Bool {
   blank.board() is some(board) and blank.rails().any(rail => rail.collides(board))
 }
 
-// The problems are in the order of their first items.
-pub fn find_problems(layout: Design) -> List<Problem> {
-  footprints = layout.items.map(item => footprint_of(layout, item))
+spec fn is_present(problem: Problem, footprints: [Footprint], blank: Panel) -> Bool {
+  match problem {
+    :board_hits_rail => board_hits_rail(blank)
+    :fault(fault, at) => at < footprints.size and has_fault(fault, footprints[at], blank)
+    :clash(clash, first, second) =>
+      first < second < footprints.size and has_clash(clash, footprints[first], footprints[second])
+  }
+}
+
+// Whether the search has passed this problem, once it has reached the pair (at, later).
+spec fn is_passed(problem: Problem, at: Int, later: Int) -> Bool {
+  match problem {
+    :board_hits_rail => true
+    :fault(_, item) => item < at or (item == at and later > at)
+    :clash(_, first, second) => first < at or (first == at and second < later)
+  }
+}
+
+fn problems_among(footprints: [Footprint], blank: Panel) -> List<Problem> {
+  // Every item and every pair is put through every check, and nothing else is reported.
+  claim every problem: Problem {
+    result.has(problem) == is_present(problem, footprints, blank)
+  }
+
   var problems = List<Problem>()
-  if board_hits_rail(layout.panel) { problems.push(:board_hits_rail) }
-  for at, item in footprints {
-    for fault in Fault.all {
-      if has_fault(fault, item, layout.panel) { problems.push(:fault(fault, at)) }
+  if board_hits_rail(blank) { problems.push(:board_hits_rail) }
+  for at in 0..footprints.size {
+    invariant every problem: Problem {
+      problems.has(problem)
+        == (is_passed(problem, at, at) and is_present(problem, footprints, blank))
     }
 
+    faults = Fault.all.filter(fault => has_fault(fault, footprints[at], blank))
+    problems.append(faults.map(fault => Problem.fault(fault, at)))
     for later in at + 1..footprints.size {
-      for clash in Clash.all {
-        if has_clash(clash, item, footprints[later]) { problems.push(:clash(clash, at, later)) }
+      invariant every problem: Problem {
+        problems.has(problem)
+          == (is_passed(problem, at, later) and is_present(problem, footprints, blank))
       }
+
+      clashes = Clash.all.filter(clash => has_clash(clash, footprints[at], footprints[later]))
+      problems.append(clashes.map(clash => Problem.clash(clash, at, later)))
     }
   }
 
   problems
+}
+
+// The problems are in the order of their first items.
+pub fn find_problems(layout: Design) -> List<Problem> {
+  problems_among(layout.items.map(item => footprint_of(layout, item)), layout.panel)
 }
 
 pub fn Problem.side(self) -> Side {
@@ -128,4 +171,44 @@ pub fn Problem.describe(self, layout: Design) -> Text {
       "{layout.items[first].name}, {layout.items[second].name}: {clash.message}"
     }
   }
+}
+
+// An item whose center is off the panel is always flagged, however small it is.
+pub proof fn nothing_is_left_off_the_panel(layout: Design, item: Item) {
+  require layout.items.has(item)
+  require not (0 <= item.x <= layout.panel.width and 0 <= item.y <= layout.panel.height)
+
+  claim if footprint_of(layout, item) returns shape { has_fault(:stranded, shape, layout.panel) }
+}
+
+// If fingers can't get between two knobs, that's reported. This goes by the numbers that the maker
+// typed, and not by outlines.
+pub proof fn a_tight_knob_is_flagged(
+  layout: Design,
+  first: Item,
+  second: Item,
+  a: PartType,
+  b: PartType,
+) {
+  require first.kind is :part(placed) and layout.part_types.get(placed.part_type) == a
+  require second.kind is :part(other) and layout.part_types.get(other.part_type) == b
+  require a.knob > 0, b.knob > 0
+  require geometry.is_shorter(
+    2 * (first.x - second.x),
+    2 * (first.y - second.y),
+    a.knob + b.knob + 2 * max(a.finger_room, b.finger_room),
+  )
+
+  claim if footprint_of(layout, first) returns one {
+    if footprint_of(layout, second) returns two {
+      has_clash(:cramped, one, two) or has_clash(:fronts_collide, one, two)
+    }
+  }
+
+  room = max(a.finger_room, b.finger_room)
+  geometry.near_circles_overlap(
+    geometry.circle(first.x, first.y, a.patched_face()).grown(room),
+    geometry.circle(second.x, second.y, b.patched_face()),
+    a.knob + b.knob + 2 * room,
+  )
 }

@@ -3,7 +3,7 @@ import ./helpers {
   design_with, large_knob, led, out_label, positions, power_header, small_knob, socket,
 }
 import ./mm { Length, Position }
-import ./part { Body, PartType }
+import ./part { Body }
 
 fn report(layout: Design) -> List<Text> {
   find_problems(layout).map(problem => problem.describe(layout))

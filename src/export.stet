@@ -46,6 +46,25 @@ fn board_part_for(layout: Design, item: Item) -> BoardPart? {
   }
 }
 
+// A part's place on the board is its hole's place, less the board's margins.
+pub proof fn rows_match(layout: Design, item: Item) {
+  require layout.items.has(item)
+
+  claim if hole_for(layout, item) is some(hole) {
+    hole.name == item.name
+      and hole.spot.front_x == item.x
+      and hole.spot.y == item.y
+      and hole.spot.front_x + hole.spot.rear_x == layout.panel.width
+  }
+
+  claim if hole_for(layout, item) is some(hole) and board_part_for(layout, item) is some(row) {
+    row.name == hole.name
+      and row.spot.front_x + layout.panel.board_side_margin == hole.spot.front_x
+      and row.spot.rear_x + layout.panel.board_side_margin == hole.spot.rear_x
+      and row.spot.y + layout.panel.board_end_margin == hole.spot.y
+  }
+}
+
 // Holes of one size are together, so that each drill bit is fitted once.
 fn holes(layout: Design) -> List<Hole> {
   screws = layout.panel.screws().map(((x, y)) => Hole {

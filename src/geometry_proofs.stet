@@ -107,3 +107,17 @@ pub proof fn what_is_within_covers_nothing_outside(
 
   claim area.left < x < area.right and area.top < y < area.bottom
 }
+
+// Whether a step that goes this far across and down is shorter than `length`.
+pub spec fn is_shorter(across: Int, down: Int, length: Int) -> Bool {
+  across * across + down * down < length * length
+}
+
+pub proof fn near_circles_overlap(a: Outline, b: Outline, reach: Int) {
+  require a.left == a.right, a.top == a.bottom, b.left == b.right, b.top == b.bottom
+  require 0 <= reach <= a.radius + b.radius, is_shorter(a.left - b.left, a.top - b.top, reach)
+
+  claim a.overlaps(b)
+
+  squares_keep_order(reach, a.radius + b.radius)
+}
