@@ -20,3 +20,30 @@
 6. Aligning and spacing move only the parts that I chose, along one axis, and even gaps differ by no
    more than 0.1 mm.
 7. My work isn't lost: a change can be undone, and a save never replaces a file that I haven't seen.
+
+## Other rules
+- Things that only touch don't collide, in outline or in depth. Depth is measured from the panel's
+  rear face.
+- A size or position is at most 10 m, so that the geometry can't overflow. A number with a digit
+  finer than 0.1 mm is refused, and never rounded.
+- Every socket is taken to have its plug in. Two parts need the larger of their two finger rooms
+  between them. Labels and screws don't cramp fingers.
+- An item is stranded if any of its knob, nut, hole or label is off the panel, or its center if it
+  has none of those. If only its body is, it overhangs. A plug may overhang.
+- A problem isn't repeated in a milder form. Parts that collide in front aren't also cramped, a label
+  that a plug hides isn't also covered, and a stranded part doesn't also overhang or lack a board.
+- There's one board, which is centered and follows the panel's size. If its margins leave nothing,
+  there's no board. A part that's soldered to it needs its center over the board, and its body has to
+  meet the board's front or back exactly.
+- A panel has two 3.2 mm screw holes, or four from 50 mm wide, unless they're turned off. They aren't
+  parts, so they move with the panel's size. They're in the drilling list with no name.
+- Nothing is refused for causing a problem, but exporting a panel that has one asks first.
+- From the rear, the arrows and a typed x go by what's on the screen.
+- Spacing and centering round to a whole tenth. A run of moves is undone as one, and undo lasts until
+  the program ends.
+- Editing a part type changes every part that has it. A type that's in use can't be deleted.
+- A blank design that's never changed isn't saved. `--sample` refuses a folder that has a design.
+- If the design can't be saved at the end, in its own file or a rescued one, it's printed instead.
+- An export that fails partway may leave no board.csv, but never one from another design.
+- The exit code is 0 after `q`, 130 after Ctrl-C, 2 for a wrong command line, and 1 if the design
+  can't be read or saved in panel.json, or there's no terminal.
