@@ -51,6 +51,7 @@ proof fn triangle(x1: Int, y1: Int, r1: Int, x2: Int, y2: Int, r2: Int) {
 
   dot = x1 * x2 + y1 * y2
   cross = x1 * y2 - y1 * x2
+
   // Lagrange's identity, which bounds the dot product by the two lengths.
   prove dot * dot + cross * cross == (x1 * x1 + y1 * y1) * (x2 * x2 + y2 * y2)
   products_keep_order(x1 * x1 + y1 * y1, x2 * x2 + y2 * y2, r1 * r1, r2 * r2)

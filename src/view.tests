@@ -129,6 +129,7 @@ test "whatever is typed, undo leads back to the start" (
   columns: u8,
   rows: u8,
 ) {
+  set_time_limit(120s)
   var state = App.new(sample.oscillator()), session = ui.Session.new((columns / 2, rows / 4))
   for press in presses {
     session.send_keys(press.keys, uses_alt: false)
