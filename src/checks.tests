@@ -115,3 +115,58 @@ test "narrowing flags what it strands, and widening again clears it" {
   layout.set_panel(Panel {})
   expect report(layout).is_empty()
 }
+
+test "a socket that's turned sideways collides with the one beside it" {
+  // A quarter turn swings the body out to 7.75 mm left of the hole, and three swing it right.
+  (turned, turns) = each((1, 1), (0, 3))
+  var layout = design_with([(socket, 100, 500), (socket, 222, 500)])
+  expect report(layout).is_empty()
+  for _ in 0..turns { layout.turn(turned) }
+  expect report(layout) == ["J1, J2: bodies collide"]
+  layout.move_to(1, 223, 500)
+  expect report(layout).is_empty()
+}
+
+// Adds a part of a new type, with its center at (x, y).
+fn add_custom(edit layout: Design, part_type: PartType, x: Position, y: Position) {
+  layout.add_type(part_type)
+  layout.add(:part(Part { part_type: layout.part_types.size - 1 }), x, y)
+}
+
+test "square bodies collide at their corners, where round ones don't" {
+  is_round = each(false, true)
+  body = Body { width: 100, height: 100, is_round, far: 100 }
+  var layout = Design.new()
+  add_custom(edit layout, PartType { name: "Trimmer", prefix: "R", body }, 100, 500)
+  add_custom(edit layout, PartType { name: "Trimmer", prefix: "R", body }, 199, 599)
+  expect report(layout).is_empty() == is_round
+}
+
+test "a shaft can't pass through the board or a rail to reach a body behind it" {
+  body = Body { width: 100, height: 100, near: 200, far: 300 }
+  long_pot = PartType { name: "Long pot", prefix: "RV", hole: 60, body, is_on_board: false }
+  var layout = Design.new()
+  add_custom(edit layout, long_pot, 200, 500)
+  expect report(layout) == ["RV1: body runs into the board"]
+  layout.move_to(0, 200, 70)
+  expect report(layout) == ["RV1: body hits a rail"]
+}
+
+test "a part on the back of the board has to meet it too" {
+  var layout = design_with([(power_header, 200, 500)])
+  expect report(layout).is_empty()
+  layout.set_panel(Panel { board_thickness: 15 })
+  expect report(layout) == ["P1: doesn't reach the board"]
+  layout.set_panel(Panel { board_thickness: 17 })
+  expect report(layout) == ["P1: body runs into the board"]
+}
+
+test "narrowing flags a knob, a bare hole or a label as soon as its edge is off the panel" {
+  (kind, right_edge, name) =
+    each((small_knob, 260, "RV1"), (led, 215, "D1"), (out_label, 230, "T1"))
+  var layout = design_with([(kind, 200, 500)])
+  layout.set_panel(Panel { width: right_edge })
+  expect not report(layout).has("{name}: stranded off the panel")
+  layout.set_panel(Panel { width: right_edge - 1 })
+  expect report(layout) == ["{name}: stranded off the panel"]
+}
