@@ -33,8 +33,8 @@
 - A problem isn't repeated in a milder form. Parts that collide in front aren't also cramped, a label
   that a plug hides isn't also covered, and a stranded part doesn't also overhang or lack a board.
 - There's one board, which is centered and follows the panel's size. If its margins leave nothing,
-  there's no board. A part that's soldered to it needs its center over the board, and its body has to
-  meet the board's front or back exactly.
+  there's no board. A part that's soldered to it needs its center and some of its body over the
+  board, and its body has to meet the board's front or back exactly.
 - A panel has two 3.2 mm screw holes, or four from 50 mm wide, unless they're turned off. They aren't
   parts, so they move with the panel's size. They're in the drilling list with no name.
 - Nothing is refused for causing a problem, but exporting a panel that has one asks first.

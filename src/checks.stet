@@ -38,6 +38,14 @@ fn is_stranded(item: Footprint, blank: Panel) -> Bool {
   not (item.label else item.face else item.center).is_within(blank.outline())
 }
 
+// A body that's offset can be beside the board, even though the part's center is over it.
+fn is_over_board(item: Footprint, blank: Panel) -> Bool {
+  blank.board() is some(board)
+    and item.center.is_within(board.outline)
+    and item.solids.first() is some(body)
+    and body.outline.overlaps(board.outline)
+}
+
 // A stranded item isn't also reported for overhanging the edge or missing the board.
 pub fn has_fault(fault: Fault, item: Footprint, blank: Panel) -> Bool {
   match fault {
@@ -49,9 +57,8 @@ pub fn has_fault(fault: Fault, item: Footprint, blank: Panel) -> Bool {
       and item.solids.any(solid => not solid.outline.is_within(blank.outline()))
     :hits_rail => blank.rails().any(rail => item.solids.any(solid => solid.collides(rail)))
     :hits_board => blank.board() is some(board) and item.solids.any(solid => solid.collides(board))
-    :off_board => item.is_on_board
-      and not is_stranded(item, blank)
-      and not (blank.board() is some(board) and item.center.is_within(board.outline))
+    :off_board =>
+      item.is_on_board and not is_stranded(item, blank) and not is_over_board(item, blank)
     :short_of_board => item.is_on_board
       and blank.board() is some(board)
       and item.solids.all(solid => solid.far < board.near or board.far < solid.near)

@@ -170,3 +170,14 @@ test "narrowing flags a knob, a bare hole or a label as soon as its edge is off 
   layout.set_panel(Panel { width: right_edge - 1 })
   expect report(layout) == ["{name}: stranded off the panel"]
 }
+
+test "a soldered body can't lie beside the board, even if its hole is over it" {
+  // The board starts 15 mm from the left, and the body ends 7.5 mm left of its hole.
+  body = Body { width: 50, height: 50, offset_x: -100, far: 100 }
+  var layout = Design.new()
+  layout.set_panel(Panel { board_side_margin: 150 })
+  add_custom(edit layout, PartType { name: "Lever", prefix: "SW", hole: 30, body }, 226, 500)
+  expect report(layout).is_empty()
+  layout.move_to(0, 225, 500)
+  expect report(layout) == ["SW1: has no board under it"]
+}

@@ -16,6 +16,7 @@ pub data Footprint {
   // The face or the plug, whichever is larger.
   patched_face: Outline? = none,
   finger_room: Length = 0,
+  // A part's body comes first.
   solids: List<Solid> = [],
   is_on_board: Bool = false,
 }
