@@ -5,6 +5,7 @@ import ./footprint { Footprint, footprint_of }
 import ./geometry { Outline }
 import ./panel { Panel, Side }
 import ./part { PartType }
+import ./points
 
 // What can be wrong with one item, and the side on which it shows.
 pub table Fault  | side: Side | message: Str {
@@ -200,7 +201,7 @@ pub proof fn a_tight_knob_is_flagged(
   require first.kind is :part(placed) and layout.part_types.get(placed.part_type) == a
   require second.kind is :part(other) and layout.part_types.get(other.part_type) == b
   require a.knob > 0, b.knob > 0
-  require geometry.is_shorter(
+  require points.is_shorter(
     2 * (first.x - second.x),
     2 * (first.y - second.y),
     a.knob + b.knob + 2 * max(a.finger_room, b.finger_room),

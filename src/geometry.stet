@@ -5,12 +5,54 @@
 
 part geometry_proofs
 
+import ./points { Point, is_shorter }
+
 pub const twentieths_per_tenth = 2
 
 // Everything within `radius` of a rectangle. With no radius it's that rectangle, and if the
 // rectangle is a point it's a circle.
 pub data Outline { left: Int, top: Int, right: Int, bottom: Int, radius: Int }
   where left <= right, top <= bottom, radius >= 0
+
+// How far a coordinate is outside a range.
+spec fn outside(coordinate: Int, low: Int, high: Int) -> Int {
+  if coordinate < low {
+    low - coordinate
+  } else if coordinate > high {
+    coordinate - high
+  } else {
+    0
+  }
+}
+
+spec fn is_within_radius(outline: Outline, point: Point) -> Bool {
+  is_shorter(
+    outside(point.x, outline.left * point.scale, outline.right * point.scale),
+    outside(point.y, outline.top * point.scale, outline.bottom * point.scale),
+    outline.radius * point.scale,
+  )
+}
+
+spec fn is_within_rectangle(outline: Outline, point: Point) -> Bool {
+  outline.left * point.scale < point.x < outline.right * point.scale
+    and outline.top * point.scale < point.y < outline.bottom * point.scale
+}
+
+// Whether the point is inside the outline and not on its edge.
+pub spec fn covers(outline: Outline, point: Point) -> Bool {
+  opaque
+
+  point.scale > 0 and (is_within_rectangle(outline, point) or is_within_radius(outline, point))
+}
+
+pub spec fn share_a_point(a: Outline, b: Outline) -> Bool {
+  any point: Point { covers(a, point) and covers(b, point) }
+}
+
+// This is false of a bare point or line.
+pub spec fn has_area(outline: Outline) -> Bool {
+  outline.radius > 0 or (outline.left < outline.right and outline.top < outline.bottom)
+}
 
 pub fn circle(x: Int, y: Int, diameter: Size) -> Outline {
   Outline { left: 2 * x, top: 2 * y, right: 2 * x, bottom: 2 * y, radius: diameter }
@@ -42,6 +84,11 @@ pub fn between(left: Int, top: Int, right: Int, bottom: Int) -> Outline {
 
 // Whether the two share any area. Outlines that only touch don't.
 pub fn Outline.overlaps(self, other: Outline) -> Bool {
+  claim if share_a_point(self, other) { result } by { no_overlap_is_missed(self, other) }
+  claim if result and has_area(self) and has_area(other) { share_a_point(self, other) } by {
+    no_overlap_is_made_up(self, other)
+  }
+
   // A gap is negative if the rectangles overlap along that axis.
   gap_x = max(@left - other.right, other.left - @right)
   gap_y = max(@top - other.bottom, other.top - @bottom)

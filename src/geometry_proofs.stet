@@ -1,29 +1,6 @@
 // What `overlaps` and `mirrored` mean, in terms of the points that an outline covers.
 part of geometry
 
-// How far a coordinate is outside a range.
-spec fn outside(coordinate: Int, low: Int, high: Int) -> Int {
-  if coordinate < low {
-    low - coordinate
-  } else if coordinate > high {
-    coordinate - high
-  } else {
-    0
-  }
-}
-
-spec fn is_within_radius(outline: Outline, x: Int, y: Int) -> Bool {
-  across = outside(x, outline.left, outline.right)
-  down = outside(y, outline.top, outline.bottom)
-  across * across + down * down < outline.radius * outline.radius
-}
-
-// Whether the point (x, y), in twentieths, is inside the outline and not on its edge.
-spec fn covers(outline: Outline, x: Int, y: Int) -> Bool {
-  (outline.left < x < outline.right and outline.top < y < outline.bottom)
-    or is_within_radius(outline, x, y)
-}
-
 proof fn squares_keep_order(small: Int, large: Int) {
   require 0 <= small <= large
 
@@ -59,60 +36,295 @@ proof fn triangle(x1: Int, y1: Int, r1: Int, x2: Int, y2: Int, r2: Int) {
   roots_keep_order(dot, r1 * r2)
 }
 
-// The case in which the point is within `a`'s radius.
-proof fn gap_is_within_reach(a: Outline, b: Outline, x: Int, y: Int, across: Int, down: Int) {
-  require is_within_radius(a, x, y), covers(b, x, y)
-  require across == max(max(a.left - b.right, b.left - a.right), 0)
-  require down == max(max(a.top - b.bottom, b.top - a.bottom), 0)
+proof fn scaling_keeps_order(across: Int, down: Int, length: Int, scale: Int) {
+  require scale > 0
 
-  claim across * across + down * down < (a.radius + b.radius) * (a.radius + b.radius)
+  claim is_shorter(across * scale, down * scale, length * scale) == is_shorter(across, down, length)
 
-  (x1, y1) = (outside(x, a.left, a.right), outside(y, a.top, a.bottom))
-  (x2, y2) = (outside(x, b.left, b.right), outside(y, b.top, b.bottom))
-  triangle(x1, y1, a.radius, x2, y2, b.radius)
-  squares_keep_order(across, x1 + x2)
-  squares_keep_order(down, y1 + y2)
+  spare = length * length - across * across - down * down
+  prove (length * scale) * (length * scale)
+      - (across * scale) * (across * scale)
+      - (down * scale) * (down * scale)
+    == spare * (scale * scale)
+  prove scale * scale > 0
 }
 
-// No overlap is missed.
-pub proof fn a_shared_point_is_an_overlap(a: Outline, b: Outline, x: Int, y: Int) {
-  require covers(a, x, y), covers(b, x, y)
+proof fn smaller_steps_are_shorter(x1: Int, y1: Int, x2: Int, y2: Int, length: Int) {
+  require 0 <= x1 <= x2, 0 <= y1 <= y2, is_shorter(x2, y2, length)
 
-  claim a.overlaps(b)
+  claim is_shorter(x1, y1, length)
 
-  across = max(max(a.left - b.right, b.left - a.right), 0)
-  down = max(max(a.top - b.bottom, b.top - a.bottom), 0)
-  if is_within_radius(a, x, y) { gap_is_within_reach(a, b, x, y, across, down) }
-  if is_within_radius(b, x, y) { gap_is_within_reach(b, a, x, y, across, down) }
+  squares_keep_order(x1, x2)
+  squares_keep_order(y1, y2)
+}
+
+// The distance between two ranges, which is 0 if they meet.
+spec fn gap(low: Int, high: Int, other_low: Int, other_high: Int) -> Int {
+  max(max(low - other_high, other_low - high), 0)
+}
+
+spec fn gap_across(a: Outline, b: Outline) -> Int { gap(a.left, a.right, b.left, b.right) }
+spec fn gap_down(a: Outline, b: Outline) -> Int { gap(a.top, a.bottom, b.top, b.bottom) }
+
+spec fn are_in_reach(a: Outline, b: Outline) -> Bool {
+  is_shorter(gap_across(a, b), gap_down(a, b), a.radius + b.radius)
+}
+
+spec fn rectangles_cross(a: Outline, b: Outline) -> Bool {
+  a.left < b.right and b.left < a.right and a.top < b.bottom and b.top < a.bottom
+}
+
+// No coordinate is nearer to two ranges than they are to each other.
+proof fn gap_is_least(low: Int, high: Int, other_low: Int, other_high: Int, at: Int, scale: Int) {
+  require low <= high, other_low <= other_high, scale > 0
+
+  claim 0
+    <= gap(low, high, other_low, other_high) * scale
+    <= outside(at, low * scale, high * scale) + outside(at, other_low * scale, other_high * scale)
+
+  mul_monotonic(low, high, scale)
+  mul_monotonic(other_low, other_high, scale)
+}
+
+// The case in which a shared point is within `a`'s radius.
+proof fn gap_is_within_reach(a: Outline, b: Outline, point: Point) {
+  require point.scale > 0, is_within_radius(a, point)
+  require is_within_radius(b, point) or is_within_rectangle(b, point)
+
+  claim are_in_reach(a, b)
+
+  scale = point.scale
+  x1 = outside(point.x, a.left * scale, a.right * scale)
+  y1 = outside(point.y, a.top * scale, a.bottom * scale)
+  x2 = outside(point.x, b.left * scale, b.right * scale)
+  y2 = outside(point.y, b.top * scale, b.bottom * scale)
+  reach = a.radius + b.radius
+  triangle(x1, y1, a.radius * scale, x2, y2, b.radius * scale)
+  gap_is_least(a.left, a.right, b.left, b.right, point.x, scale)
+  gap_is_least(a.top, a.bottom, b.top, b.bottom, point.y, scale)
+  smaller_steps_are_shorter(
+    gap_across(a, b) * scale,
+    gap_down(a, b) * scale,
+    x1 + x2,
+    y1 + y2,
+    reach * scale,
+  )
+  scaling_keeps_order(gap_across(a, b), gap_down(a, b), reach, scale)
+}
+
+proof fn no_overlap_is_missed(a: Outline, b: Outline) {
+  claim if share_a_point(a, b) { rectangles_cross(a, b) or are_in_reach(a, b) }
+
+  prove every point: Point {
+    if covers(a, point) and covers(b, point) { rectangles_cross(a, b) or are_in_reach(a, b) }
+  } by {
+    if is_within_radius(a, point) {
+      gap_is_within_reach(a, b, point)
+    } else if is_within_radius(b, point) {
+      gap_is_within_reach(b, a, point)
+    } else {
+      prove rectangles_cross(a, b)
+    }
+  }
+}
+
+// The place in the range from `low` to `high` that's nearest to another range.
+spec fn nearest(low: Int, high: Int, other_low: Int) -> Int { min(max(low, other_low), high) }
+
+// A coordinate that divides the gap between two ranges as `share` is to `other_share`. Its scale is
+// their sum.
+spec fn dividing(
+  low: Int,
+  high: Int,
+  share: Int,
+  other_low: Int,
+  other_high: Int,
+  other_share: Int,
+) -> Int {
+  nearest(low, high, other_low) * other_share + nearest(other_low, other_high, low) * share
+}
+
+proof fn dividing_is_near(
+  low: Int,
+  high: Int,
+  share: Int,
+  other_low: Int,
+  other_high: Int,
+  other_share: Int,
+) {
+  require low <= high, other_low <= other_high, share > 0, other_share > 0
+
+  claim 0
+    <= outside(
+      dividing(low, high, share, other_low, other_high, other_share),
+      low * (share + other_share),
+      high * (share + other_share),
+    )
+    <= gap(low, high, other_low, other_high) * share
+
+  near = nearest(low, high, other_low)
+  far = nearest(other_low, other_high, low)
+  distance = gap(low, high, other_low, other_high)
+  mul_monotonic(low, near, share + other_share)
+  mul_monotonic(near, high, share + other_share)
+  mul_monotonic(far - near, distance, share)
+  mul_monotonic(near - far, distance, share)
+}
+
+// The point that divides the gap between two round outlines as their radii do.
+spec fn point_between(a: Outline, b: Outline) -> Point {
+  Point {
+    x: dividing(a.left, a.right, a.radius, b.left, b.right, b.radius),
+    y: dividing(a.top, a.bottom, a.radius, b.top, b.bottom, b.radius),
+    scale: a.radius + b.radius,
+  }
+}
+
+proof fn point_between_is_covered(a: Outline, b: Outline) {
+  require a.radius > 0, b.radius > 0, are_in_reach(a, b)
+
+  claim covers(a, point_between(a, b))
+
+  point = point_between(a, b)
+  dividing_is_near(a.left, a.right, a.radius, b.left, b.right, b.radius)
+  dividing_is_near(a.top, a.bottom, a.radius, b.top, b.bottom, b.radius)
+  scaling_keeps_order(gap_across(a, b), gap_down(a, b), point.scale, a.radius)
+  smaller_steps_are_shorter(
+    outside(point.x, a.left * point.scale, a.right * point.scale),
+    outside(point.y, a.top * point.scale, a.bottom * point.scale),
+    gap_across(a, b) * a.radius,
+    gap_down(a, b) * a.radius,
+    a.radius * point.scale,
+  )
+}
+
+// A coordinate that's one step of the scale inside a range, from its place nearest to another.
+spec fn just_inside(low: Int, high: Int, other_low: Int, scale: Int) -> Int {
+  near = nearest(low, high, other_low)
+  if near == high { near * scale - 1 } else { near * scale + 1 }
+}
+
+proof fn just_inside_is_near(low: Int, high: Int, other_low: Int, other_high: Int, scale: Int) {
+  require low < high, other_low <= other_high, scale >= 2
+
+  claim low * scale < just_inside(low, high, other_low, scale) < high * scale
+  claim 0
+    <= outside(just_inside(low, high, other_low, scale), other_low * scale, other_high * scale)
+    <= gap(low, high, other_low, other_high) * scale + 1
+
+  near = nearest(low, high, other_low)
+  distance = gap(low, high, other_low, other_high)
+  mul_monotonic(low + 1, high, scale)
+  mul_monotonic(low, near, scale)
+  if near < high { mul_monotonic(near + 1, high, scale) }
+  mul_monotonic(other_low - near, distance, scale)
+  mul_monotonic(near - other_high, distance, scale)
+}
+
+// Whole numbers differ by 1 or more, which leaves room for a small enough step each way.
+proof fn a_fine_step_fits(across: Int, down: Int, length: Int, scale: Int) {
+  require across >= 0, down >= 0, is_shorter(across, down, length), scale == 2 * (across + down) + 2
+
+  claim is_shorter(across * scale + 1, down * scale + 1, length * scale)
+
+  mul_monotonic(across * across + down * down + 1, length * length, scale * scale)
+  prove scale * scale == 2 * (across + down) * scale + 2 * scale
+}
+
+// The case of a rectangle and a round outline.
+proof fn round_edge_cuts_in(square: Outline, round: Outline) {
+  require square.radius == 0, has_area(square), round.radius > 0, are_in_reach(square, round)
+
+  claim share_a_point(square, round)
+
+  (across, down) = (gap_across(square, round), gap_down(square, round))
+  scale = 2 * (across + down) + 2
+  point = Point {
+    x: just_inside(square.left, square.right, round.left, scale),
+    y: just_inside(square.top, square.bottom, round.top, scale),
+    scale,
+  }
+
+  just_inside_is_near(square.left, square.right, round.left, round.right, scale)
+  just_inside_is_near(square.top, square.bottom, round.top, round.bottom, scale)
+  a_fine_step_fits(across, down, round.radius, scale)
+  smaller_steps_are_shorter(
+    outside(point.x, round.left * scale, round.right * scale),
+    outside(point.y, round.top * scale, round.bottom * scale),
+    across * scale + 1,
+    down * scale + 1,
+    round.radius * scale,
+  )
+  prove covers(square, point) and covers(round, point)
+}
+
+// For each kind of pair, this names a point that's in both.
+proof fn no_overlap_is_made_up(a: Outline, b: Outline) {
+  claim if has_area(a) and has_area(b) and (rectangles_cross(a, b) or are_in_reach(a, b)) {
+    share_a_point(a, b)
+  }
+
+  if not (has_area(a) and has_area(b) and (rectangles_cross(a, b) or are_in_reach(a, b))) { return }
+
+  if a.radius == 0 and b.radius == 0 {
+    middle = Point {
+      x: max(a.left, b.left) + min(a.right, b.right),
+      y: max(a.top, b.top) + min(a.bottom, b.bottom),
+      scale: 2,
+    }
+
+    prove covers(a, middle) and covers(b, middle)
+  } else if a.radius == 0 {
+    round_edge_cuts_in(a, b)
+  } else if b.radius == 0 {
+    round_edge_cuts_in(b, a)
+  } else {
+    point_between_is_covered(a, b)
+    point_between_is_covered(b, a)
+    prove point_between(a, b) == point_between(b, a)
+  }
 }
 
 pub proof fn order_makes_no_difference(a: Outline, b: Outline) {
   claim a.overlaps(b) == b.overlaps(a)
 }
 
-pub proof fn mirroring_is_exact(outline: Outline, width: Int, x: Int, y: Int) {
-  claim covers(outline.mirrored(width), 2 * width - x, y) == covers(outline, x, y)
+pub proof fn mirroring_is_exact(outline: Outline, width: Int, point: Point) {
+  claim covers(outline.mirrored(width), Point { ..point, x: 2 * width * point.scale - point.x })
+    == covers(outline, point)
   claim outline.mirrored(width).mirrored(width) == outline
+
+  if point.scale > 0 { mul_monotonic(outline.left, outline.right, point.scale) }
 }
 
 pub proof fn both_sides_show_the_same_overlaps(a: Outline, b: Outline, width: Int) {
   claim a.mirrored(width).overlaps(b.mirrored(width)) == a.overlaps(b)
 }
 
-pub proof fn what_is_within_covers_nothing_outside(
-  outline: Outline,
-  area: Outline,
-  x: Int,
-  y: Int,
-) {
-  require outline.is_within(area), covers(outline, x, y)
+proof fn a_short_step_has_short_sides(across: Int, down: Int, length: Int) {
+  require length >= 0, is_shorter(across, down, length)
 
-  claim area.left < x < area.right and area.top < y < area.bottom
+  claim across < length and down < length
 }
 
-// Whether a step that goes this far across and down is shorter than `length`.
-pub spec fn is_shorter(across: Int, down: Int, length: Int) -> Bool {
-  across * across + down * down < length * length
+pub proof fn what_is_within_covers_nothing_outside(outline: Outline, area: Outline, point: Point) {
+  require outline.is_within(area), covers(outline, point)
+
+  claim is_within_rectangle(area, point)
+
+  scale = point.scale
+  mul_monotonic(area.left, outline.left - outline.radius, scale)
+  mul_monotonic(area.top, outline.top - outline.radius, scale)
+  mul_monotonic(outline.right + outline.radius, area.right, scale)
+  mul_monotonic(outline.bottom + outline.radius, area.bottom, scale)
+  mul_nonnegative(outline.radius, scale)
+  if is_within_radius(outline, point) {
+    a_short_step_has_short_sides(
+      outside(point.x, outline.left * scale, outline.right * scale),
+      outside(point.y, outline.top * scale, outline.bottom * scale),
+      outline.radius * scale,
+    )
+  }
 }
 
 pub proof fn near_circles_overlap(a: Outline, b: Outline, reach: Int) {
