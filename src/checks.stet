@@ -6,6 +6,7 @@ import ./geometry { Outline }
 import ./panel { Panel, Side }
 import ./part { PartType }
 import ./points
+import ./rules
 
 // What can be wrong with one item, and the side on which it shows.
 pub table Fault  | side: Side | message: Str {
@@ -83,6 +84,18 @@ pub fn has_clash(clash: Clash, first: Footprint, second: Footprint) -> Bool {
     result == any a in first.solids {
       any b in second.solids {
         a.outline.overlaps(b.outline) and max(a.near, b.near) < min(a.far, b.far)
+      }
+    }
+  }
+
+  claim every layout: Design {
+    every one: Item {
+      every two: Item {
+        if clash is :bodies_collide
+            and first.matches_behind(layout, one)
+            and second.matches_behind(layout, two) {
+          result == rules.bodies_collide(layout, one, two)
+        }
       }
     }
   }

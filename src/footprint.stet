@@ -2,8 +2,10 @@
 // work from this, so they can't disagree.
 import unicode
 import ./design { Design, Item, Label }
-import ./geometry { Outline, Solid }
+import ./geometry { Outline, Solid, covers, has_area }
 import ./mm { Length }
+import ./points { Place, Point }
+import ./rules
 
 // An outline is none if the item has no such thing.
 pub data Footprint {
@@ -31,7 +33,18 @@ fn circle_around(item: Item, diameter: Length) -> Outline? {
   if diameter == 0 { none } else { geometry.circle(item.x, item.y, diameter) }
 }
 
+// Whether the solids take up just the places that the item does behind the panel.
+pub spec fn Footprint.matches_behind(self, layout: Design, item: Item) -> Bool {
+  opaque
+
+  (every solid in @solids { has_area(solid.outline) }) and every place: Place {
+    rules.fills(layout, item, place) == any solid in @solids { solid.fills(place) }
+  }
+}
+
 pub fn footprint_of(layout: Design, item: Item) -> Footprint {
+  claim result.matches_behind(layout, item)
+
   center = geometry.circle(item.x, item.y, 0)
   match item.kind {
     :label(label) => Footprint {

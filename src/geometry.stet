@@ -5,7 +5,7 @@
 
 part geometry_proofs
 
-import ./points { Point, is_shorter }
+import ./points { Place, Point, is_shorter }
 
 pub const twentieths_per_tenth = 2
 
@@ -55,11 +55,19 @@ pub spec fn has_area(outline: Outline) -> Bool {
 }
 
 pub fn circle(x: Int, y: Int, diameter: Size) -> Outline {
+  claim every point: Point {
+    covers(result, point) == point.from(x, y).is_in_disc(diameter)
+  }
+
   Outline { left: 2 * x, top: 2 * y, right: 2 * x, bottom: 2 * y, radius: diameter }
 }
 
 // A rectangle that's centered on (x, y).
 pub fn rectangle(x: Int, y: Int, width: Size, height: Size) -> Outline {
+  claim every point: Point {
+    covers(result, point) == point.from(x, y).is_in_box(width, height)
+  }
+
   Outline {
     left: 2 * x - width,
     top: 2 * y - height,
@@ -71,6 +79,10 @@ pub fn rectangle(x: Int, y: Int, width: Size, height: Size) -> Outline {
 
 // Like `rectangle`, but its short sides are half circles. If the sides are equal, it's a circle.
 pub fn rounded(x: Int, y: Int, width: Size, height: Size) -> Outline {
+  claim every point: Point {
+    covers(result, point) == point.from(x, y).is_in_slot(width, height)
+  }
+
   diameter = min(width, height)
   Outline { ..rectangle(x, y, width - diameter, height - diameter), radius: diameter }
 }
@@ -133,9 +145,22 @@ pub fn Outline.mirrored(self, width: Int) -> Outline {
 // An outline that fills the depths from `near` to `far`, in tenths behind the panel.
 pub data Solid { outline: Outline, near: Int, far: Int } where near < far
 
+pub spec fn Solid.fills(self, place: Place) -> Bool {
+  @near <= place.depth < @far and covers(@outline, place.point)
+}
+
+pub spec fn share_a_place(a: Solid, b: Solid) -> Bool {
+  any place: Place { a.fills(place) and b.fills(place) }
+}
+
 pub fn Solid.collides(self, other: Solid) -> Bool {
   claim result
     == (max(@near, other.near) < min(@far, other.far) and @outline.overlaps(other.outline))
+  claim if has_area(@outline) and has_area(other.outline) {
+    result == share_a_place(self, other)
+  } by {
+    sharing_a_place(self, other)
+  }
 
   @near < other.far and other.near < @far and @outline.overlaps(other.outline)
 }

@@ -285,6 +285,20 @@ proof fn no_overlap_is_made_up(a: Outline, b: Outline) {
   }
 }
 
+proof fn sharing_a_place(a: Solid, b: Solid) {
+  claim share_a_place(a, b)
+    == (max(a.near, b.near) < min(a.far, b.far) and share_a_point(a.outline, b.outline))
+
+  depth = max(a.near, b.near)
+  prove every point: Point {
+    if depth < min(a.far, b.far) and covers(a.outline, point) and covers(b.outline, point) {
+      share_a_place(a, b)
+    }
+  } by {
+    prove a.fills(Place { point, depth }) and b.fills(Place { point, depth })
+  }
+}
+
 pub proof fn order_makes_no_difference(a: Outline, b: Outline) {
   claim a.overlaps(b) == b.overlaps(a)
 }

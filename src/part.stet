@@ -1,6 +1,7 @@
 // A kind of part, as the maker defines it: what it needs in front of the panel and behind it.
-import ./geometry { Solid }
+import ./geometry { Solid, covers, has_area }
 import ./mm { Extent, Length, Position }
+import ./points { Point }
 
 pub type Name = Text where not it.is_blank(), "can't be blank"
 
@@ -17,6 +18,14 @@ pub data Body {
   near: Length = 0,
   far: Length,
 } where near < far, "a body has to end deeper than it starts"
+
+// Whether the body is behind a point that's measured from the part's center. It turns around that.
+pub spec fn Body.covers(self, point: Point, turns: Int) -> Bool {
+  opaque
+
+  upright = point.before_turns(turns).from(@offset_x, @offset_y)
+  if @is_round { upright.is_in_slot(@width, @height) } else { upright.is_in_box(@width, @height) }
+}
 
 // The hole, the knob and the plug are diameters, and are 0 if the part has none.
 pub data PartType {
@@ -42,6 +51,21 @@ pub fn PartType.patched_face(self) -> Length { max(@face(), @plug) }
 // What a part that's centered on (x, y) fills behind the panel: its body, and then its shaft if the
 // body stands away from the hole.
 pub fn PartType.solids(self, x: Position, y: Position, turns: Turns) -> List<Solid> {
+  claim result.size == if @hole > 0 and @body.near > 0 { 2 } else { 1 }
+  claim every solid in result { has_area(solid.outline) }
+  claim result[0].near == @body.near and result[0].far == @body.far
+  claim every point: Point {
+    covers(result[0].outline, point) == @body.covers(point.from(x, y), turns)
+  } by {
+    cases turns
+  }
+
+  claim if result.get(1) is some(shaft) {
+    shaft.near == 0 and shaft.far == @body.near and every point: Point {
+      covers(shaft.outline, point) == point.from(x, y).is_in_disc(@hole)
+    }
+  }
+
   body = @body
   (offset_x, offset_y, width, height) = match turns {
     0 => (body.offset_x, body.offset_y, body.width, body.height)

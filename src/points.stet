@@ -10,3 +10,40 @@ pub spec data Point { x: Int, y: Int, scale: Int }
 pub spec fn is_shorter(across: Int, down: Int, length: Int) -> Bool {
   across * across + down * down < length * length
 }
+
+// The same point, measured from a center that's at (x, y) tenths.
+pub spec fn Point.from(self, x: Int, y: Int) -> Point {
+  Point { x: @x - 2 * x * @scale, y: @y - 2 * y * @scale, scale: @scale }
+}
+
+// Where the point was before this many quarter turns clockwise. Since y runs down, a turn takes
+// what was on the right to the bottom.
+pub spec fn Point.before_turns(self, turns: Int) -> Point {
+  if turns <= 0 {
+    self
+  } else {
+    Point { x: @y, y: -@x, scale: @scale }.before_turns(turns - 1)
+  }
+}
+
+// The shapes below are centered on the origin, and leave out their edges. Their sizes are in
+// tenths, so half of one is that many twentieths.
+
+pub spec fn Point.is_in_disc(self, diameter: Int) -> Bool {
+  @scale > 0 and is_shorter(@x, @y, diameter * @scale)
+}
+
+pub spec fn Point.is_in_box(self, width: Int, height: Int) -> Bool {
+  @scale > 0 and @x.abs() < width * @scale and @y.abs() < height * @scale
+}
+
+// A box whose short sides are half circles, which is a disc that's slid along the longer side.
+pub spec fn Point.is_in_slot(self, width: Int, height: Int) -> Bool {
+  diameter = min(width, height)
+  past_x = max(@x.abs() - (width - diameter) * @scale, 0)
+  past_y = max(@y.abs() - (height - diameter) * @scale, 0)
+  Point { x: past_x, y: past_y, scale: @scale }.is_in_disc(diameter)
+}
+
+// The tenth of a millimeter that starts at `depth`, behind a point of the panel.
+pub spec data Place { point: Point, depth: Int }
