@@ -7,7 +7,8 @@
   some way behind the panel, a shaft as wide as the hole fills that gap. The shaft has its own
   outline and depth range, so it can hit a shallow body that the deep body clears.
 - **How wide is a label?** There's no font, so each character is taken to be 0.8 of the label's
-  height. A plug hides the circle of its own diameter, and its cable hides nothing.
+  height, and a label is at least one character wide. A plug hides the circle of its own diameter,
+  and its cable hides nothing.
 
 ## Rules that must always hold
 1. Two parts collide behind the panel when both their outlines and their depth ranges overlap, and

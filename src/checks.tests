@@ -1,4 +1,4 @@
-import ./design { Kind, Part }
+import ./design { Kind, Label, Part }
 import ./helpers {
   design_with, large_knob, led, out_label, positions, power_header, small_knob, socket,
 }
@@ -180,4 +180,10 @@ test "a soldered body can't lie beside the board, even if its hole is over it" {
   expect report(layout).is_empty()
   layout.move_to(0, 225, 500)
   expect report(layout) == ["SW1: has no board under it"]
+}
+
+test "a label that's only an accent is as wide as a letter" {
+  mark: Kind = :label(Label { text: each("I", "\u{301}") })
+  expect report_for([(mark, 200, 500), (mark, 219, 500)]) == ["T1, T2: labels overlap"]
+  expect report_for([(mark, 200, 500), (mark, 220, 500)]).is_empty()
 }

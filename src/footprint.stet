@@ -24,9 +24,9 @@ pub data Footprint {
 }
 
 // With no font to measure, this takes a character to be 0.8 of the label's height, which suits
-// capitals.
+// capitals. A lone accent has no width in a terminal, but it's still printed.
 fn label_width(label: Label) -> Size {
-  (unicode.display_width(label.text) * label.height * 8).ceil_div(10)
+  (max(unicode.display_width(label.text), 1) * label.height * 8).ceil_div(10)
 }
 
 fn circle_around(item: Item, diameter: Length) -> Outline? {
