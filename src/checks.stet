@@ -69,6 +69,16 @@ pub fn has_fault(fault: Fault, item: Footprint, blank: Panel) -> Bool {
 
 // Fingers need their room whether or not the neighbor has a plug in it.
 fn is_cramped(first: Footprint, second: Footprint) -> Bool {
+  claim every layout: Design {
+    every one: Item {
+      every two: Item {
+        if first.matches(layout, one) and second.matches(layout, two) {
+          result == rules.is_tight(layout, one, two)
+        }
+      }
+    }
+  }
+
   room = max(first.finger_room, second.finger_room)
   overlap(first.patched_face.map(face => face.grown(room)), second.patched_face)
 }
@@ -91,13 +101,13 @@ pub fn has_clash(clash: Clash, first: Footprint, second: Footprint) -> Bool {
   claim every layout: Design {
     every one: Item {
       every two: Item {
-        if clash is :bodies_collide
-            and first.matches_behind(layout, one)
-            and second.matches_behind(layout, two) {
-          result == rules.bodies_collide(layout, one, two)
+        if first.matches(layout, one) and second.matches(layout, two) {
+          result == rules.has_clash(clash, layout, one, two)
         }
       }
     }
+  } by {
+    cases clash
   }
 
   match clash {

@@ -5,7 +5,7 @@ import ./design { Design, Item, Label }
 import ./geometry { Outline, Solid, covers, has_area }
 import ./mm { Length }
 import ./points { Place, Point }
-import ./rules
+import ./rules { Layer }
 
 // An outline is none if the item has no such thing.
 pub data Footprint {
@@ -42,8 +42,51 @@ pub spec fn Footprint.matches_behind(self, layout: Design, item: Item) -> Bool {
   }
 }
 
+pub spec fn Footprint.outline_of(self, layer: Layer) -> Outline? {
+  match layer {
+    :face => @face
+    :plug => @plug
+    :patched_face => @patched_face
+    :label => @label
+  }
+}
+
+// Whether the layer's outline covers just the points that the item's does.
+pub spec fn Footprint.matches_layer(self, layout: Design, item: Item, layer: Layer) -> Bool {
+  opaque
+
+  if @outline_of(layer) is some(outline) {
+    has_area(outline) and every point: Point {
+      covers(outline, point) == rules.covers(layout, item, layer, point)
+    }
+  } else {
+    every point: Point { not rules.covers(layout, item, layer, point) }
+  }
+}
+
+spec fn is_circle_around(outline: Outline, item: Item, diameter: Int) -> Bool {
+  outline.left == outline.right == 2 * item.x
+    and outline.top == outline.bottom == 2 * item.y
+    and outline.radius == diameter
+}
+
+pub spec fn Footprint.matches(self, layout: Design, item: Item) -> Bool {
+  patched = rules.patched_diameter(layout, item)
+  @matches_behind(layout, item)
+    and @matches_layer(layout, item, :face)
+    and @matches_layer(layout, item, :plug)
+    and @matches_layer(layout, item, :patched_face)
+    and @matches_layer(layout, item, :label)
+    and @finger_room == rules.finger_room(layout, item)
+    and if @patched_face is some(face) {
+      patched > 0 and is_circle_around(face, item, patched)
+    } else {
+      patched == 0
+    }
+}
+
 pub fn footprint_of(layout: Design, item: Item) -> Footprint {
-  claim result.matches_behind(layout, item)
+  claim result.matches(layout, item)
 
   center = geometry.circle(item.x, item.y, 0)
   match item.kind {

@@ -54,6 +54,10 @@ pub spec fn has_area(outline: Outline) -> Bool {
   outline.radius > 0 or (outline.left < outline.right and outline.top < outline.bottom)
 }
 
+pub spec fn is_circle(outline: Outline) -> Bool {
+  outline.left == outline.right and outline.top == outline.bottom
+}
+
 pub fn circle(x: Int, y: Int, diameter: Size) -> Outline {
   claim every point: Point {
     covers(result, point) == point.from(x, y).is_in_disc(diameter)
@@ -99,6 +103,10 @@ pub fn Outline.overlaps(self, other: Outline) -> Bool {
   claim if share_a_point(self, other) { result } by { no_overlap_is_missed(self, other) }
   claim if result and has_area(self) and has_area(other) { share_a_point(self, other) } by {
     no_overlap_is_made_up(self, other)
+  }
+
+  claim if is_circle(self) and is_circle(other) {
+    result == is_shorter(@left - other.left, @top - other.top, @radius + other.radius)
   }
 
   // A gap is negative if the rectangles overlap along that axis.

@@ -1,8 +1,10 @@
 // What each problem means, in the sizes and positions that the maker typed. `find_problems` is
 // proved against this, so keep it apart from the footprints and outlines that the checks use.
+import unicode
+import ./checks { Clash }
 import ./design { Design, Item }
 import ./part { PartType }
-import ./points { Place, Point }
+import ./points { Place, Point, is_shorter }
 
 // This is none for a label.
 pub spec fn type_of(layout: Design, item: Item) -> PartType? {
@@ -27,6 +29,77 @@ pub spec fn fills(layout: Design, item: Item, place: Place) -> Bool {
   }
 }
 
-pub spec fn bodies_collide(layout: Design, first: Item, second: Item) -> Bool {
-  any place: Place { fills(layout, first, place) and fills(layout, second, place) }
+// The diameter of a part's knob, nut or hole. This and the next three are 0 if there's none.
+pub spec fn face_diameter(layout: Design, item: Item) -> Int {
+  part_type = type_of(layout, item) else return 0
+  max(part_type.hole, part_type.knob)
+}
+
+pub spec fn plug_diameter(layout: Design, item: Item) -> Int { type_of(layout, item)?.plug else 0 }
+
+// Every socket is taken to have its plug in.
+pub spec fn patched_diameter(layout: Design, item: Item) -> Int {
+  max(face_diameter(layout, item), plug_diameter(layout, item))
+}
+
+pub spec fn finger_room(layout: Design, item: Item) -> Int {
+  type_of(layout, item)?.finger_room else 0
+}
+
+// What an item can have in front of the panel.
+pub type Layer = face | plug | patched_face | label
+
+pub spec fn covers(layout: Design, item: Item, layer: Layer, point: Point) -> Bool {
+  opaque
+
+  from_center = point.from(item.x, item.y)
+  match layer {
+    :face => from_center.is_in_disc(face_diameter(layout, item))
+    :plug => from_center.is_in_disc(plug_diameter(layout, item))
+    :patched_face => from_center.is_in_disc(patched_diameter(layout, item))
+    :label => {
+      :label(label) = item.kind else return false
+      characters = max(unicode.display_width(label.text), 1)
+      from_center.is_in_box((characters * label.height * 8 + 9) / 10, label.height)
+    }
+  }
+}
+
+// Whether this layer of the first item and that layer of the second have a point in common.
+pub spec fn meet(layout: Design, first: Item, this: Layer, second: Item, that: Layer) -> Bool {
+  any point: Point {
+    covers(layout, first, this, point) and covers(layout, second, that, point)
+  }
+}
+
+pub spec fn is_over_label(layout: Design, layer: Layer, first: Item, second: Item) -> Bool {
+  meet(layout, first, layer, second, :label) or meet(layout, first, :label, second, layer)
+}
+
+// Whether the gap between two parts' knobs, nuts or plugs is less than either wants for fingers.
+pub spec fn is_tight(layout: Design, first: Item, second: Item) -> Bool {
+  opaque
+
+  (one, two) = (patched_diameter(layout, first), patched_diameter(layout, second))
+  room = max(finger_room(layout, first), finger_room(layout, second))
+  one > 0
+    and two > 0
+    and is_shorter(2 * (first.x - second.x), 2 * (first.y - second.y), one + two + 2 * room)
+}
+
+pub spec fn has_clash(clash: Clash, layout: Design, first: Item, second: Item) -> Bool {
+  opaque
+
+  fronts_collide = meet(layout, first, :patched_face, second, :patched_face)
+  is_hidden = is_over_label(layout, :plug, first, second)
+  match clash {
+    :bodies_collide => any place: Place {
+      fills(layout, first, place) and fills(layout, second, place)
+    }
+    :fronts_collide => fronts_collide
+    :cramped => is_tight(layout, first, second) and not fronts_collide
+    :label_hidden => is_hidden
+    :label_covered => is_over_label(layout, :face, first, second) and not is_hidden
+    :labels_overlap => meet(layout, first, :label, second, :label)
+  }
 }
