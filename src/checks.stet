@@ -37,6 +37,14 @@ fn overlap(first: Outline?, second: Outline?) -> Bool {
 }
 
 fn is_stranded(item: Footprint, blank: Panel) -> Bool {
+  claim every layout: Design {
+    every placed: Item {
+      if layout.panel == blank and item.matches(layout, placed) {
+        result == rules.is_stranded(layout, placed)
+      }
+    }
+  }
+
   not (item.label else item.face else item.center).is_within(blank.outline())
 }
 
@@ -50,6 +58,17 @@ fn is_over_board(item: Footprint, blank: Panel) -> Bool {
 
 // A stranded item isn't also reported for overhanging the edge or missing the board.
 pub fn has_fault(fault: Fault, item: Footprint, blank: Panel) -> Bool {
+  claim every layout: Design {
+    every placed: Item {
+      if layout.panel == blank and item.matches(layout, placed) {
+        result == rules.has_fault(fault, layout, placed)
+      }
+    }
+  } by {
+    cases fault
+    rules.parts_are_within_rail_reach(layout, placed)
+  }
+
   match fault {
     :stranded => is_stranded(item, blank)
     :under_screw => blank.screws().any(((x, y)) => {
@@ -122,6 +141,8 @@ pub fn has_clash(clash: Clash, first: Footprint, second: Footprint) -> Bool {
 }
 
 fn board_hits_rail(blank: Panel) -> Bool {
+  claim result == rules.board_hits_rail(blank) by { rules.board_is_within_rail_reach(blank) }
+
   blank.board() is some(board) and blank.rails().any(rail => rail.collides(board))
 }
 

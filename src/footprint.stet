@@ -42,6 +42,22 @@ pub spec fn Footprint.matches_behind(self, layout: Design, item: Item) -> Bool {
   }
 }
 
+// Whether the first solid is the body, and any other is a shaft in front of it.
+pub spec fn Footprint.matches_body(self, layout: Design, item: Item) -> Bool {
+  opaque
+
+  part_type = rules.type_of(layout, item) else return @solids.is_empty()
+  body = @solids.first() else return false
+  @solids.size == (if part_type.hole > 0 and body.near > 0 { 2 } else { 1 })
+    and body.near == part_type.body.near
+    and body.far == part_type.body.far
+    and has_area(body.outline)
+    and (every point: Point {
+      covers(body.outline, point) == rules.body_covers(layout, item, point)
+    })
+    and every shaft in @solids[1..] { shaft.near == 0 and shaft.far == body.near }
+}
+
 pub spec fn Footprint.outline_of(self, layer: Layer) -> Outline? {
   match layer {
     :face => @face
@@ -72,7 +88,12 @@ spec fn is_circle_around(outline: Outline, item: Item, diameter: Int) -> Bool {
 
 pub spec fn Footprint.matches(self, layout: Design, item: Item) -> Bool {
   patched = rules.patched_diameter(layout, item)
-  @matches_behind(layout, item)
+  is_circle_around(@center, item, 0)
+    and (@label is none) == (item.kind is :part(_))
+    and (@face is none) == (rules.face_diameter(layout, item) == 0)
+    and @is_on_board == rules.is_soldered(layout, item)
+    and @matches_behind(layout, item)
+    and @matches_body(layout, item)
     and @matches_layer(layout, item, :face)
     and @matches_layer(layout, item, :plug)
     and @matches_layer(layout, item, :patched_face)

@@ -94,6 +94,9 @@ pub fn rounded(x: Int, y: Int, width: Size, height: Size) -> Outline {
 // The rectangle that has these edges.
 pub fn between(left: Int, top: Int, right: Int, bottom: Int) -> Outline {
   require left <= right, top <= bottom
+  claim every point: Point {
+    covers(result, point) == point.is_between(left, top, right, bottom)
+  }
 
   Outline { left: 2 * left, top: 2 * top, right: 2 * right, bottom: 2 * bottom, radius: 0 }
 }
@@ -136,8 +139,17 @@ pub fn Outline.bounds(self) -> Outline {
   }
 }
 
+pub spec fn sticks_out(outline: Outline, area: Outline) -> Bool {
+  any point: Point { covers(outline, point) and not covers(area, point) }
+}
+
 // Whether all of the outline is inside a rectangle, which it may touch.
 pub fn Outline.is_within(self, area: Outline) -> Bool {
+  claim if has_area(self) and area.radius == 0 { result == not sticks_out(self, area) } by {
+    what_fits_covers_nothing_outside(self, area)
+    what_does_not_fit_sticks_out(self, area)
+  }
+
   edges = @bounds()
   area.left <= edges.left
     and edges.right <= area.right

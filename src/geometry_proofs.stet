@@ -315,14 +315,15 @@ pub proof fn both_sides_show_the_same_overlaps(a: Outline, b: Outline, width: In
   claim a.mirrored(width).overlaps(b.mirrored(width)) == a.overlaps(b)
 }
 
-proof fn a_short_step_has_short_sides(across: Int, down: Int, length: Int) {
-  require length >= 0, is_shorter(across, down, length)
-
-  claim across < length and down < length
+spec fn fits(outline: Outline, area: Outline) -> Bool {
+  area.left <= outline.left - outline.radius
+    and area.top <= outline.top - outline.radius
+    and outline.right + outline.radius <= area.right
+    and outline.bottom + outline.radius <= area.bottom
 }
 
-pub proof fn what_is_within_covers_nothing_outside(outline: Outline, area: Outline, point: Point) {
-  require outline.is_within(area), covers(outline, point)
+proof fn a_covered_point_fits(outline: Outline, area: Outline, point: Point) {
+  require fits(outline, area), covers(outline, point)
 
   claim is_within_rectangle(area, point)
 
@@ -333,11 +334,54 @@ pub proof fn what_is_within_covers_nothing_outside(outline: Outline, area: Outli
   mul_monotonic(outline.bottom + outline.radius, area.bottom, scale)
   mul_nonnegative(outline.radius, scale)
   if is_within_radius(outline, point) {
-    a_short_step_has_short_sides(
+    points.a_short_step_has_short_sides(
       outside(point.x, outline.left * scale, outline.right * scale),
       outside(point.y, outline.top * scale, outline.bottom * scale),
       outline.radius * scale,
     )
+  }
+}
+
+proof fn what_fits_covers_nothing_outside(outline: Outline, area: Outline) {
+  claim if fits(outline, area) { not sticks_out(outline, area) }
+
+  prove every point: Point {
+    if fits(outline, area) and covers(outline, point) { covers(area, point) }
+  } by {
+    a_covered_point_fits(outline, area, point)
+  }
+}
+
+// The point that sticks out is just inside the middle of one of the outline's four sides.
+proof fn what_does_not_fit_sticks_out(outline: Outline, area: Outline) {
+  claim if has_area(outline) and area.radius == 0 and not fits(outline, area) {
+    sticks_out(outline, area)
+  }
+
+  if not has_area(outline) or area.radius > 0 or fits(outline, area) { return }
+
+  middle = Point { x: outline.left + outline.right, y: outline.top + outline.bottom, scale: 2 }
+  point = if outline.left - outline.radius < area.left {
+    Point { ..middle, x: 2 * (outline.left - outline.radius) + 1 }
+  } else if outline.right + outline.radius > area.right {
+    Point { ..middle, x: 2 * (outline.right + outline.radius) - 1 }
+  } else if outline.top - outline.radius < area.top {
+    Point { ..middle, y: 2 * (outline.top - outline.radius) + 1 }
+  } else {
+    Point { ..middle, y: 2 * (outline.bottom + outline.radius) - 1 }
+  }
+
+  prove covers(outline, point)
+  prove not covers(area, point)
+}
+
+pub proof fn sticking_out_at_some_depth(solid: Solid, area: Outline) {
+  about sticks_out(solid.outline, area)
+  claim sticks_out(solid.outline, area)
+    == any place: Place { solid.fills(place) and not covers(area, place.point) }
+
+  prove every point: Point {
+    if covers(solid.outline, point) { solid.fills(Place { point, depth: solid.near }) }
   }
 }
 

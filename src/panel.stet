@@ -2,8 +2,10 @@
 //
 // Positions are kept as seen from the front: x runs right from the left edge, y runs down from the
 // top edge, and depth runs back from the panel's rear face.
-import ./geometry { Outline, Solid }
+import ./geometry { Outline, Solid, covers, has_area }
 import ./mm { Extent, Length }
+import ./points { Place, Point }
+import ./rules
 
 // The defaults are those of an 8 HP Eurorack module.
 pub data Panel {
@@ -48,13 +50,28 @@ pub fn Panel.wider_width(self) -> Extent? {
   Extent.of(if filled > @width { filled } else { width_of_hp(@hp() + 1) })
 }
 
-pub fn Panel.outline(self) -> Outline { geometry.between(0, 0, @width, @height) }
+pub fn Panel.outline(self) -> Outline {
+  claim result.radius == 0
+  claim every point: Point { covers(result, point) == rules.is_on_panel(self, point) }
+
+  geometry.between(0, 0, @width, @height)
+}
 
 // The rails run on past both sides of the panel, behind its neighbors. So they reach beyond
 // anywhere that a part can be.
 const rail_reach = 4 * mm.limit
 
+pub spec fn is_within_rail_reach(point: Point) -> Bool {
+  point.x.abs() < 2 * rail_reach * point.scale
+}
+
 pub fn Panel.rails(self) -> List<Solid> {
+  claim every rail in result { has_area(rail.outline) }
+  claim every place: Place {
+    (any rail in result { rail.fills(place) })
+      == (rules.rail_fills(self, place) and is_within_rail_reach(place.point))
+  }
+
   if @rail_height == 0 { return [] }
   [0, @height - @rail_height].map(top => Solid {
     outline: geometry.between(-rail_reach, top, rail_reach, top + @rail_height),
@@ -65,6 +82,16 @@ pub fn Panel.rails(self) -> List<Solid> {
 
 // There's no board if its margins take up the whole panel.
 pub fn Panel.board(self) -> Solid? {
+  claim (result is not none) == rules.has_board(self)
+  claim if result is some(board) {
+    has_area(board.outline)
+      and board.near == @board_depth
+      and board.far == rules.board_back(self)
+      and every point: Point {
+        covers(board.outline, point) == rules.board_covers(self, point)
+      }
+  }
+
   right = @width - @board_side_margin
   bottom = @height - @board_end_margin
   if right <= @board_side_margin or bottom <= @board_end_margin { return none }

@@ -11,6 +11,12 @@ pub spec fn is_shorter(across: Int, down: Int, length: Int) -> Bool {
   across * across + down * down < length * length
 }
 
+pub proof fn a_short_step_has_short_sides(across: Int, down: Int, length: Int) {
+  require length >= 0, is_shorter(across, down, length)
+
+  claim across.abs() < length and down.abs() < length
+}
+
 // The same point, measured from a center that's at (x, y) tenths.
 pub spec fn Point.from(self, x: Int, y: Int) -> Point {
   Point { x: @x - 2 * x * @scale, y: @y - 2 * y * @scale, scale: @scale }
@@ -43,6 +49,13 @@ pub spec fn Point.is_in_slot(self, width: Int, height: Int) -> Bool {
   past_x = max(@x.abs() - (width - diameter) * @scale, 0)
   past_y = max(@y.abs() - (height - diameter) * @scale, 0)
   Point { x: past_x, y: past_y, scale: @scale }.is_in_disc(diameter)
+}
+
+// Whether it's inside the rectangle that has these edges, in tenths.
+pub spec fn Point.is_between(self, left: Int, top: Int, right: Int, bottom: Int) -> Bool {
+  @scale > 0
+    and 2 * left * @scale < @x < 2 * right * @scale
+    and 2 * top * @scale < @y < 2 * bottom * @scale
 }
 
 // The tenth of a millimeter that starts at `depth`, behind a point of the panel.

@@ -1,8 +1,12 @@
 // What each problem means, in the sizes and positions that the maker typed. `find_problems` is
 // proved against this, so keep it apart from the footprints and outlines that the checks use.
+part rules_proofs
+
 import unicode
-import ./checks { Clash }
+import ./checks { Clash, Fault }
 import ./design { Design, Item }
+import ./mm
+import ./panel { Panel, is_within_rail_reach }
 import ./part { PartType }
 import ./points { Place, Point, is_shorter }
 
@@ -101,5 +105,103 @@ pub spec fn has_clash(clash: Clash, layout: Design, first: Item, second: Item) -
     :label_hidden => is_hidden
     :label_covered => is_over_label(layout, :face, first, second) and not is_hidden
     :labels_overlap => meet(layout, first, :label, second, :label)
+  }
+}
+
+pub spec fn is_on_panel(blank: Panel, point: Point) -> Bool {
+  point.is_between(0, 0, blank.width, blank.height)
+}
+
+// Whether any of an item's knob, nut, hole or label is off the panel, or its center if it has none.
+pub spec fn is_stranded(layout: Design, item: Item) -> Bool {
+  opaque
+
+  blank = layout.panel
+  if item.kind is :part(_) and face_diameter(layout, item) == 0 {
+    return not (0 <= item.x <= blank.width and 0 <= item.y <= blank.height)
+  }
+
+  any point: Point {
+    (covers(layout, item, :face, point) or covers(layout, item, :label, point))
+      and not is_on_panel(blank, point)
+  }
+}
+
+// A rail has no ends, since it runs on behind the panel's neighbors.
+pub spec fn rail_fills(blank: Panel, place: Place) -> Bool {
+  point = place.point
+  (thickness, bottom) = (2 * blank.rail_height * point.scale, 2 * blank.height * point.scale)
+  point.scale > 0
+    and 0 <= place.depth < blank.rail_depth
+    and (0 < point.y < thickness or bottom - thickness < point.y < bottom)
+}
+
+pub spec fn has_board(blank: Panel) -> Bool {
+  2 * blank.board_side_margin < blank.width and 2 * blank.board_end_margin < blank.height
+}
+
+pub spec fn board_covers(blank: Panel, point: Point) -> Bool {
+  (side, end) = (blank.board_side_margin, blank.board_end_margin)
+  has_board(blank) and point.is_between(side, end, blank.width - side, blank.height - end)
+}
+
+pub spec fn board_back(blank: Panel) -> Int { blank.board_depth + blank.board_thickness }
+
+pub spec fn board_fills(blank: Panel, place: Place) -> Bool {
+  blank.board_depth <= place.depth < board_back(blank) and board_covers(blank, place.point)
+}
+
+pub spec fn board_hits_rail(blank: Panel) -> Bool {
+  opaque
+
+  any place: Place { board_fills(blank, place) and rail_fills(blank, place) }
+}
+
+// Whether a part's center is over the board, and so is some of its body.
+pub spec fn is_over_board(layout: Design, item: Item) -> Bool {
+  blank = layout.panel
+  blank.board_side_margin <= item.x <= blank.width - blank.board_side_margin
+    and blank.board_end_margin <= item.y <= blank.height - blank.board_end_margin
+    and any point: Point {
+      body_covers(layout, item, point) and board_covers(blank, point)
+    }
+}
+
+// Whether a part ends in front of the board, or starts behind it with no shaft to cross it.
+pub spec fn is_clear_of_board(layout: Design, item: Item) -> Bool {
+  part_type = type_of(layout, item) else return true
+  part_type.body.far < layout.panel.board_depth
+    or (part_type.hole == 0 and board_back(layout.panel) < part_type.body.near)
+}
+
+pub spec fn is_soldered(layout: Design, item: Item) -> Bool {
+  type_of(layout, item)?.is_on_board else false
+}
+
+// Whether an item is in the way of the head of a screw that's at (x, y).
+pub spec fn is_under_screw(layout: Design, item: Item, x: Int, y: Int) -> Bool {
+  any point: Point {
+    (covers(layout, item, :face, point) or covers(layout, item, :label, point))
+      and point.from(x, y).is_in_disc(panel.screw_head)
+  }
+}
+
+pub spec fn has_fault(fault: Fault, layout: Design, item: Item) -> Bool {
+  opaque
+
+  blank = layout.panel
+  match fault {
+    :stranded => is_stranded(layout, item)
+    :under_screw => any screw in blank.screws() { is_under_screw(layout, item, screw.0, screw.1) }
+    :overhangs => not is_stranded(layout, item) and any place: Place {
+      fills(layout, item, place) and not is_on_panel(blank, place.point)
+    }
+    :hits_rail => any place: Place { fills(layout, item, place) and rail_fills(blank, place) }
+    :hits_board => any place: Place { fills(layout, item, place) and board_fills(blank, place) }
+    :off_board => is_soldered(layout, item)
+      and not is_stranded(layout, item)
+      and not is_over_board(layout, item)
+    :short_of_board =>
+      is_soldered(layout, item) and has_board(blank) and is_clear_of_board(layout, item)
   }
 }
