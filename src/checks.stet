@@ -146,15 +146,6 @@ fn board_hits_rail(blank: Panel) -> Bool {
   blank.board() is some(board) and blank.rails().any(rail => rail.collides(board))
 }
 
-spec fn is_present(problem: Problem, footprints: [Footprint], blank: Panel) -> Bool {
-  match problem {
-    :board_hits_rail => board_hits_rail(blank)
-    :fault(fault, at) => at < footprints.size and has_fault(fault, footprints[at], blank)
-    :clash(clash, first, second) =>
-      first < second < footprints.size and has_clash(clash, footprints[first], footprints[second])
-  }
-}
-
 // Whether the search has passed this problem, once it has reached the pair (at, later).
 spec fn is_passed(problem: Problem, at: Int, later: Int) -> Bool {
   match problem {
@@ -164,39 +155,60 @@ spec fn is_passed(problem: Problem, at: Int, later: Int) -> Bool {
   }
 }
 
-fn problems_among(footprints: [Footprint], blank: Panel) -> List<Problem> {
-  // Every item and every pair is put through every check, and nothing else is reported.
-  claim every problem: Problem {
-    result.has(problem) == is_present(problem, footprints, blank)
+// The problems are in the order of their first items.
+pub fn find_problems(layout: Design) -> List<Problem> {
+  // Every real problem is reported, and nothing else is.
+  claim every problem: Problem { result.has(problem) == rules.is_real(problem, layout) }
+
+  // A panel that can't be assembled or played never looks fine.
+  claim if result.is_empty() { rules.can_be_built(layout) } by {
+    rules.a_panel_with_no_problems_can_be_built(layout)
   }
 
+  blank = layout.panel
+  footprints = layout.items.map(item => footprint_of(layout, item))
   var problems = List<Problem>()
   if board_hits_rail(blank) { problems.push(:board_hits_rail) }
   for at in 0..footprints.size {
     invariant every problem: Problem {
-      problems.has(problem)
-        == (is_passed(problem, at, at) and is_present(problem, footprints, blank))
+      problems.has(problem) == (is_passed(problem, at, at) and rules.is_real(problem, layout))
     }
 
     faults = Fault.all.filter(fault => has_fault(fault, footprints[at], blank))
-    problems.append(faults.map(fault => Problem.fault(fault, at)))
+    found = faults.map(fault => Problem.fault(fault, at))
+    prove every fault: Fault {
+      faults.has(fault) == rules.has_fault(fault, layout, layout.items[at])
+    }
+
+    prove every problem: Problem {
+      found.has(problem) == (problem is :fault(fault, item) and item == at and faults.has(fault))
+    }
+
+    problems.append(found)
     for later in at + 1..footprints.size {
       invariant every problem: Problem {
-        problems.has(problem)
-          == (is_passed(problem, at, later) and is_present(problem, footprints, blank))
+        problems.has(problem) == (is_passed(problem, at, later) and rules.is_real(problem, layout))
       }
 
       clashes = Clash.all.filter(clash => has_clash(clash, footprints[at], footprints[later]))
-      problems.append(clashes.map(clash => Problem.clash(clash, at, later)))
+      more = clashes.map(clash => Problem.clash(clash, at, later))
+      prove every clash: Clash {
+        clashes.has(clash) == rules.has_clash(clash, layout, layout.items[at], layout.items[later])
+      }
+
+      prove every problem: Problem {
+        more.has(problem)
+          == (problem is :clash(clash, first, second)
+            and first == at
+            and second == later
+            and clashes.has(clash))
+      }
+
+      problems.append(more)
     }
   }
 
   problems
-}
-
-// The problems are in the order of their first items.
-pub fn find_problems(layout: Design) -> List<Problem> {
-  problems_among(layout.items.map(item => footprint_of(layout, item)), layout.panel)
 }
 
 pub fn Problem.side(self) -> Side {
@@ -229,6 +241,22 @@ pub fn Problem.describe(self, layout: Design) -> Text {
 pub proof fn nothing_is_left_off_the_panel(layout: Design, item: Item) {
   require layout.items.has(item)
   require not (0 <= item.x <= layout.panel.width and 0 <= item.y <= layout.panel.height)
+
+  claim if footprint_of(layout, item) returns shape { has_fault(:stranded, shape, layout.panel) }
+}
+
+// So is a knob or a hole that's off it by as little as half a tenth.
+pub proof fn no_edge_is_left_off_the_panel(
+  layout: Design,
+  item: Item,
+  part_type: PartType,
+  diameter: Int,
+) {
+  require item.kind is :part(placed) and layout.part_types.get(placed.part_type) == part_type
+  require diameter == part_type.knob or diameter == part_type.hole
+  require 2
+      * min(min(item.x, layout.panel.width - item.x), min(item.y, layout.panel.height - item.y))
+    < diameter
 
   claim if footprint_of(layout, item) returns shape { has_fault(:stranded, shape, layout.panel) }
 }

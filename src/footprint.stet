@@ -87,6 +87,8 @@ spec fn is_circle_around(outline: Outline, item: Item, diameter: Int) -> Bool {
 }
 
 pub spec fn Footprint.matches(self, layout: Design, item: Item) -> Bool {
+  opaque
+
   patched = rules.patched_diameter(layout, item)
   is_circle_around(@center, item, 0)
     and (@label is none) == (item.kind is :part(_))

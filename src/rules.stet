@@ -3,7 +3,7 @@
 part rules_proofs
 
 import unicode
-import ./checks { Clash, Fault }
+import ./checks { Clash, Fault, Problem }
 import ./design { Design, Item }
 import ./mm
 import ./panel { Panel, is_within_rail_reach }
@@ -203,5 +203,67 @@ pub spec fn has_fault(fault: Fault, layout: Design, item: Item) -> Bool {
       and not is_over_board(layout, item)
     :short_of_board =>
       is_soldered(layout, item) and has_board(blank) and is_clear_of_board(layout, item)
+  }
+}
+
+pub spec fn is_real(problem: Problem, layout: Design) -> Bool {
+  items = layout.items
+  match problem {
+    :board_hits_rail => board_hits_rail(layout.panel)
+    :fault(fault, at) => at < items.size and has_fault(fault, layout, items[at])
+    :clash(clash, first, second) =>
+      first < second < items.size and has_clash(clash, layout, items[first], items[second])
+  }
+}
+
+// The rest is what the maker needs of a panel that looks fine. It names no problem, so it doesn't
+// depend on which one is reported in place of which.
+
+// Whether a part's body lies flat against the board's front or back.
+spec fn rests_on_board(layout: Design, item: Item) -> Bool {
+  body = type_of(layout, item)?.body else return false
+  (body.far == layout.panel.board_depth or body.near == board_back(layout.panel))
+    and is_over_board(layout, item)
+}
+
+pub spec fn fits_panel(layout: Design, item: Item) -> Bool {
+  opaque
+
+  blank = layout.panel
+  not is_stranded(layout, item)
+    and (every screw in blank.screws() { not is_under_screw(layout, item, screw.0, screw.1) })
+    and (not is_soldered(layout, item) or rests_on_board(layout, item))
+    and every place: Place {
+      if fills(layout, item, place) {
+        is_on_panel(blank, place.point)
+          and not rail_fills(blank, place)
+          and not board_fills(blank, place)
+      }
+    }
+}
+
+spec fn shows_at(layout: Design, item: Item, point: Point) -> Bool {
+  covers(layout, item, :face, point)
+    or covers(layout, item, :plug, point)
+    or covers(layout, item, :label, point)
+}
+
+pub spec fn fit_together(layout: Design, first: Item, second: Item) -> Bool {
+  opaque
+
+  not is_tight(layout, first, second)
+    and (every place: Place {
+      not (fills(layout, first, place) and fills(layout, second, place))
+    })
+    and every point: Point {
+      not (shows_at(layout, first, point) and shows_at(layout, second, point))
+    }
+}
+
+pub spec fn can_be_built(layout: Design) -> Bool {
+  not board_hits_rail(layout.panel) and every at in 0..layout.items.size {
+    fits_panel(layout, layout.items[at]) and every earlier in 0..at {
+      fit_together(layout, layout.items[earlier], layout.items[at])
+    }
   }
 }

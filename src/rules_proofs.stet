@@ -84,3 +84,121 @@ pub proof fn board_is_within_rail_reach(blank: Panel) {
     mul_monotonic(blank.width, mm.limit, point.scale)
   }
 }
+
+// A shaft whose center is over the board can't get past it.
+proof fn a_shaft_crosses_the_board(layout: Design, item: Item, part_type: PartType) {
+  require type_of(layout, item) == part_type, part_type.hole > 0, is_over_board(layout, item)
+  require layout.panel.board_depth < part_type.body.near
+
+  claim has_fault(:hits_board, layout, item)
+
+  // This is just off the center, toward the board's middle, since the center may be on its edge.
+  point = Point {
+    x: 4 * item.x + if 2 * item.x < layout.panel.width { 1 } else { -1 },
+    y: 4 * item.y + if 2 * item.y < layout.panel.height { 1 } else { -1 },
+    scale: 2,
+  }
+
+  place = Place { point, depth: layout.panel.board_depth }
+  prove fills(layout, item, place) and board_fills(layout.panel, place)
+}
+
+proof fn a_faultless_item_fits(layout: Design, item: Item) {
+  require every fault: Fault { not has_fault(fault, layout, item) }
+
+  claim fits_panel(layout, item)
+
+  prove not has_fault(:stranded, layout, item) and not has_fault(:under_screw, layout, item)
+  prove not has_fault(:overhangs, layout, item) and not has_fault(:hits_rail, layout, item)
+  prove not has_fault(:hits_board, layout, item) and not has_fault(:off_board, layout, item)
+  prove not has_fault(:short_of_board, layout, item)
+
+  part_type = type_of(layout, item) else return
+  if not part_type.is_on_board { return }
+
+  if part_type.hole > 0 and layout.panel.board_depth < part_type.body.near {
+    a_shaft_crosses_the_board(layout, item, part_type)
+  }
+
+  depth = max(part_type.body.near, layout.panel.board_depth)
+  prove every point: Point {
+    not (fills(layout, item, Place { point, depth })
+      and board_fills(layout.panel, Place { point, depth }))
+  }
+}
+
+proof fn a_patched_face_is_both(layout: Design, item: Item) {
+  claim every point: Point {
+    if covers(layout, item, :face, point) or covers(layout, item, :plug, point) {
+      covers(layout, item, :patched_face, point)
+    }
+  } by {
+    widest = patched_diameter(layout, item) * point.scale
+    product_grows(
+      face_diameter(layout, item),
+      point.scale,
+      patched_diameter(layout, item),
+      point.scale,
+    )
+    product_grows(
+      plug_diameter(layout, item),
+      point.scale,
+      patched_diameter(layout, item),
+      point.scale,
+    )
+    product_grows(
+      face_diameter(layout, item) * point.scale,
+      face_diameter(layout, item) * point.scale,
+      widest,
+      widest,
+    )
+    product_grows(
+      plug_diameter(layout, item) * point.scale,
+      plug_diameter(layout, item) * point.scale,
+      widest,
+      widest,
+    )
+  }
+}
+
+proof fn items_that_never_clash_fit(layout: Design, first: Item, second: Item) {
+  require every clash: Clash { not has_clash(clash, layout, first, second) }
+
+  claim fit_together(layout, first, second)
+
+  prove not has_clash(:bodies_collide, layout, first, second)
+  prove not has_clash(:fronts_collide, layout, first, second)
+  prove not has_clash(:cramped, layout, first, second)
+  prove not has_clash(:label_hidden, layout, first, second)
+  prove not has_clash(:label_covered, layout, first, second)
+  prove not has_clash(:labels_overlap, layout, first, second)
+
+  a_patched_face_is_both(layout, first)
+  a_patched_face_is_both(layout, second)
+}
+
+pub proof fn a_panel_with_no_problems_can_be_built(layout: Design) {
+  claim if every problem: Problem { not is_real(problem, layout) } { can_be_built(layout) }
+
+  if any problem: Problem { is_real(problem, layout) } { return }
+
+  items = layout.items
+  prove not is_real(:board_hits_rail, layout)
+  prove every at in 0..items.size { fits_panel(layout, items[at]) } by {
+    prove every fault: Fault { not has_fault(fault, layout, items[at]) } by {
+      prove not is_real(:fault(fault, at), layout)
+    }
+
+    a_faultless_item_fits(layout, items[at])
+  }
+
+  prove every at in 0..items.size {
+    every earlier in 0..at { fit_together(layout, items[earlier], items[at]) }
+  } by {
+    prove every clash: Clash { not has_clash(clash, layout, items[earlier], items[at]) } by {
+      prove not is_real(:clash(clash, earlier, at), layout)
+    }
+
+    items_that_never_clash_fit(layout, items[earlier], items[at])
+  }
+}
