@@ -4,6 +4,7 @@ import csv
 import ./design { Design, Item }
 import ./mm { Length }
 import ./panel { Panel }
+import ./rules
 
 // A position in tenths from the top left corner of the panel or the board, as seen from each side.
 data Spot { front_x: Int, rear_x: Int, y: Int }
@@ -65,8 +66,50 @@ pub proof fn rows_match(layout: Design, item: Item) {
   }
 }
 
+// Whether the spot is (x, y) on the panel, measured from a corner that's inset by these margins.
+spec fn Spot.is_at(self, blank: Panel, x: Int, y: Int, side_margin: Int, end_margin: Int) -> Bool {
+  @front_x + side_margin == x and @rear_x + side_margin == blank.width - x and @y + end_margin == y
+}
+
+spec fn is_drilled(layout: Design, item: Item) -> Bool {
+  rules.type_of(layout, item) is some(part_type) and part_type.hole > 0
+}
+
+spec fn Hole.is_for_part(self, layout: Design, item: Item) -> Bool {
+  part_type = rules.type_of(layout, item) else return false
+  @name == item.name
+    and @part_type == part_type.name
+    and @diameter == part_type.hole
+    and @spot.is_at(layout.panel, item.x, item.y, 0, 0)
+}
+
+spec fn Hole.is_for_screw(self, blank: Panel, center: (Int, Int)) -> Bool {
+  @name.is_empty() and @diameter == 32 and @spot.is_at(blank, center.0, center.1, 0, 0)
+}
+
 // Holes of one size are together, so that each drill bit is fitted once.
 fn holes(layout: Design) -> List<Hole> {
+  // Every part that needs a hole has one, and so does every screw.
+  claim every item in layout.items {
+    if is_drilled(layout, item) {
+      any hole in result { hole.is_for_part(layout, item) }
+    }
+  }
+
+  claim every screw in layout.panel.screws() {
+    any hole in result { hole.is_for_screw(layout.panel, screw) }
+  }
+
+  // Nothing else is drilled, and nothing twice.
+  claim every hole in result {
+    (any item in layout.items { is_drilled(layout, item) and hole.is_for_part(layout, item) })
+      or any screw in layout.panel.screws() { hole.is_for_screw(layout.panel, screw) }
+  }
+
+  claim result.size
+    == layout.panel.screws().size + layout.items.count(item => is_drilled(layout, item))
+  claim every at in 1..result.size { result[at - 1].diameter <= result[at].diameter }
+
   screws = layout.panel.screws().map(((x, y)) => Hole {
     name: "",
     part_type: "Mounting screw",
@@ -78,8 +121,46 @@ fn holes(layout: Design) -> List<Hole> {
   all.sorted_by(hole => (hole.diameter, hole.spot.y, hole.spot.front_x))
 }
 
+spec fn BoardPart.is_for(self, layout: Design, item: Item) -> Bool {
+  :part(placed) = item.kind else return false
+  part_type = rules.type_of(layout, item) else return false
+  blank = layout.panel
+  @name == item.name
+    and @part_type == part_type.name
+    and @degrees == 90 * placed.turns
+    and @spot.is_at(blank, item.x, item.y, blank.board_side_margin, blank.board_end_margin)
+    and (if part_type.body.far <= blank.board_depth { not @is_on_back })
+    and if part_type.body.near >= rules.board_back(blank) { @is_on_back }
+}
+
 fn board_parts(layout: Design) -> List<BoardPart> {
+  // Every part that's soldered has one row, and there are no others.
+  claim every item in layout.items {
+    if rules.is_soldered(layout, item) {
+      any row in result { row.is_for(layout, item) }
+    }
+  }
+
+  claim every row in result {
+    any item in layout.items { rules.is_soldered(layout, item) and row.is_for(layout, item) }
+  }
+
+  claim result.size == layout.items.count(item => rules.is_soldered(layout, item))
+
   layout.items.filter_map(item => board_part_for(layout, item))
+}
+
+// With the board centered behind the panel, a row of one list is over its namesake in the other.
+pub proof fn lists_match(layout: Design) {
+  claim every hole in holes(layout) {
+    every row in board_parts(layout) {
+      if row.name == hole.name {
+        row.spot.front_x + layout.panel.board_side_margin == hole.spot.front_x
+          and row.spot.rear_x + layout.panel.board_side_margin == hole.spot.rear_x
+          and row.spot.y + layout.panel.board_end_margin == hole.spot.y
+      }
+    }
+  }
 }
 
 fn write_row(edit writer: csv.Writer, name: Str, part_type: Str, spot: Spot, rest: [Text]) {

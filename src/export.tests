@@ -1,7 +1,7 @@
 import ./design { Part }
 import ./helpers { design_with, led, out_label, power_header, small_knob, socket }
 import ./mm { Position }
-import ./part { PartType }
+import ./part { PartType, Turns }
 
 // The writer quotes the cells from a minus sign on, to be safe in a spreadsheet.
 test "the two lists for a small panel" {
@@ -52,4 +52,50 @@ test "a board that's made from one list fits a panel that's drilled from the oth
     expect spot_in(drilling, item.name) == [item.x, blank.width - item.x, item.y]
     expect spot_in(board, item.name) == [item.x - side, blank.width - item.x - side, item.y - end]
   }
+}
+
+// A part of a type of its own, or a label if it has no type.
+data Placed { part_type: PartType?, x: Position, y: Position, turns: Turns }
+
+// The rows under the heading, as a program that imports the list would read them.
+fn rows_of(list: Str) -> List<List<Text>> {
+  csv.rows(list, ',')[1..].map(cells => cells.map(cell => csv.unescape_formula(cell)))
+}
+
+test "each list has just its own parts, whatever they're called" (
+  blank: Panel,
+  items: List<Placed>,
+) {
+  var layout = Design.new(), drilled = List<List<Text>>(), soldered = List<List<Text>>()
+  layout.set_panel(Panel { ..blank, has_screws: false })
+  for item in items.first_items(20) {
+    part_type = item.part_type else {
+      layout.add(out_label, item.x, item.y)
+      continue
+    }
+
+    layout.add_type(part_type)
+    layout.add(
+      :part(Part { part_type: layout.part_types.size - 1, turns: item.turns }),
+      item.x,
+      item.y,
+    )
+    names: List<Text> = [layout.items[layout.items.size - 1].name, part_type.name]
+    if part_type.hole > 0 {
+      lengths: List<Int> = [item.x, blank.width - item.x, item.y, part_type.hole]
+      drilled.push(names + lengths.map(tenths => mm.text(tenths)))
+    }
+
+    if part_type.is_on_board {
+      (side, end) = (blank.board_side_margin, blank.board_end_margin)
+      lengths: List<Int> = [item.x - side, blank.width - item.x - side, item.y - end]
+      board_side = if part_type.body.near > blank.board_depth { "back" } else { "front" }
+      soldered.push(
+        names + lengths.map(tenths => mm.text(tenths)) + [board_side, "{90 * item.turns}"]
+      )
+    }
+  }
+
+  expect rows_of(drilling_list(layout)).sorted() == drilled.sorted()
+  expect rows_of(board_positions(layout)) == soldered
 }

@@ -111,6 +111,15 @@ const least_width_for_four_screws = 500
 
 // The center of each mounting screw, as (x, y).
 pub fn Panel.screws(self) -> List<(Int, Int)> {
+  claim result.size == if not @has_screws { 0 } else if @width < 500 { 2 } else { 4 }
+
+  // The holes fit on any panel that's 3.2 by 4.6 mm or more.
+  claim every screw in result {
+    if @width >= 32 and @height >= 46 {
+      16 <= screw.0 <= @width - 16 and 16 <= screw.1 <= @height - 16
+    }
+  }
+
   if not @has_screws { return [] }
 
   is_too_narrow = @width < screw_from_side + screw_hole / 2
