@@ -52,6 +52,18 @@ pub data App {
 pub fn App.new(layout: Design) -> App { App { editor: Editor.new(layout) } }
 
 pub fn App.run(edit self, command: Command) {
+  // Whatever a command changes can be undone. A move that follows a move joins its step.
+  claim if command is :nudge(_, _) and old @is_nudging {
+    @editor.earlier() == (old @editor).earlier()
+  } else {
+    command is :undo | :redo or @editor.is_one_step_from(old @editor)
+  }
+
+  claim if @is_nudging {
+    command is :nudge(_, _)
+      and (old @is_nudging or @editor.layout.value != old @editor.layout.value)
+  }
+
   @notice.clear()
   if command is not :nudge(_, _) { @is_nudging = false }
 
@@ -95,6 +107,7 @@ fn App.nudge(edit self, axis: Axis, direction: Int) {
   chosen = @editor.chosen()
   is_mirrored = @side is :rear and axis is :across
   distance = @step.tenths * if is_mirrored { -direction } else { direction }
+  before = @editor.layout
   @editor.change(
     @is_nudging,
     (edit draft) => arrange.shift(edit draft, chosen, axis, distance),
@@ -103,7 +116,8 @@ fn App.nudge(edit self, axis: Axis, direction: Int) {
     return
   }
 
-  @is_nudging = not chosen.is_empty()
+  // A run starts with a move that left a step to undo.
+  if @editor.layout != before { @is_nudging = true }
 }
 
 // The position that's one step from the last problem visited. It may be past an end of the list.

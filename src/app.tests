@@ -27,6 +27,19 @@ test "a run of moves is undone as one" {
   expect placed_after([right, down, :undo, down, :undo])[0] == (100, 200)
 }
 
+test "a move that's refused starts no run, and so joins no earlier change" {
+  layout = design_with([(socket, mm.limit, 200)])
+  expect after(layout, [right]).notice == too_far
+  state = after(layout, [:narrow, right, down, :undo])
+  expect state.editor.layout.items == layout.items and state.editor.layout.panel.hp() == 7
+}
+
+test "redo brings a change back, until another is made" {
+  expect placed_after([right, :undo, :redo])[0] == (110, 200)
+  expect placed_after([right, :undo, :redo, :undo])[0] == (100, 200)
+  expect placed_after([right, :undo, down, :redo])[0] == (100, 210)
+}
+
 test "marked items line up with the current one" {
   expect placed_after([:toggle_mark, next, :align(:across)]) == [(150, 200), (150, 300), (300, 900)]
   expect placed_after([:toggle_mark, next, :align(:down)]) == [(100, 300), (150, 300), (300, 900)]

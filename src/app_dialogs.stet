@@ -10,12 +10,16 @@ pub fn App.close_dialog(edit self) {
 }
 
 pub fn App.place_part(edit self) {
+  claim @editor.is_one_step_from(old @editor)
+
   (x, y) = placement.for_part(@editor)
   @editor.add(:part(Part { part_type: @library_row }), x, y)
   @close_dialog()
 }
 
 pub fn App.remove_part_type(edit self) {
+  claim @editor.is_one_step_from(old @editor)
+
   at = @library_row
   @notice.clear()
   @editor.change((edit draft) => draft.remove_type(at)) catch in_use {
@@ -72,6 +76,8 @@ fn App.apply(edit self, subject: Subject, filled: Form) {
 // Accepts the open form and closes it. If a field is wrong, the form stays open with a complaint,
 // nothing changes, and this returns that field.
 pub fn App.submit_form(edit self) -> form.Field? {
+  claim @editor.is_one_step_from(old @editor)
+
   some(:editing(editing)) = copy @dialog else return none
   @apply(editing.subject, editing.form) catch invalid {
     @dialog = :editing(Editing { ..editing, complaint: invalid.describe() })

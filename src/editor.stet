@@ -6,7 +6,8 @@ import ./mm { Position }
 
 // `current` is the item that the keys act on, if there are any items. `marked` has those that were
 // picked to go with it. Both are positions in the design's `items`.
-pub data Selection { current: Size = 0, marked: List<Size> = [] }
+pub type Selection { pub readonly current: Size = 0, pub readonly marked: List<Size> = [] }
+  claim @marked.all_distinct(at => at)
 
 type Version { layout: Frozen<Design>, selection: Selection }
 
@@ -21,6 +22,19 @@ pub type Editor {
   // The problems on the screen are never those of an earlier design.
   claim @problems.value == find_problems(@layout.value)
 
+// The designs that undo can go back to, and that redo can go on to. The nearest is last in each.
+pub spec fn Editor.earlier(self) -> [Design] { @past.map(version => version.layout.value) }
+pub spec fn Editor.later(self) -> [Design] { @future.map(version => version.layout.value) }
+
+// Whether the design is as it was, or one undo brings that back. No older step has been lost.
+pub spec fn Editor.is_one_step_from(self, was: Editor) -> Bool {
+  if @layout.value == was.layout.value {
+    @earlier() == was.earlier() and @later() == was.later()
+  } else {
+    @earlier() == was.earlier() + [was.layout.value] and @later().is_empty()
+  }
+}
+
 pub fn Editor.new(layout: Design) -> Editor {
   Editor { layout: Frozen.of(layout), problems: Frozen.of(find_problems(layout)) }
 }
@@ -31,6 +45,11 @@ pub fn Editor.current(self) -> Size? {
 
 // The items that a tool acts on, which are the marked ones and the current one.
 pub fn Editor.chosen(self) -> List<Size> {
+  claim result.all_distinct(at => at)
+  claim every at: Size {
+    result.has(at) == (@selection.marked.has(at) or @current() == at)
+  }
+
   var chosen = copy @selection.marked
   if @current() is some(at) { chosen.push_unique(at) }
   chosen
@@ -103,6 +122,14 @@ pub fn Editor.remove(edit self) {
 
 // Returns false if there's nothing to undo.
 pub fn Editor.undo(edit self) -> Bool {
+  claim result == not (old self).earlier().is_empty()
+  claim if result {
+    @earlier() + [@layout.value] == (old self).earlier()
+      and @later() == (old self).later() + [old @layout.value]
+  } else {
+    identical(self, old self)
+  }
+
   earlier = @past.pop() else return false
   @future.push(@version())
   @show(earlier.value)
@@ -111,6 +138,14 @@ pub fn Editor.undo(edit self) -> Bool {
 
 // Returns false if there's nothing to redo.
 pub fn Editor.redo(edit self) -> Bool {
+  claim result == not (old self).later().is_empty()
+  claim if result {
+    @later() + [@layout.value] == (old self).later()
+      and @earlier() == (old self).earlier() + [old @layout.value]
+  } else {
+    identical(self, old self)
+  }
+
   later = @future.pop() else return false
   @past.push(@version())
   @show(later.value)
