@@ -13,6 +13,7 @@ import ./mm { Extent }
 import ./panel { Panel, Side }
 import ./part
 import ./placement
+import ./rules
 
 // How far an arrow key moves things.
 pub table Step | tenths: Int | next: Step {
@@ -51,6 +52,15 @@ pub data App {
 
 pub fn App.new(layout: Design) -> App { App { editor: Editor.new(layout) } }
 
+// How far a move goes, as seen from the front.
+spec fn front_distance(state: App, axis: Axis, direction: Int) -> Int {
+  if state.side is :rear and axis is :across {
+    -direction * state.step.tenths
+  } else {
+    direction * state.step.tenths
+  }
+}
+
 pub fn App.run(edit self, command: Command) {
   // Whatever a command changes can be undone. A move that follows a move joins its step.
   claim if command is :nudge(_, _) and old @is_nudging {
@@ -63,6 +73,22 @@ pub fn App.run(edit self, command: Command) {
     command is :nudge(_, _)
       and (old @is_nudging or @editor.layout.value != old @editor.layout.value)
   }
+
+  // Only a few commands change anything but the chosen items' places along one axis.
+  spec was = old @editor.layout.value
+  spec chosen = (old @editor).chosen()
+  claim match command {
+    :nudge(axis, _) | :align(axis) | :spread(axis) =>
+      arrange.only_slid(was, @editor.layout.value, chosen, axis)
+    :center => arrange.only_slid(was, @editor.layout.value, chosen, :across)
+    :narrow | :widen =>
+      @editor.layout.items == was.items and @editor.layout.part_types == was.part_types
+    :turn | :duplicate | :remove | :undo | :redo => true
+    else => @editor.layout.value == was
+  }
+
+  // It's exported with no question only if it can be built.
+  claim if @wants_export and not old @wants_export { rules.can_be_built(@editor.layout.value) }
 
   @notice.clear()
   if command is not :nudge(_, _) { @is_nudging = false }
@@ -104,6 +130,15 @@ const too_far = "That's too far from the panel."
 
 // Things move the way that the arrow points, so from the rear it's the opposite way on the front.
 fn App.nudge(edit self, axis: Axis, direction: Int) {
+  claim @notice == too_far
+    or arrange.all_moved_by(
+      old @editor.layout.value,
+      @editor.layout.value,
+      (old @editor).chosen(),
+      axis,
+      front_distance(old self, axis, direction),
+    )
+
   chosen = @editor.chosen()
   is_mirrored = @side is :rear and axis is :across
   distance = @step.tenths * if is_mirrored { -direction } else { direction }
@@ -144,6 +179,14 @@ fn App.visit_problem(edit self, step: Int) {
 }
 
 fn App.align(edit self, axis: Axis) {
+  spec was = old @editor
+  claim every at in was.chosen() {
+    if at < @editor.layout.items.size
+        and was.layout.items.get(was.selection.current) is some(current) {
+      arrange.position_of(@editor.layout.items[at], axis) == arrange.position_of(current, axis)
+    }
+  }
+
   chosen = @editor.chosen()
   if chosen.size < 2 {
     return @notice.add("Mark items with Space, then Tab to the one to line them up with.")
@@ -154,6 +197,16 @@ fn App.align(edit self, axis: Axis) {
 }
 
 fn App.spread(edit self, axis: Axis) {
+  spec was = old @editor
+  claim if was.chosen().size >= 3 {
+    arrange.is_spread(
+      was.layout.value,
+      @editor.layout.value,
+      arrange.in_order(was.layout.value, was.chosen(), axis),
+      axis,
+    )
+  }
+
   chosen = @editor.chosen()
   if chosen.size < 3 {
     return @notice.add("Mark three or more items with Space to space them evenly.")
@@ -163,6 +216,8 @@ fn App.spread(edit self, axis: Axis) {
 }
 
 fn App.center(edit self) {
+  claim @notice == too_far or arrange.is_centered(@editor.layout.value, (old @editor).chosen())
+
   chosen = @editor.chosen()
   @editor.change((edit draft) => arrange.center(edit draft, chosen)) catch _ { @notice = too_far }
 }

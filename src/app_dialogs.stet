@@ -78,6 +78,11 @@ fn App.apply(edit self, subject: Subject, filled: Form) {
 pub fn App.submit_form(edit self) -> form.Field? {
   claim @editor.is_one_step_from(old @editor)
 
+  // A size that's typed for the panel moves no item.
+  claim if old @dialog is some(:editing(editing)) and editing.subject is :panel {
+    @editor.layout.items == old @editor.layout.items
+  }
+
   some(:editing(editing)) = copy @dialog else return none
   @apply(editing.subject, editing.form) catch invalid {
     @dialog = :editing(Editing { ..editing, complaint: invalid.describe() })

@@ -3,6 +3,7 @@
 import ./checks { Problem, find_problems }
 import ./design { Design, Kind }
 import ./mm { Position }
+import ./rules
 
 // `current` is the item that the keys act on, if there are any items. `marked` has those that were
 // picked to go with it. Both are positions in the design's `items`.
@@ -21,6 +22,7 @@ pub type Editor {
 }
   // The problems on the screen are never those of an earlier design.
   claim @problems.value == find_problems(@layout.value)
+  claim if @problems.is_empty() { rules.can_be_built(@layout.value) }
 
 // The designs that undo can go back to, and that redo can go on to. The nearest is last in each.
 pub spec fn Editor.earlier(self) -> [Design] { @past.map(version => version.layout.value) }
