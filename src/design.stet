@@ -3,6 +3,7 @@ import json { Json }
 import ./mm { Extent, Position }
 import ./panel { Panel }
 import ./part { Name, PartType, Turns }
+import ./rules
 
 pub const usual_label_height = 25
 
@@ -77,6 +78,14 @@ pub fn Design.move_to(edit self, at: Size, x: Position, y: Position) {
 
 // Turns a part clockwise by a quarter. Labels stay upright.
 pub fn Design.turn(edit self, at: Size) {
+  claim @panel == old @panel and @part_types == old @part_types
+  claim if (old @items).get(at) is some(item) and item.kind is :part(placed) {
+    turned = Part { ..placed, turns: if placed.turns == 3 { 0 } else { placed.turns + 1 } }
+    @items == (old @items).with_item_at(at, Item { ..item, kind: :part(turned) })
+  } else {
+    @items == old @items
+  }
+
   if edit @items[at].kind is :part(placed) { placed.turns = (placed.turns + 1) % 4 }
 }
 
@@ -97,6 +106,15 @@ pub fn Design.replace_type(edit self, at: Size, part_type: PartType) { @part_typ
 
 pub fn Design.remove_type(edit self, at: Size) {
   require at < @part_types.size
+
+  // The later types move up in the list, but no part changes its sizes or its place.
+  claim @items.size == (old @items).size
+  claim every i in 0..@items.size {
+    (item, was) = (@items[i], (old @items)[i])
+    item.x == was.x
+      and item.y == was.y
+      and rules.type_of(self, item) == rules.type_of(old self, was)
+  }
 
   if @items.first_where(item => item.kind is :part(placed) and placed.part_type == at)
       is some(user) {

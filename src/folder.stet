@@ -18,6 +18,8 @@ pub fn load(folder: Path) -> Saved {
 
 // Fails with `changed`, and leaves the file alone, if something else has written it meanwhile.
 pub fn save(folder: Path, edit saved: Saved, layout: Frozen<Design>) {
+  claim never uses files except [io.make_folders, io.read, Snapshot.replace_if_unchanged]
+
   path: Path = "{folder}/panel.json"
   bytes = to_json(layout.value).into_bytes()
   io.make_folders(folder)
@@ -38,6 +40,8 @@ fn holds(path: Path, bytes: [u8]) -> Bool {
 
 // Saves the design beside panel.json under a name that's free, and returns that name.
 pub fn rescue(folder: Path, layout: Design) -> Text {
+  claim never uses files except [io.make_folders, io.save_new]
+
   io.make_folders(folder)
   var number = 0
   loop {

@@ -1,6 +1,10 @@
 import system { FakeDisk }
 import tasks
+import ./design { Label, Part }
 import ./helpers { design_with, led, socket }
+import ./mm { Position }
+import ./panel { Panel }
+import ./part { PartType, Turns }
 import ./sample
 
 with Fs, Disk, FileInfo, FileControl = FakeDisk.new()
@@ -11,6 +15,37 @@ fn save_over(path: Path, layout: Design) {
 }
 
 fn on_disk() -> Design? { load("vco").layout.map(layout => layout.value) }
+
+test "a saved design loads as it was" (
+  blank: Panel,
+  part_type: PartType,
+  label: Label,
+  x: Position,
+  y: Position,
+  turns: Turns,
+) {
+  var layout = design_with([(:label(label), y, x)])
+  layout.set_panel(blank)
+  layout.add_type(part_type)
+  layout.add(:part(Part { part_type: layout.part_types.size - 1, turns }), x, y)
+  save_over("vco", layout)
+  expect on_disk() == layout
+}
+
+test "a save leaves alone a file that it hasn't seen, however often it's tried" {
+  if each(false, true) { save_over("vco", Design.new()) }
+  var saved = load("vco")
+  io.make_folders("vco")
+  io.save("vco/panel.json", "theirs")
+  for _ in 0..3 {
+    expect save("vco", edit saved, Frozen.of(sample.oscillator())) fails io.Error {
+      reason: :changed,
+      ..,
+    }
+
+    expect io.read_text("vco/panel.json") == "theirs"
+  }
+}
 
 test "of two editors that save at once, one wins and the other is told" {
   save_over("vco", Design.new())

@@ -47,6 +47,30 @@ test "after SIGTERM, the design is saved and the terminal is put back" {
   expect Terminal.mode is :normal and Signals.exit_signal == :term and saved_names() == ["RV1"]
 }
 
+test "the design is saved if the keyboard goes away" {
+  run_as_written()
+  Stdin.stays_open = false
+  Stdin.after(1s, "a\r")
+  expect main() == 130 and saved_names() == ["RV1"]
+}
+
+test "undoing back to a blank design is saved too" {
+  run_as_written()
+  Stdin.after(1s, "a\r")
+  Stdin.after(3s, "uq")
+  expect main() == 0 and io.exists("vco/panel.json") and saved_names().is_empty()
+}
+
+test "a design that can't be read isn't taken for a blank one" {
+  run_as_written()
+  io.make_folders("vco/panel.json")
+  expect main() == 1 and has_logged("can't read the design")
+}
+
+test "a wrong command line is refused" with Env = FakeEnv { vars: Map(), arguments: [] } {
+  expect main() == 2
+}
+
 test "a design that can't be saved is printed at the end" {
   run_as_written()
   Fs.free_bytes = 0
@@ -93,6 +117,13 @@ test "a clear panel is exported at once" {
   expect main() == 0 and Stdout.out.contains("Wrote drill.csv")
   expect io.read_text("vco/drill.csv").contains("RV1,Small knob,20.1,20.2,64.2,7.0")
   expect io.read_text("vco/board.csv").contains("RV1,Small knob,19.1,19.2,54.2,front,0")
+}
+
+test "a key that comes with the e isn't in the export" {
+  run_as_written()
+  Stdin.after(1s, "a\redq")
+  expect main() == 0 and saved_names() == ["RV1", "RV2"]
+  expect not io.read_text(each("vco/drill.csv", "vco/board.csv")).contains("RV2")
 }
 
 test "a panel with problems is exported only after y" {
