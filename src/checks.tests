@@ -3,7 +3,7 @@ import ./helpers {
   design_with, large_knob, led, out_label, positions, power_header, small_knob, socket,
 }
 import ./mm { Length, Position }
-import ./part { Body }
+import ./part { Body, Turns }
 
 fn report(layout: Design) -> List<Text> {
   find_problems(layout).map(problem => problem.describe(layout))
@@ -186,4 +186,53 @@ test "a label that's only an accent is as wide as a letter" {
   mark: Kind = :label(Label { text: each("I", "\u{301}") })
   expect report_for([(mark, 200, 500), (mark, 219, 500)]) == ["T1, T2: labels overlap"]
   expect report_for([(mark, 200, 500), (mark, 220, 500)]).is_empty()
+}
+
+// The proofs are about checks that return, so these two tests look for one that overflows.
+test "any design can be checked" (
+  blank: Panel,
+  parts: List<(PartType, Position, Position, Turns)>,
+  labels: List<(Label, Position, Position)>,
+) {
+  var layout = design_with(labels.first_items(5).map(((label, x, y)) => (Kind.label(label), x, y)))
+  layout.set_panel(blank)
+  for (part_type, x, y, turns) in parts.first_items(5) {
+    add_custom(edit layout, part_type, x, y)
+    for _ in 0..turns { layout.turn(layout.items.size - 1) }
+  }
+
+  problems = find_problems(layout)
+  expect Set.of(problems).size == problems.size
+}
+
+test "the largest parts and labels can be checked at the furthest corners" {
+  (most, size) = (mm.limit, each(1, mm.limit))
+  body = Body {
+    width: size,
+    height: size,
+    is_round: true,
+    offset_x: most,
+    offset_y: most,
+    near: most - 1,
+    far: most,
+  }
+
+  giant = PartType {
+    name: "Giant",
+    prefix: "G",
+    hole: size,
+    knob: size,
+    plug: size,
+    finger_room: most,
+    body,
+  }
+
+  var layout =
+    design_with([(:label(Label { text: "W".repeat(100_000), height: most }), -most, most)])
+  add_custom(edit layout, giant, most, most)
+  add_custom(edit layout, giant, -most, -most)
+  layout.turn(2)
+  layout.turn(2)
+  expect report(layout).has("T1, G1: plug hides label")
+  expect report(layout).has("G2: stranded off the panel")
 }

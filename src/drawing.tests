@@ -23,6 +23,28 @@ test "flipping swaps left and right, and shows only that side's things" {
   expect rear.contains("side") and not front.contains("side")
 }
 
+// The columns that have some of a socket at this x, and nothing of the bare panel.
+fn columns_of_socket(x: Position, side: Side) -> List<Int> {
+  state = Editor.new(design_with([(socket, x, 600)]))
+  view = viewport_for(state, side, 0, 60, 60)
+  bare = face_view(state, side, view, []).text().lines()
+  var columns = List<Int>()
+  for row, line in face_view(state, side, view, figures(state, side)).text().lines() {
+    before = bare[row].char_list()
+    for column, drawn in line.char_list() {
+      if before.get(column) != drawn { columns.push(column) }
+    }
+  }
+
+  columns
+}
+
+test "a part at the front's left is drawn at the rear's right" {
+  (front, rear) = (columns_of_socket(80, :front), columns_of_socket(80, :rear))
+  expect not front.is_empty() and front.all(column => column < 30)
+  expect not rear.is_empty() and rear.all(column => column > 30)
+}
+
 test "a problem is red on its own side, and yellow from the other" {
   state = Editor.new(sample.oscillator())
   for (side, cramped, colliding) in [

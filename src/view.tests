@@ -1,5 +1,7 @@
 // A Session runs the view with no terminal.
 import ./design { Design }
+import ./helpers { design_with, positions, socket }
+import ./panel { Panel }
 import ./sample
 
 const right = "\x1b[C"
@@ -48,6 +50,36 @@ test "narrowing flags a part, and leaves it where it was" {
   shown = sample_after("[[\t\t\t")
   expect shown.contains("D1: stranded off the panel")
     and shown.contains("D1  front x 42.0  rear x -1.7")
+}
+
+// Where three sockets are after these keys.
+fn placed_after(typed: Str) -> List<(Int, Int)> {
+  layout = design_with([(socket, 100, 200), (socket, 150, 300), (socket, 320, 900)])
+  var state = App.new(layout), session = ui.Session.new((80, 24))
+  session.send_keys(typed, uses_alt: false)
+  _ = render(edit session, edit state)
+  positions(state.editor.layout.value)
+}
+
+test placed_after {
+  "h"         => [(90, 200), (150, 300), (320, 900)]
+  "k"         => [(100, 190), (150, 300), (320, 900)]
+  "fh"        => [(110, 200), (150, 300), (320, 900)]
+  "huU"       => [(90, 200), (150, 300), (320, 900)]
+  " \tc"      => [(150, 200), (150, 300), (320, 900)]
+  " \tr"      => [(100, 300), (150, 300), (320, 900)]
+  " \t \tC"   => [(100, 200), (150, 550), (320, 900)]
+  " \t \tR"   => [(100, 200), (210, 300), (320, 900)]
+  " \tm"      => [(176, 200), (226, 300), (320, 900)]
+  " \t\x1bm"  => [(100, 200), (201, 300), (320, 900)]
+  "p\x1520\r" => [(100, 200), (150, 300), (320, 900)]
+}
+
+test "the panel's own problem is listed, and isn't called clear" {
+  var layout = Design.new()
+  layout.set_panel(Panel { board_end_margin: 89 })
+  shown = screen_after(layout, "")
+  expect shown.contains("rear  The board hits a rail") and not shown.contains("clear")
 }
 
 test "the help takes the keys until it's closed" {
