@@ -30,6 +30,12 @@ test "centering keeps a group's shape" {
   expect positions(layout) == [(151, 20), (252, 40), (171, 60), (5, 5)]
 }
 
+test "centering gives one answer, from whichever side a part comes" {
+  var layout = sockets_at([(each(10, 390), 20)])
+  center(edit layout, [0])
+  expect positions(layout) == [(201, 20)]
+}
+
 test "if one item can't be shifted, none is" {
   var layout = sockets_at([(0, 0), (mm.limit, 0)])
   expect shift(edit layout, [0, 1], :across, 1) fails TooFar {}

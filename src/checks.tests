@@ -58,6 +58,8 @@ test "a plug cramps a knob that its socket's nut wouldn't" {
   expect report_for([(socket, 100, 500), (small_knob, 260, 500)]).is_empty()
   expect report_for([(socket, 100, 500), (small_knob, 259, 500)])
     == ["J1, RV1: cramped for fingers"]
+  expect report_for([(small_knob, 259, 500), (socket, 100, 500)])
+    == ["RV1, J1: cramped for fingers"]
 }
 
 test "sockets need room for both their plugs" {
