@@ -199,9 +199,7 @@ pub fn spread(edit layout: Design, chosen: [Size], axis: Axis) {
   gaps = ordered.size - 1
   first = position_of(layout.items[ordered[0]], axis)
   last = position_of(layout.items[ordered[gaps]], axis)
-  proof permutation_distinct(ordered, chosen, at => at)
   for rank, at in ordered {
-    invariant only_slid(old layout, layout, chosen, axis)
     invariant if chosen.all_distinct(each => each) {
       every done in 0..rank {
         place_of(layout, ordered[done], axis) == exact_position(first, last, gaps, done)

@@ -141,7 +141,10 @@ pub fn has_clash(clash: Clash, first: Footprint, second: Footprint) -> Bool {
 }
 
 fn board_hits_rail(blank: Panel) -> Bool {
-  claim result == rules.board_hits_rail(blank) by { rules.board_is_within_rail_reach(blank) }
+  claim result == rules.board_hits_rail(blank) by {
+    // The rule's rails have no ends, and these do.
+    rules.board_is_within_rail_reach(blank)
+  }
 
   blank.board() is some(board) and blank.rails().any(rail => rail.collides(board))
 }

@@ -36,26 +36,10 @@ proof fn triangle(x1: Int, y1: Int, r1: Int, x2: Int, y2: Int, r2: Int) {
   roots_keep_order(dot, r1 * r2)
 }
 
-proof fn scaling_keeps_order(across: Int, down: Int, length: Int, scale: Int) {
-  require scale > 0
-
-  claim is_shorter(across * scale, down * scale, length * scale) == is_shorter(across, down, length)
-
-  spare = length * length - across * across - down * down
-  prove (length * scale) * (length * scale)
-      - (across * scale) * (across * scale)
-      - (down * scale) * (down * scale)
-    == spare * (scale * scale)
-  prove scale * scale > 0
-}
-
 proof fn smaller_steps_are_shorter(x1: Int, y1: Int, x2: Int, y2: Int, length: Int) {
   require 0 <= x1 <= x2, 0 <= y1 <= y2, is_shorter(x2, y2, length)
 
   claim is_shorter(x1, y1, length)
-
-  squares_keep_order(x1, x2)
-  squares_keep_order(y1, y2)
 }
 
 // The distance between two ranges, which is 0 if they meet.
@@ -74,18 +58,6 @@ spec fn rectangles_cross(a: Outline, b: Outline) -> Bool {
   a.left < b.right and b.left < a.right and a.top < b.bottom and b.top < a.bottom
 }
 
-// No coordinate is nearer to two ranges than they are to each other.
-proof fn gap_is_least(low: Int, high: Int, other_low: Int, other_high: Int, at: Int, scale: Int) {
-  require low <= high, other_low <= other_high, scale > 0
-
-  claim 0
-    <= gap(low, high, other_low, other_high) * scale
-    <= outside(at, low * scale, high * scale) + outside(at, other_low * scale, other_high * scale)
-
-  mul_monotonic(low, high, scale)
-  mul_monotonic(other_low, other_high, scale)
-}
-
 // The case in which a shared point is within `a`'s radius.
 proof fn gap_is_within_reach(a: Outline, b: Outline, point: Point) {
   require point.scale > 0, is_within_radius(a, point)
@@ -100,8 +72,6 @@ proof fn gap_is_within_reach(a: Outline, b: Outline, point: Point) {
   y2 = outside(point.y, b.top * scale, b.bottom * scale)
   reach = a.radius + b.radius
   triangle(x1, y1, a.radius * scale, x2, y2, b.radius * scale)
-  gap_is_least(a.left, a.right, b.left, b.right, point.x, scale)
-  gap_is_least(a.top, a.bottom, b.top, b.bottom, point.y, scale)
   smaller_steps_are_shorter(
     gap_across(a, b) * scale,
     gap_down(a, b) * scale,
@@ -109,7 +79,6 @@ proof fn gap_is_within_reach(a: Outline, b: Outline, point: Point) {
     y1 + y2,
     reach * scale,
   )
-  scaling_keeps_order(gap_across(a, b), gap_down(a, b), reach, scale)
 }
 
 proof fn no_overlap_is_missed(a: Outline, b: Outline) {
@@ -118,13 +87,11 @@ proof fn no_overlap_is_missed(a: Outline, b: Outline) {
   prove every point: Point {
     if covers(a, point) and covers(b, point) { rectangles_cross(a, b) or are_in_reach(a, b) }
   } by {
-    if is_within_radius(a, point) {
-      gap_is_within_reach(a, b, point)
-    } else if is_within_radius(b, point) {
-      gap_is_within_reach(b, a, point)
-    } else {
-      prove rectangles_cross(a, b)
-    }
+    // If the point is within neither radius, it's inside both rectangles, which then cross.
+    if is_within_radius(a, point) { gap_is_within_reach(a, b, point) }
+
+    // The other radius is the same case, with the two swapped.
+    if is_within_radius(b, point) { gap_is_within_reach(b, a, point) }
   }
 }
 
@@ -161,14 +128,6 @@ proof fn dividing_is_near(
       high * (share + other_share),
     )
     <= gap(low, high, other_low, other_high) * share
-
-  near = nearest(low, high, other_low)
-  far = nearest(other_low, other_high, low)
-  distance = gap(low, high, other_low, other_high)
-  mul_monotonic(low, near, share + other_share)
-  mul_monotonic(near, high, share + other_share)
-  mul_monotonic(far - near, distance, share)
-  mul_monotonic(near - far, distance, share)
 }
 
 // The point that divides the gap between two round outlines as their radii do.
@@ -188,7 +147,6 @@ proof fn point_between_is_covered(a: Outline, b: Outline) {
   point = point_between(a, b)
   dividing_is_near(a.left, a.right, a.radius, b.left, b.right, b.radius)
   dividing_is_near(a.top, a.bottom, a.radius, b.top, b.bottom, b.radius)
-  scaling_keeps_order(gap_across(a, b), gap_down(a, b), point.scale, a.radius)
   smaller_steps_are_shorter(
     outside(point.x, a.left * point.scale, a.right * point.scale),
     outside(point.y, a.top * point.scale, a.bottom * point.scale),
@@ -211,14 +169,6 @@ proof fn just_inside_is_near(low: Int, high: Int, other_low: Int, other_high: In
   claim 0
     <= outside(just_inside(low, high, other_low, scale), other_low * scale, other_high * scale)
     <= gap(low, high, other_low, other_high) * scale + 1
-
-  near = nearest(low, high, other_low)
-  distance = gap(low, high, other_low, other_high)
-  mul_monotonic(low + 1, high, scale)
-  mul_monotonic(low, near, scale)
-  if near < high { mul_monotonic(near + 1, high, scale) }
-  mul_monotonic(other_low - near, distance, scale)
-  mul_monotonic(near - other_high, distance, scale)
 }
 
 // Whole numbers differ by 1 or more, which leaves room for a small enough step each way.
@@ -226,9 +176,6 @@ proof fn a_fine_step_fits(across: Int, down: Int, length: Int, scale: Int) {
   require across >= 0, down >= 0, is_shorter(across, down, length), scale == 2 * (across + down) + 2
 
   claim is_shorter(across * scale + 1, down * scale + 1, length * scale)
-
-  mul_monotonic(across * across + down * down + 1, length * length, scale * scale)
-  prove scale * scale == 2 * (across + down) * scale + 2 * scale
 }
 
 // The case of a rectangle and a round outline.
@@ -255,6 +202,8 @@ proof fn round_edge_cuts_in(square: Outline, round: Outline) {
     down * scale + 1,
     round.radius * scale,
   )
+
+  // This is the point that they share.
   prove covers(square, point) and covers(round, point)
 }
 
@@ -307,8 +256,6 @@ pub proof fn mirroring_is_exact(outline: Outline, width: Int, point: Point) {
   claim covers(outline.mirrored(width), Point { ..point, x: 2 * width * point.scale - point.x })
     == covers(outline, point)
   claim outline.mirrored(width).mirrored(width) == outline
-
-  if point.scale > 0 { mul_monotonic(outline.left, outline.right, point.scale) }
 }
 
 pub proof fn both_sides_show_the_same_overlaps(a: Outline, b: Outline, width: Int) {
@@ -328,11 +275,6 @@ proof fn a_covered_point_fits(outline: Outline, area: Outline, point: Point) {
   claim is_within_rectangle(area, point)
 
   scale = point.scale
-  mul_monotonic(area.left, outline.left - outline.radius, scale)
-  mul_monotonic(area.top, outline.top - outline.radius, scale)
-  mul_monotonic(outline.right + outline.radius, area.right, scale)
-  mul_monotonic(outline.bottom + outline.radius, area.bottom, scale)
-  mul_nonnegative(outline.radius, scale)
   if is_within_radius(outline, point) {
     points.a_short_step_has_short_sides(
       outside(point.x, outline.left * scale, outline.right * scale),

@@ -56,8 +56,6 @@ pub fn PartType.solids(self, x: Position, y: Position, turns: Turns) -> List<Sol
   claim result[0].near == @body.near and result[0].far == @body.far
   claim every point: Point {
     covers(result[0].outline, point) == @body.covers(point.from(x, y), turns)
-  } by {
-    cases turns
   }
 
   claim if result.get(1) is some(shaft) {

@@ -30,11 +30,6 @@ proof fn a_box_is_near(point: Point, x: Int, y: Int, width: Int, height: Int, di
   require 2 * x.abs() + width <= 2 * distance, 2 * y.abs() + height <= 2 * distance
 
   claim is_near(point, distance)
-
-  mul_monotonic(2 * x + width, 2 * distance, point.scale)
-  mul_monotonic(width - 2 * x, 2 * distance, point.scale)
-  mul_monotonic(2 * y + height, 2 * distance, point.scale)
-  mul_monotonic(height - 2 * y, 2 * distance, point.scale)
 }
 
 proof fn a_body_is_near(body: part.Body, point: Point, turns: part.Turns) {
@@ -60,7 +55,6 @@ proof fn a_filled_place_is_near(layout: Design, item: Item, place: Place) {
   from_center = place.point.from(item.x, item.y)
   if place.depth < part_type.body.near {
     a_disc_is_in_its_box(from_center, part_type.hole)
-    a_box_is_near(place.point, item.x, item.y, part_type.hole, part_type.hole, 3 * mm.limit)
   } else {
     a_body_is_near(part_type.body, from_center, placed.turns)
     a_box_is_near(place.point, item.x, item.y, 4 * mm.limit, 4 * mm.limit, 3 * mm.limit)
@@ -79,9 +73,6 @@ pub proof fn parts_are_within_rail_reach(layout: Design, item: Item) {
 pub proof fn board_is_within_rail_reach(blank: Panel) {
   claim every point: Point {
     if board_covers(blank, point) { is_within_rail_reach(point) }
-  } by {
-    mul_nonnegative(blank.board_side_margin, point.scale)
-    mul_monotonic(blank.width, mm.limit, point.scale)
   }
 }
 
@@ -108,10 +99,14 @@ proof fn a_faultless_item_fits(layout: Design, item: Item) {
 
   claim fits_panel(layout, item)
 
-  prove not has_fault(:stranded, layout, item) and not has_fault(:under_screw, layout, item)
-  prove not has_fault(:overhangs, layout, item) and not has_fault(:hits_rail, layout, item)
-  prove not has_fault(:hits_board, layout, item) and not has_fault(:off_board, layout, item)
-  prove not has_fault(:short_of_board, layout, item)
+  // No kind of fault can be spared.
+  prove not has_fault(:stranded, layout, item)
+    and not has_fault(:under_screw, layout, item)
+    and not has_fault(:overhangs, layout, item)
+    and not has_fault(:hits_rail, layout, item)
+    and not has_fault(:hits_board, layout, item)
+    and not has_fault(:off_board, layout, item)
+    and not has_fault(:short_of_board, layout, item)
 
   part_type = type_of(layout, item) else return
   if not part_type.is_on_board { return }
@@ -127,37 +122,25 @@ proof fn a_faultless_item_fits(layout: Design, item: Item) {
   }
 }
 
+proof fn a_wider_disc_covers_more(point: Point, diameter: Int, wider: Int) {
+  require 0 <= diameter <= wider
+
+  claim if point.is_in_disc(diameter) { point.is_in_disc(wider) }
+
+  (radius, larger) = (diameter * point.scale, wider * point.scale)
+  product_grows(diameter, point.scale, wider, point.scale)
+  product_grows(radius, radius, larger, larger)
+}
+
 proof fn a_patched_face_is_both(layout: Design, item: Item) {
   claim every point: Point {
     if covers(layout, item, :face, point) or covers(layout, item, :plug, point) {
       covers(layout, item, :patched_face, point)
     }
   } by {
-    widest = patched_diameter(layout, item) * point.scale
-    product_grows(
-      face_diameter(layout, item),
-      point.scale,
-      patched_diameter(layout, item),
-      point.scale,
-    )
-    product_grows(
-      plug_diameter(layout, item),
-      point.scale,
-      patched_diameter(layout, item),
-      point.scale,
-    )
-    product_grows(
-      face_diameter(layout, item) * point.scale,
-      face_diameter(layout, item) * point.scale,
-      widest,
-      widest,
-    )
-    product_grows(
-      plug_diameter(layout, item) * point.scale,
-      plug_diameter(layout, item) * point.scale,
-      widest,
-      widest,
-    )
+    (from_center, widest) = (point.from(item.x, item.y), patched_diameter(layout, item))
+    a_wider_disc_covers_more(from_center, face_diameter(layout, item), widest)
+    a_wider_disc_covers_more(from_center, plug_diameter(layout, item), widest)
   }
 }
 
@@ -166,12 +149,13 @@ proof fn items_that_never_clash_fit(layout: Design, first: Item, second: Item) {
 
   claim fit_together(layout, first, second)
 
+  // No kind of clash can be spared.
   prove not has_clash(:bodies_collide, layout, first, second)
-  prove not has_clash(:fronts_collide, layout, first, second)
-  prove not has_clash(:cramped, layout, first, second)
-  prove not has_clash(:label_hidden, layout, first, second)
-  prove not has_clash(:label_covered, layout, first, second)
-  prove not has_clash(:labels_overlap, layout, first, second)
+    and not has_clash(:fronts_collide, layout, first, second)
+    and not has_clash(:cramped, layout, first, second)
+    and not has_clash(:label_hidden, layout, first, second)
+    and not has_clash(:label_covered, layout, first, second)
+    and not has_clash(:labels_overlap, layout, first, second)
 
   a_patched_face_is_both(layout, first)
   a_patched_face_is_both(layout, second)
