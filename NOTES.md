@@ -37,7 +37,8 @@
   there's no board. A part that's soldered to it needs its center and some of its body over the
   board, and its body has to meet the board's front or back exactly.
 - A panel has two 3.2 mm screw holes, or four from 50 mm wide, unless they're turned off. They aren't
-  parts, so they move with the panel's size. They're in the drilling list with no name.
+  parts, so they move with the panel's size. They're in the drilling list with no name. On a
+  panel under 3.2 mm wide or 4.6 mm tall they don't fit, and that isn't reported.
 - Nothing is refused for causing a problem, but exporting a panel that has one asks first.
 - From the rear, the arrows and a typed x go by what's on the screen.
 - Spacing and centering round to a whole tenth. A run of moves is undone as one, and undo lasts until

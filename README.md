@@ -50,24 +50,57 @@ change only when you export. The starter parts have typical sizes, so check them
 sheets.
 
 ## What's proved, and what's tested
-Proved, for every call that returns:
-- Two bodies are found to collide just when their outlines and their depth ranges both overlap.
-- Outlines that share a point always count as overlapping. That outlines which are apart never do is
-  only tested, as is turning a part's or a label's sizes into outlines.
-- The list of problems has the result of every check on every item and every pair, and nothing else,
-  and is always that of the current design.
-- Two knobs with too little finger room between them fail a check, and so does an item whose center
-  is off the panel. The other checks, for labels, plugs, screws, edges, rails and the board, are only
-  tested.
-- An item's front x and rear x add up to the panel's width, and a mirrored outline covers exactly
-  the mirrored points.
-- Setting the panel's size moves no item.
-- Moving, aligning and spacing change only the chosen items, along one axis. Aligned items end up in
-  line. The formula for spacing keeps the ends, and its gaps differ by 0.1 mm at most. That each item
-  gets the right place from it is only tested.
-- A part's board position is its hole's position less the board's margins. Gathering those rows and
-  writing them as CSV is only tested.
-- No two items have one name, and every part has a type.
+`src/rules.stet` says what each problem means, in the sizes and positions that you typed. The proofs
+cover every design, for every call that returns. That the checks never overflow is only tested.
 
-Only tested: the keys, forms and drawing, undo, and saving and exporting, which includes full disks,
-power cuts and two copies that run at once. Numbers that are typed or loaded are checked at run time.
+**Problems.** Proved:
+- Two parts are reported to collide just when some place behind the panel is inside both. That takes
+  in their turns, offsets, round or square bodies and shafts. Parts that only touch aren't reported.
+- Every other problem is also reported just when it's real: cramped knobs, plugs that collide or
+  hide a label, covered labels, a knob, hole, label or body that's even partly off the panel, and
+  trouble with the screws, rails or board. NOTES.md says which are left out beside a worse one.
+- If there are no problems, no two items overlap on either side, fingers have their room, no part
+  hits a rail or the board, only a plug can be off the panel, and every soldered body lies against
+  the board.
+- The list is always that of the current design, and `e` skips its question only for such a panel.
+- A panel has the right number of screw holes, and they fit on it if it's 3.2 by 4.6 mm or more.
+
+These proofs take the screws' places and heads, and a label's count of characters, as given. That
+the screws meet the rails' threads is only tested, and so is showing the problems on the screen.
+
+**Mirroring.** Proved: a front x and its rear x add up to the panel's width, and a mirrored outline
+covers exactly the mirrored points. That the drawing and the forms use them is only tested.
+
+**Narrowing and the tools.** Proved:
+- Narrowing, widening or typing a size for the panel moves no item.
+- Moving, aligning, centering and spacing change only the chosen items, along one axis.
+- A move takes each of them one step the way that the arrow points, from either side. It's refused
+  only if one would go beyond 10 m, and then none moves.
+- Aligned items end up in line with the current one.
+- A centered group keeps its shape, and its outer centers are equally far from the sides, to 0.1 mm.
+  It's refused only if the group is more than 10 m wide.
+- Spacing keeps the outer two and the order, and its gaps differ by 0.1 mm at most.
+
+The last four are proved of each tool. That a key picks the right tool, and that the screen says
+"too far" only when the tool refuses, is only tested.
+
+**The lists.** Proved:
+- The drilling list has one row for each part with a hole and one for each screw, smallest first,
+  and no others. Each has the right name, diameter and position.
+- The board list has one row for each soldered part, and no others. Each has the right name, turn
+  and position, and the right side if its body is wholly on one side of the board.
+- A part's board position is its hole's position less the board's margins.
+
+Writing those rows as CSV is only tested, as is that the two files are always from one design.
+
+**Your work.** Proved:
+- Undo and redo each go one design back or on.
+- Any other command that changes the design adds one step to undo, and loses no earlier step. So
+  does placing a part, deleting a type or accepting a form. A move may share the last move's step.
+- No two items have one name, every part has a type, and deleting a type changes no part's sizes.
+
+The compiler checks that only `src/folder.stet` touches files, that a save writes only by comparing
+the file first, and that a rescue only makes a new file. The rest of saving and loading is only
+tested, which includes full disks, power cuts and two copies that run at once.
+
+The keys, forms and drawing are only tested. Typed or loaded numbers are checked at run time.
