@@ -8,6 +8,9 @@ pub type Axis = across | down
 pub data TooFar {}
 
 pub fn position_of(item: Item, axis: Axis) -> Position {
+  // The tools' claims are written with this too, so it can't be left to agree with itself.
+  claim if axis is :across { result == item.x } else { result == item.y }
+
   if axis is :across { item.x } else { item.y }
 }
 

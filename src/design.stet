@@ -107,6 +107,9 @@ pub fn Design.replace_type(edit self, at: Size, part_type: PartType) { @part_typ
 pub fn Design.remove_type(edit self, at: Size) {
   require at < @part_types.size
 
+  claim fails == any item in old @items { item.kind is :part(placed) and placed.part_type == at }
+  claim @part_types == if fails { old @part_types } else { (old @part_types).without(at) }
+
   // The later types move up in the list, but no part changes its sizes or its place.
   claim @items.size == (old @items).size
   claim every i in 0..@items.size {

@@ -42,6 +42,8 @@ pub fn Editor.new(layout: Design) -> Editor {
 }
 
 pub fn Editor.current(self) -> Size? {
+  claim if result is some(at) { at == @selection.current } else { @layout.items.is_empty() }
+
   if @layout.items.is_empty() { none } else { @selection.current }
 }
 
