@@ -2,8 +2,9 @@
 import json
 import tasks
 import extra/tui
-import server/scenarios { HostProcess, becomes_true, read_file, start_command }
+import server/scenarios { HostProcess, becomes_true, read_file, start_command, write_file }
 import ./design { Design }
+import ./folder
 import ./main
 
 fn screen(process: HostProcess) -> Text {
@@ -35,5 +36,19 @@ test "two copies that edit one folder lose neither's work, even if one is killed
     second.type_text("q")
     expect second.wait_for_exit(1s) == 1
     expect names_in("vco/panel.json") == ["RV1"] and names_in("vco/rescued-1.json") == ["T1"]
+  })
+}
+
+test "work that's replaced after its last save is rescued" with scenarios {
+  scenarios.run(main.main, autostart: false, () => {
+    drafter = start_command("vco", has_terminal: true)
+    press(drafter, "a\r", "RV1")
+    expect becomes_true(2s, () => names_in("vco/panel.json") == ["RV1"])
+    write_file("vco/panel.json", folder.to_json(Design.new()))
+
+    drafter.type_text("q")
+    exit_code = drafter.wait_for_exit(1s)
+    expect names_in("vco/rescued-1.json") == ["RV1"]
+    expect exit_code == 1 and names_in("vco/panel.json").is_empty()
   })
 }
