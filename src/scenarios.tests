@@ -2,7 +2,9 @@
 import json
 import tasks
 import extra/tui
-import server/scenarios { HostProcess, becomes_true, read_file, start_command, write_file }
+import server/scenarios {
+  HostProcess, becomes_true, main_host, read_file, start_command, write_file,
+}
 import ./design { Design }
 import ./folder
 import ./main
@@ -50,5 +52,63 @@ test "work that's replaced after its last save is rescued" with scenarios {
     exit_code = drafter.wait_for_exit(1s)
     expect names_in("vco/rescued-1.json") == ["RV1"]
     expect exit_code == 1 and names_in("vco/panel.json").is_empty()
+  })
+}
+
+// What can happen while the program runs, at its keyboard or behind its back.
+type Event = add_part | undo | pause | replace_file | damage_file | delete_file | fill_disk
+
+// Returns how many parts the design has after these events.
+fn play(drafter: HostProcess, events: [Event]) -> Int {
+  var parts = 0
+  for event in events {
+    match event {
+      :add_part => {
+        drafter.type_text("a\r")
+        parts += 1
+      }
+      :undo => {
+        drafter.type_text("u")
+        parts = max(parts - 1, 0)
+      }
+      :pause => _ = tasks.sleep(1s)
+      :replace_file => write_file("vco/panel.json", folder.to_json(Design.new()))
+      :damage_file => write_file("vco/panel.json", "shopping list")
+      :delete_file => main_host().edit_disk(disk => _ = disk.files.swap_remove("vco/panel.json"))
+      :fill_disk => main_host().edit_disk(disk => disk.free_bytes = 0)
+    }
+
+    _ = tasks.sleep(70ms)
+  }
+
+  parts
+}
+
+// Whether this is a design that has just so many of `play`'s parts.
+fn has_parts(file: Str, count: Int) -> Bool {
+  layout = json.decode<Design>(file) catch _ { return false }
+  layout.items.map(item => item.name) == List<Text>.filled_by(count, at => "RV{at + 1}")
+}
+
+test "whatever happens to panel.json, the last design is kept where the program says"
+    with scenarios {
+  set_time_limit(120s)
+  events: List<Event> = [:add_part, each(Event.all), each(Event.all), each(Event.all)]
+  (last_key, usual_code) = if each(false, true) { ("q", 0) } else { ("\x03", 130) }
+  scenarios.run(main.main, autostart: false, () => {
+    drafter = start_command("vco", has_terminal: true)
+    press(drafter, "", "0 items")
+    parts = play(drafter, events)
+    drafter.type_text(last_key)
+    exit_code = drafter.wait_for_exit(1s)
+    said = drafter.terminal_output()
+    if said.contains("it's in rescued-1.json") {
+      expect exit_code == 1 and has_parts(read_file("vco/rescued-1.json") else "", parts)
+    } else if said.contains("printed above") {
+      expect exit_code == 1 and has_parts("\{{(said.cut('{').1 else "").cut_last('}').0}}", parts)
+    } else {
+      expect exit_code == usual_code
+      expect parts == 0 or has_parts(read_file("vco/panel.json") else "", parts)
+    }
   })
 }
