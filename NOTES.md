@@ -45,6 +45,8 @@
   the program ends.
 - Editing a part type changes every part that has it. A type that's in use can't be deleted.
 - A blank design that's never changed isn't saved. `--sample` refuses a folder that has a design.
+- If panel.json has been given another design or removed, quitting rescues the one on the screen,
+  even if it was only looked at.
 - If the design can't be saved at the end, in its own file or a rescued one, it's printed instead.
 - An export that fails partway may leave no board.csv, but never one from another design.
 - The exit code is 0 after `q`, 130 after Ctrl-C, 2 for a wrong command line, and 1 if the design

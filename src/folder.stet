@@ -16,6 +16,15 @@ pub fn load(folder: Path) -> Saved {
   Saved { layout: Frozen.of(json.decode_saved<Design>(bytes)), bytes: Frozen.of(bytes) }
 }
 
+// Whether the design that was last read or written is gone from panel.json. A file that can't be
+// read may have lost it.
+pub fn has_lost(folder: Path, saved: Saved) -> Bool {
+  if saved.layout is none { return false }
+
+  now = load(folder) catch _ { return true }
+  now.layout != saved.layout
+}
+
 // Fails with `changed`, and leaves the file alone, if something else has written it meanwhile.
 pub fn save(folder: Path, edit saved: Saved, layout: Frozen<Design>) {
   claim never uses files except [io.make_folders, io.read, Snapshot.replace_if_unchanged]

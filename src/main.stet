@@ -83,7 +83,7 @@ fn export_lists(path: Path, edit state: App) {
 
 // If the design can't go in its own file, it goes in another, or else on the terminal.
 fn save_at_exit(path: Path, edit state: State) {
-  if not state.needs_saving() { return }
+  if not state.needs_saving() and not folder.has_lost(path, state.saved) { return }
 
   layout = state.app.editor.layout
   folder.save(path, edit state.saved, layout) catch e {

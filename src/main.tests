@@ -1,6 +1,7 @@
 // These tests run the real main on a fake terminal. Time is simulated, so waiting takes no time.
 import sockets { FakeSignals }
 import system { FakeDisk, FakeEnv, FakeLog, FakeStdin, FakeStdout }
+import tasks
 import unix { FakeTerminal }
 
 with Env = FakeEnv { vars: Map(), arguments: ["vco"] },
@@ -59,6 +60,20 @@ test "undoing back to a blank design is saved too" {
   Stdin.after(1s, "a\r")
   Stdin.after(3s, "uq")
   expect main() == 0 and io.exists("vco/panel.json") and saved_names().is_empty()
+}
+
+test "a file that's only reformatted needs no rescue" {
+  run_as_written()
+  Stdin.after(1s, "a\r")
+  Stdin.after(4s, "q")
+  (exit_code, _) = tasks.all(
+    () => main(),
+    () => {
+      _ = tasks.sleep(3s)
+      io.save("vco/panel.json", io.read_text("vco/panel.json").replace("\n", "\r\n"))
+    },
+  )
+  expect exit_code == 0 and io.list_names("vco") == ["panel.json"]
 }
 
 test "a design that can't be read isn't taken for a blank one" {
