@@ -1,3 +1,4 @@
+import file_details
 import system { FakeDisk }
 import tasks
 import ./design { Label, Part }
@@ -107,4 +108,13 @@ test "two exports at once leave the lists of one" {
   versions: List<Design> = [design_with([(led, 1, 1)]), design_with([(socket, 2, 2)])]
   _ = tasks.map(versions, layout => write_lists("vco", layout))
   expect lists_match(versions)
+}
+
+test "lists that are linked to a folder for the workshop still match there" {
+  write_lists("vco/order", Design.new())
+  file_details.make_symlink("order/drill.csv", "vco/drill.csv")
+  file_details.make_symlink("order/board.csv", "vco/board.csv")
+  write_lists("vco", sample.oscillator())
+  expect io.read_text("vco/order/drill.csv") == export.drilling_list(sample.oscillator())
+  expect io.read_text("vco/order/board.csv") == export.board_positions(sample.oscillator())
 }
