@@ -67,6 +67,9 @@ pub fn rescue(folder: Path, layout: Design) -> Text {
 // The old board.csv goes first, so that a failure partway can't leave it beside a new drill.csv.
 // The lock keeps another copy of the program from mixing its lists with these.
 pub fn write_lists(folder: Path, layout: Design) {
+  // A save keeps a file's link and its permissions, which a removal or a rename would lose.
+  claim never uses files except [io.make_folders, io.lock, io.save]
+
   io.make_folders(folder)
   _lock = io.lock("{folder}/", wait: 2s)
   io.remove("{folder}/board.csv")
