@@ -48,6 +48,6 @@
 - If panel.json has been given another design or removed, quitting rescues the one on the screen,
   even if it was only looked at.
 - If the design can't be saved at the end, in its own file or a rescued one, it's printed instead.
-- An export that fails partway may leave no board.csv, but never one from another design.
+- An export that fails partway may leave board.csv empty, but never with another design's rows.
 - The exit code is 0 after `q`, 130 after Ctrl-C, 2 for a wrong command line, and 1 if the design
   can't be read or saved in panel.json, or there's no terminal.

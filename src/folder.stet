@@ -64,7 +64,7 @@ pub fn rescue(folder: Path, layout: Design) -> Text {
   }
 }
 
-// The old board.csv goes first, so that a failure partway can't leave it beside a new drill.csv.
+// board.csv is emptied first, so that a failure can't leave its old rows beside a new drill.csv.
 // The lock keeps another copy of the program from mixing its lists with these.
 pub fn write_lists(folder: Path, layout: Design) {
   // A save keeps a file's link and its permissions, which a removal or a rename would lose.
@@ -72,7 +72,7 @@ pub fn write_lists(folder: Path, layout: Design) {
 
   io.make_folders(folder)
   _lock = io.lock("{folder}/", wait: 2s)
-  io.remove("{folder}/board.csv")
+  io.save("{folder}/board.csv", "")
   io.save("{folder}/drill.csv", export.drilling_list(layout))
   io.save("{folder}/board.csv", export.board_positions(layout))
 }

@@ -101,7 +101,7 @@ test "a power cut never leaves lists from two different designs" {
   Disk.power_loss_after = each(0..16)
   write_lists("vco", sample.oscillator()) catch _ {}
   Disk.restart(each(0..10))
-  expect not io.exists("vco/board.csv") or lists_match([Design.new(), sample.oscillator()])
+  expect io.read("vco/board.csv").is_empty() or lists_match([Design.new(), sample.oscillator()])
 }
 
 test "two exports at once leave the lists of one" {
