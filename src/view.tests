@@ -26,6 +26,12 @@ test "the width steps by HP" {
   expect screen_after(Design.new(), "[[[]").contains("30.1 × 128.5 mm, 6 HP")
 }
 
+test "a width that's typed is given the HP that it fits in" {
+  expect blank_after("p{clear}30.2\r").contains("30.2 × 128.5 mm, 6 HP")
+  expect blank_after("p{clear}30.2\r[").contains("25.1 × 128.5 mm, 5 HP")
+  expect blank_after("p{clear}30.2\r]").contains("35.2 × 128.5 mm, 7 HP")
+}
+
 test "the problems of both sides are listed, whichever is in view" {
   shown = sample_after(each("", "f"))
   expect shown.contains("front RV2, RV3: cramped for fingers")
