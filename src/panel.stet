@@ -39,7 +39,12 @@ pub fn Panel.x_from(self, side: Side, x: Int) -> Int {
 fn width_of_hp(hp: Int) -> Int { hp * 508 / 10 - 3 }
 
 // How many HP of a rack the panel takes up.
-pub fn Panel.hp(self) -> Int { ((@width + 3) * 10).ceil_div(508) }
+pub fn Panel.hp(self) -> Int {
+  // It fits in that many, and not in one fewer.
+  claim (result - 1) * 508 < @width * 10 <= result * 508
+
+  ((@width + 3) * 10).ceil_div(508)
+}
 
 // The next standard width down, if there is one.
 pub fn Panel.narrower_width(self) -> Extent? { Extent.of(width_of_hp(@hp() - 1)) }
