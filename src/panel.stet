@@ -43,10 +43,10 @@ pub fn Panel.hp(self) -> Int {
   // It fits in that many, and not in one fewer.
   claim (result - 1) * 508 < @width * 10 <= result * 508
 
-  ((@width + 3) * 10).ceil_div(508)
+  (@width * 10).ceil_div(508)
 }
 
-// The next standard width down, if there is one.
+// The standard width of one HP fewer, if there is one.
 pub fn Panel.narrower_width(self) -> Extent? { Extent.of(width_of_hp(@hp() - 1)) }
 
 // The next standard width up, if there is one.
