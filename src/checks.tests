@@ -190,6 +190,20 @@ test "a label that's only an accent is as wide as a letter" {
   expect report_for([(mark, 200, 500), (mark, 220, 500)]).is_empty()
 }
 
+fn report_for_panel(blank: Panel) -> List<Text> {
+  var layout = Design.new()
+  layout.set_panel(blank)
+  report(layout)
+}
+
+test "screw holes can't break the panel's edge, or run into each other" {
+  blank =
+    each(Panel { width: 31 }, Panel { height: 45 }, Panel { height: 60 }, Panel { height: 91 })
+  expect report_for_panel(blank) == ["The screw holes don't fit"]
+  expect report_for_panel(Panel { ..blank, has_screws: false }).is_empty()
+  expect report_for_panel(Panel { width: 32, height: 92 }).is_empty()
+}
+
 // The proofs are about checks that return, so these two tests look for one that overflows.
 test "any design can be checked" (
   blank: Panel,
