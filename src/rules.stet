@@ -157,6 +157,20 @@ pub spec fn board_hits_rail(blank: Panel) -> Bool {
   any place: Place { board_fills(blank, place) and rail_fills(blank, place) }
 }
 
+// Whether each screw's hole is wholly on the panel, and clear of the others.
+pub spec fn screws_fit(blank: Panel) -> Bool {
+  opaque
+
+  screws = blank.screws()
+  every at in 0..screws.size {
+    (x, y) = screws[at]
+    2 * min(min(x, blank.width - x), min(y, blank.height - y)) >= panel.screw_hole
+      and every earlier in 0..at {
+        not is_shorter(x - screws[earlier].0, y - screws[earlier].1, panel.screw_hole)
+      }
+  }
+}
+
 // Whether a part's center is over the board, and so is some of its body.
 pub spec fn is_over_board(layout: Design, item: Item) -> Bool {
   blank = layout.panel
@@ -261,9 +275,11 @@ pub spec fn fit_together(layout: Design, first: Item, second: Item) -> Bool {
 }
 
 pub spec fn can_be_built(layout: Design) -> Bool {
-  not board_hits_rail(layout.panel) and every at in 0..layout.items.size {
-    fits_panel(layout, layout.items[at]) and every earlier in 0..at {
-      fit_together(layout, layout.items[earlier], layout.items[at])
+  screws_fit(layout.panel)
+    and not board_hits_rail(layout.panel)
+    and every at in 0..layout.items.size {
+      fits_panel(layout, layout.items[at]) and every earlier in 0..at {
+        fit_together(layout, layout.items[earlier], layout.items[at])
+      }
     }
-  }
 }
