@@ -38,7 +38,7 @@
   board, and its body has to meet the board's front or back exactly.
 - A panel has two 3.2 mm screw holes, or four from 50 mm wide, unless they're turned off. They aren't
   parts, so they move with the panel's size. They're in the drilling list with no name. On a
-  panel under 3.2 mm wide or 4.6 mm tall they don't fit, and that isn't reported.
+  panel under 3.2 mm wide or 9.2 mm tall they don't fit, which is a problem.
 - A panel's HP is the fewest that it fits in, at 5.08 mm each. `[` and `]` give a standard width,
   which is 0.3 mm under that. If the panel is narrower than its own HP's, `]` goes there first.
 - Nothing is refused for causing a problem, but exporting a panel that has one asks first.

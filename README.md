@@ -63,7 +63,7 @@ cover every design, for every call that returns. That the checks never overflow 
   hits a rail or the board, only a plug can be off the panel, and every soldered body lies against
   the board.
 - The list is always that of the current design, and `e` skips its question only for such a panel.
-- A panel has the right number of screw holes, and they fit on it if it's 3.2 by 4.6 mm or more.
+- A panel has the right number of screw holes. It's reported if one breaks the edge or meets another.
 
 These proofs take the screws' places and heads, and a label's count of characters, as given. That
 the screws meet the rails' threads is only tested, and so is showing the problems on the screen.

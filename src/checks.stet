@@ -30,7 +30,11 @@ pub table Clash  | side: Side | message: Str {
 }
 
 // The numbers are positions in the design's `items`, with the lower one first.
-pub type Problem = board_hits_rail | fault(Fault, Size) | clash(Clash, Size, Size)
+pub type Problem =
+  | no_room_for_screws
+  | board_hits_rail
+  | fault(Fault, Size)
+  | clash(Clash, Size, Size)
 
 fn overlap(first: Outline?, second: Outline?) -> Bool {
   first is some(a) and second is some(b) and a.overlaps(b)
@@ -140,6 +144,13 @@ pub fn has_clash(clash: Clash, first: Footprint, second: Footprint) -> Bool {
   }
 }
 
+fn has_room_for_screws(blank: Panel) -> Bool {
+  claim result == rules.screws_fit(blank)
+
+  not blank.has_screws
+    or (blank.width >= panel.screw_hole and blank.height >= panel.least_height_for_screws)
+}
+
 fn board_hits_rail(blank: Panel) -> Bool {
   claim result == rules.board_hits_rail(blank) by {
     // The rule's rails have no ends, and these do.
@@ -152,7 +163,7 @@ fn board_hits_rail(blank: Panel) -> Bool {
 // Whether the search has passed this problem, once it has reached the pair (at, later).
 spec fn is_passed(problem: Problem, at: Int, later: Int) -> Bool {
   match problem {
-    :board_hits_rail => true
+    :no_room_for_screws | :board_hits_rail => true
     :fault(_, item) => item < at or (item == at and later > at)
     :clash(_, first, second) => first < at or (first == at and second < later)
   }
@@ -171,6 +182,7 @@ pub fn find_problems(layout: Design) -> List<Problem> {
   blank = layout.panel
   footprints = layout.items.map(item => footprint_of(layout, item))
   var problems = List<Problem>()
+  if not has_room_for_screws(blank) { problems.push(:no_room_for_screws) }
   if board_hits_rail(blank) { problems.push(:board_hits_rail) }
   for at in 0..footprints.size {
     invariant every problem: Problem {
@@ -216,6 +228,7 @@ pub fn find_problems(layout: Design) -> List<Problem> {
 
 pub fn Problem.side(self) -> Side {
   match self {
+    :no_room_for_screws => :front
     :board_hits_rail => :rear
     :fault(fault, _) => fault.side
     :clash(clash, _, _) => clash.side
@@ -224,7 +237,7 @@ pub fn Problem.side(self) -> Side {
 
 pub fn Problem.items(self) -> List<Size> {
   match self {
-    :board_hits_rail => []
+    :no_room_for_screws | :board_hits_rail => []
     :fault(_, at) => [at]
     :clash(_, first, second) => [first, second]
   }
@@ -232,6 +245,7 @@ pub fn Problem.items(self) -> List<Size> {
 
 pub fn Problem.describe(self, layout: Design) -> Text {
   match self {
+    :no_room_for_screws => "The screw holes don't fit"
     :board_hits_rail => "The board hits a rail"
     :fault(fault, at) => "{layout.items[at].name}: {fault.message}"
     :clash(clash, first, second) => {

@@ -114,6 +114,9 @@ const screw_from_side = 75
 const screw_from_end = 30
 const least_width_for_four_screws = 500
 
+// On a shorter panel, the top and bottom holes would meet, or be off the edge.
+pub const least_height_for_screws = 2 * screw_from_end + screw_hole
+
 // The center of each mounting screw, as (x, y).
 pub fn Panel.screws(self) -> List<(Int, Int)> {
   claim result.size == if not @has_screws { 0 } else if @width < 500 { 2 } else { 4 }

@@ -223,6 +223,7 @@ pub spec fn has_fault(fault: Fault, layout: Design, item: Item) -> Bool {
 pub spec fn is_real(problem: Problem, layout: Design) -> Bool {
   items = layout.items
   match problem {
+    :no_room_for_screws => not screws_fit(layout.panel)
     :board_hits_rail => board_hits_rail(layout.panel)
     :fault(fault, at) => at < items.size and has_fault(fault, layout, items[at])
     :clash(clash, first, second) =>

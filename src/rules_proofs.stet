@@ -167,7 +167,7 @@ pub proof fn a_panel_with_no_problems_can_be_built(layout: Design) {
   if any problem: Problem { is_real(problem, layout) } { return }
 
   items = layout.items
-  prove not is_real(:board_hits_rail, layout)
+  prove not is_real(:no_room_for_screws, layout) and not is_real(:board_hits_rail, layout)
   prove every at in 0..items.size { fits_panel(layout, items[at]) } by {
     prove every fault: Fault { not has_fault(fault, layout, items[at]) } by {
       prove not is_real(:fault(fault, at), layout)
