@@ -112,3 +112,13 @@ test "whatever happens to panel.json, the last design is kept where the program 
     }
   })
 }
+
+test "an export that fails says why, even in a folder with a long path" with scenarios {
+  scenarios.run(main.main, autostart: false, () => {
+    path = "Documents/workshop/eurorack/modules/dual-oscillator/revision-2"
+    drafter = start_command(path, has_terminal: true)
+    main_host().edit_disk(disk => disk.free_bytes = 0)
+    press(drafter, "e", "Not exported")
+    expect screen(drafter).contains("the disk is full")
+  })
+}
