@@ -113,12 +113,13 @@ test "whatever happens to panel.json, the last design is kept where the program 
   })
 }
 
-test "an export that fails says why, even in a folder with a long path" with scenarios {
+test "a save or an export that fails says why, however long the path is" with scenarios {
+  path = "{"workshop/".repeat(each(0..12))}vco"
+  (keys, complaint) = if each(false, true) { ("e", "Not exported") } else { ("a\r", "Not saved") }
   scenarios.run(main.main, autostart: false, () => {
-    path = "Documents/workshop/eurorack/modules/dual-oscillator/revision-2"
     drafter = start_command(path, has_terminal: true)
     main_host().edit_disk(disk => disk.free_bytes = 0)
-    press(drafter, "e", "Not exported")
+    press(drafter, keys, complaint)
     expect screen(drafter).contains("the disk is full")
   })
 }
