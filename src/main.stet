@@ -78,7 +78,10 @@ fn autosave(path: Path, edit state: State) {
 fn export_lists(path: Path, edit state: App) {
   state.wants_export = false
   state.notice = "Wrote drill.csv and board.csv."
-  folder.write_lists(path, state.editor.layout.value) catch e { state.notice = "Not exported: {e}" }
+  folder.write_lists(path, state.editor.layout.value) catch e {
+    // The path goes last, since the line is cut off at the edge of the screen.
+    state.notice = "Not exported: {e.reason} ({e.path})"
+  }
 }
 
 // If the design can't go in its own file, it goes in another, or else on the terminal.
