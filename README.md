@@ -63,10 +63,11 @@ cover every design, for every call that returns. That the checks never overflow 
   hits a rail or the board, only a plug can be off the panel, and every soldered body lies against
   the board.
 - The list is always that of the current design, and `e` skips its question only for such a panel.
-- A panel has the right number of screw holes. It's reported if one breaks the edge or meets another.
+- A panel has the right number of screw holes, and it's a problem just when one breaks the edge or
+  meets another. Each is 3 mm from an end, and on a panel 9.1 mm wide or more, on a rail's thread.
 
-These proofs take the screws' places and heads, and a label's count of characters, as given. That
-the screws meet the rails' threads is only tested, and so is showing the problems on the screen.
+These proofs take the size of a screw's head as given, and a label's width, which is an estimate.
+Plugs aren't checked against screws. Showing the problems on the screen is only tested.
 
 **Mirroring.** Proved: a front x and its rear x add up to the panel's width, and a mirrored outline
 covers exactly the mirrored points. That the drawing and the forms use them is only tested.

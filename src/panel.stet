@@ -121,7 +121,14 @@ pub const least_height_for_screws = 2 * screw_from_end + screw_hole
 pub fn Panel.screws(self) -> List<(Int, Int)> {
   claim result.size == if not @has_screws { 0 } else if @width < 500 { 2 } else { 4 }
 
-  // The holes fit on any panel that's 3.2 by 4.6 mm or more.
+  // Each is 3 mm from an end. If there's room, it's also on a rail's thread, to the nearest tenth.
+  // Those are an HP apart, from 7.5 mm.
+  claim every screw in result {
+    (screw.1 == 30 or screw.1 == @height - 30)
+      and if @width >= 91 { ((screw.0 - 75) * 10 + 5).floor_mod(508) <= 10 }
+  }
+
+  // No hole breaks the edge of a panel that's 3.2 by 4.6 mm or more.
   claim every screw in result {
     if @width >= 32 and @height >= 46 {
       16 <= screw.0 <= @width - 16 and 16 <= screw.1 <= @height - 16
@@ -135,7 +142,9 @@ pub fn Panel.screws(self) -> List<(Int, Int)> {
   if @width >= least_width_for_four_screws {
     // A rail has a thread at every HP. This takes the last that's 7 mm or more from the edge.
     threads = (@width - screw_from_side - 70) * 10 / 508
-    columns.push(screw_from_side + (threads * 508 + 5) / 10)
+    span = (threads * 508 + 5) / 10
+    prove (span * 10 + 5).floor_mod(508) == span * 10 + 5 - threads * 508
+    columns.push(screw_from_side + span)
   }
 
   columns.flat_map(x => [(x, screw_from_end), (x, @height - screw_from_end)])
