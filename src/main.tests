@@ -62,6 +62,21 @@ test "undoing back to a blank design is saved too" {
   expect main() == 0 and io.exists("vco/panel.json") and saved_names().is_empty()
 }
 
+test "a change that's undone after a failed save doesn't stay in the file" {
+  run_as_written()
+  Fs.failing_changes = [each(0..12)]
+  Stdin.after(1s, "a\r")
+  Stdin.after(1700ms, "uq")
+  (exit_code, _) = tasks.all(
+    () => main(),
+    () => {
+      _ = tasks.sleep(1600ms)  // The disk recovers after the first save.
+      Fs.failing_changes = []
+    },
+  )
+  expect exit_code == 0 and saved_names().is_empty()
+}
+
 test "a file that's only reformatted needs no rescue" {
   run_as_written()
   Stdin.after(1s, "a\r")

@@ -1,7 +1,8 @@
 // A Session runs the view with no terminal.
-import ./design { Design }
+import ./design { Design, Kind, Part }
 import ./helpers { design_with, positions, socket }
 import ./panel { Panel }
+import ./part { starter_types }
 import ./sample
 
 const right = "\x1b[C"
@@ -58,13 +59,17 @@ test "narrowing flags a part, and leaves it where it was" {
     and shown.contains("D1  front x 42.0  rear x -1.7")
 }
 
-// Where three sockets are after these keys.
-fn placed_after(typed: Str) -> List<(Int, Int)> {
-  layout = design_with([(socket, 100, 200), (socket, 150, 300), (socket, 320, 900)])
+fn design_after(layout: Design, typed: Str) -> Design {
   var state = App.new(layout), session = ui.Session.new((80, 24))
   session.send_keys(typed, uses_alt: false)
   _ = render(edit session, edit state)
-  positions(state.editor.layout.value)
+  state.editor.layout.value
+}
+
+// Where three sockets are after these keys.
+fn placed_after(typed: Str) -> List<(Int, Int)> {
+  layout = design_with([(socket, 100, 200), (socket, 150, 300), (socket, 320, 900)])
+  positions(design_after(layout, typed))
 }
 
 test placed_after {
@@ -136,6 +141,30 @@ test "editing a type checks its parts again, and can be undone" {
 test "only a type that's unused can be deleted, and an empty library can be refilled" {
   expect sample_after("ax").contains("RV2 has this type")
   expect blank_after("axxxxxxxe\rn\r\r").contains("RV1   Small knob 2")
+}
+
+test "the library edits or deletes the type that's selected, and no other" {
+  at = each(0..starter_types.size)
+  selecting = "a{down.repeat(at)}"
+  var expected = copy starter_types
+  expected[at].name = "Mine"
+  expect design_after(Design.new(), "{selecting}e{clear}Mine\r").part_types == expected
+  _ = expected.remove(at)
+  expect design_after(Design.new(), "{selecting}x").part_types == expected
+}
+
+test "accepting an item's form as it is moves nothing, from either side" {
+  expect design_after(sample.oscillator(), "{each("", "f")}\t\r\r") == sample.oscillator()
+}
+
+test "every chosen part is turned, and a copy keeps its turn" {
+  layout = design_after(design_with([(socket, 100, 200), (socket, 150, 300)]), "o \tod")
+  expect layout.items.map(item => item.kind)
+    == [2, 1, 2, 1].map(turns => Kind.part(Part { part_type: 2, turns }))
+}
+
+test "screws that don't fit are listed as a problem in front" {
+  expect blank_after("p{clear}3\r").contains("front The screw holes don't fit")
 }
 
 table Press   | keys: Str {
