@@ -7,8 +7,19 @@
   some way behind the panel, a shaft as wide as the hole fills that gap. The shaft has its own
   outline and depth range, so it can hit a shallow body that the deep body clears.
 - **How wide is a label?** There's no font, so each character is taken to be 0.8 of the label's
-  height, and a label is at least one character wide. A plug hides the circle of its own diameter,
-  and its cable hides nothing.
+  height, or twice that for a wide one such as 漢, and a label is at least one character wide. A plug
+  hides the circle of its own diameter, and its cable hides nothing.
+- **May a plug cover a screw?** Here it may, as if it sat above the head, so a 20 mm plug that's
+  11 mm from a screw is called clear. It could be reported as a knob is.
+- **Does a part with no hole, knob or plug need finger room?** Here it has no size in front, so its
+  finger room is ignored. It could be measured from its center. For now, give a touch pad a knob.
+- **Where do the screws go on a panel under 9.1 mm wide?** Here they're centered, which meets a
+  rail's thread at 1 HP but not at 1.5 HP. They could be 2.4 mm from the left.
+- **May a failed export cost the old board.csv?** Here it may be left empty, so that it never has
+  another design's rows. Keeping both old lists would need a new folder for each export.
+- **Are the lists for a spreadsheet or for CAD?** A name such as `-IN` is written `'-IN`, so that a
+  spreadsheet won't run it, but CAD will keep the quote. There's no byte-order mark, which Excel
+  needs to show a name with Ω.
 
 ## Rules that must always hold
 1. Two parts collide behind the panel when both their outlines and their depth ranges overlap, and
@@ -50,6 +61,6 @@
 - If panel.json has been given another design or removed, quitting rescues the one on the screen,
   even if it was only looked at.
 - If the design can't be saved at the end, in its own file or a rescued one, it's printed instead.
-- An export that fails partway may leave board.csv empty, but never with another design's rows.
+- A list may be a link to a file in the module's folder. A link that leads out of it is refused.
 - The exit code is 0 after `q`, 130 after Ctrl-C, 2 for a wrong command line, and 1 if the design
   can't be read or saved in panel.json, or there's no terminal.

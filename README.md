@@ -101,7 +101,9 @@ Writing those rows as CSV is only tested, as is that the two files are always fr
 - No two items have one name, every part has a type, and deleting a type changes no part's sizes.
 
 The compiler checks that only `src/folder.stet` touches files, that a save writes only by comparing
-the file first, and that a rescue only makes a new file. The rest of saving and loading is only
-tested, which includes full disks, power cuts and two copies that run at once.
+the file first, that a rescue only makes a new file, and that an export removes no file. The rest of
+saving and loading is only tested, which includes rescuing a design that was replaced, full disks,
+power cuts and two copies that run at once.
 
-The keys, forms and drawing are only tested. Typed or loaded numbers are checked at run time.
+The keys, forms and drawing are only tested, and so is which items or types are turned, copied,
+edited or deleted. Typed or loaded numbers are checked at run time.
