@@ -161,6 +161,13 @@ pub proof fn lists_match(layout: Design) {
       }
     }
   }
+
+  // No two items share a name, and a screw has none.
+  prove every hole in holes(layout) {
+    every item in layout.items {
+      if hole.name == item.name { hole.spot.is_at(layout.panel, item.x, item.y, 0, 0) }
+    }
+  }
 }
 
 fn write_row(edit writer: csv.Writer, name: Str, part_type: Str, spot: Spot, rest: [Text]) {

@@ -117,15 +117,20 @@ const least_width_for_four_screws = 500
 // On a shorter panel, the top and bottom holes would meet, or be off the edge.
 pub const least_height_for_screws = 2 * screw_from_end + screw_hole
 
+// Whether x is on a rail's thread, to the nearest tenth. They're an HP apart, from 7.5 mm.
+spec fn is_on_thread(x: Int) -> Bool {
+  opaque
+
+  ((x - 75) * 10 + 5).floor_mod(508) <= 10
+}
+
 // The center of each mounting screw, as (x, y).
 pub fn Panel.screws(self) -> List<(Int, Int)> {
   claim result.size == if not @has_screws { 0 } else if @width < 500 { 2 } else { 4 }
 
-  // Each is 3 mm from an end. If there's room, it's also on a rail's thread, to the nearest tenth.
-  // Those are an HP apart, from 7.5 mm.
+  // Each is 3 mm from an end. If there's room, it's also on a rail's thread.
   claim every screw in result {
-    (screw.1 == 30 or screw.1 == @height - 30)
-      and if @width >= 91 { ((screw.0 - 75) * 10 + 5).floor_mod(508) <= 10 }
+    (screw.1 == 30 or screw.1 == @height - 30) and if @width >= 91 { is_on_thread(screw.0) }
   }
 
   // No hole breaks the edge of a panel that's 3.2 by 4.6 mm or more.

@@ -57,6 +57,8 @@ proof fn a_filled_place_is_near(layout: Design, item: Item, place: Place) {
     a_disc_is_in_its_box(from_center, part_type.hole)
   } else {
     a_body_is_near(part_type.body, from_center, placed.turns)
+
+    // The body is near its center, and the center is near the origin.
     a_box_is_near(place.point, item.x, item.y, 4 * mm.limit, 4 * mm.limit, 3 * mm.limit)
   }
 }
@@ -139,7 +141,11 @@ proof fn a_patched_face_is_both(layout: Design, item: Item) {
     }
   } by {
     (from_center, widest) = (point.from(item.x, item.y), patched_diameter(layout, item))
+
+    // The patched face is at least as wide as the face.
     a_wider_disc_covers_more(from_center, face_diameter(layout, item), widest)
+
+    // It's at least as wide as the plug, too.
     a_wider_disc_covers_more(from_center, plug_diameter(layout, item), widest)
   }
 }
