@@ -1,6 +1,7 @@
 import ./design { Kind, Label, Part }
 import ./helpers {
-  design_with, large_knob, led, out_label, positions, power_header, small_knob, socket,
+  add_custom, design_with, large_knob, led, out_label, pad, positions, power_header, small_knob,
+  socket,
 }
 import ./mm { Length, Position }
 import ./part { Body, Turns }
@@ -60,6 +61,64 @@ test "a plug cramps a knob that its socket's nut wouldn't" {
     == ["J1, RV1: cramped for fingers"]
   expect report_for([(small_knob, 259, 500), (socket, 100, 500)])
     == ["RV1, J1: cramped for fingers"]
+}
+
+// A part of this type at (x, y), and then these items.
+fn design_around(
+  part_type: PartType,
+  x: Position,
+  y: Position,
+  items: [(Kind, Position, Position)] = [],
+) -> Design {
+  var layout = Design.new()
+  add_custom(edit layout, part_type, x, y)
+  for item in items { layout.add(item.0, item.1, item.2) }
+  layout
+}
+
+test "a pad's finger room is measured from its center, even under a knob" {
+  layout = design_around(pad, 200, 500, [(large_knob, 200, each(605, 610, 709))])
+  expect report(layout) == ["TP1, RV1: cramped for fingers"]
+  expect find_problems(layout)[0].side() == :front
+  expect report(design_around(pad, 200, 500, [(large_knob, 200, 710)])).is_empty()
+}
+
+test "a pad and a knob need the larger of their finger rooms" {
+  small_pad = PartType { ..pad, finger_room: 10 }
+  expect report(design_around(small_pad, 200, 500, [(large_knob, 200, 669)]))
+    == ["TP1, RV1: cramped for fingers"]
+  expect report(design_around(small_pad, 200, 500, [(large_knob, 200, 670)])).is_empty()
+}
+
+test "a plug or a bare hole cramps a pad that's placed after it" {
+  (kind, name, radius) = each((socket, "J1", 50), (led, "D1", 15))
+  var layout = design_with([(kind, 100, 500)])
+  add_custom(edit layout, pad, 200 + radius, 500)
+  expect report(layout).is_empty()
+  layout.move_to(1, 199 + radius, 500)
+  expect report(layout) == ["{name}, TP1: cramped for fingers"]
+}
+
+test "two pads are measured from center to center" {
+  var layout = design_around(pad, 200, 500)
+  add_custom(edit layout, pad, 200, 599)
+  expect report(layout) == ["TP1, TP2: cramped for fingers"]
+  layout.move_to(1, 200, 600)
+  expect report(layout).is_empty()
+  layout.move_to(1, 200, 500)
+  expect report(layout) == ["TP1, TP2: bodies collide", "TP1, TP2: cramped for fingers"]
+}
+
+test "a part with nothing in front and no finger room is never cramped" {
+  expect report(design_around(pad, 200, 500, [(power_header, 200, 500)])).is_empty()
+  expect report_for([(power_header, 200, 500), (large_knob, 200, 500)]).is_empty()
+}
+
+test "a pad covers no label, and is in no screw's way" {
+  touch: Kind = :label(Label { text: "TOUCH" })
+  expect report(design_around(pad, 200, 500, [(touch, 200, 500)])).is_empty()
+  expect report(design_around(pad, 75, 30))
+    == ["TP1: body hits a rail", "TP1: has no board under it"]
 }
 
 test "sockets need room for both their plugs" {
@@ -127,12 +186,6 @@ test "a socket that's turned sideways collides with the one beside it" {
   expect report(layout) == ["J1, J2: bodies collide"]
   layout.move_to(1, 223, 500)
   expect report(layout).is_empty()
-}
-
-// Adds a part of a new type, with its center at (x, y).
-fn add_custom(edit layout: Design, part_type: PartType, x: Position, y: Position) {
-  layout.add_type(part_type)
-  layout.add(:part(Part { part_type: layout.part_types.size - 1 }), x, y)
 }
 
 test "square bodies collide at their corners, where round ones don't" {

@@ -1,5 +1,6 @@
-import ./helpers { design_with, socket }
+import ./helpers { add_custom, design_with, pad, socket }
 import ./mm { Position }
+import ./part { PartType }
 import ./sample
 
 fn picture(state: Editor, side: Side, zoom: Zoom = 0, size: (Int, Int) = (80, 45)) -> Text {
@@ -43,6 +44,18 @@ test "a part at the front's left is drawn at the rear's right" {
   (front, rear) = (columns_of_socket(80, :front), columns_of_socket(80, :rear))
   expect not front.is_empty() and front.all(column => column < 30)
   expect not rear.is_empty() and rear.all(column => column > 30)
+}
+
+fn front_with(part_type: PartType) -> Text {
+  var layout = design_with([])
+  add_custom(edit layout, part_type, 200, 500)
+  picture(Editor.new(layout), :front)
+}
+
+test "a pad's finger room is a dotted ring around its center" {
+  // A plug is a dotted ring too, and this one's radius is the pad's finger room.
+  expect front_with(pad) == front_with(PartType { ..pad, finger_room: 0, plug: 200 })
+  expect front_with(pad) != front_with(PartType { ..pad, finger_room: 0 })
 }
 
 test "a problem is red on its own side, and yellow from the other" {

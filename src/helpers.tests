@@ -1,6 +1,7 @@
 // What the tests of several modules share.
 import ./design { Design, Kind, Label, Part }
 import ./mm { Position }
+import ./part { Body, PartType }
 
 // The starter types.
 pub const small_knob: Kind = :part(Part { part_type: 0 })
@@ -13,11 +14,25 @@ pub const power_header: Kind = :part(Part { part_type: 5 })
 // This is 6 mm wide and 2.5 mm tall.
 pub const out_label: Kind = :label(Label { text: "OUT" })
 
+// A touch pad, which has no hole, knob or plug.
+pub const pad = PartType {
+  name: "Pad",
+  prefix: "TP",
+  finger_room: 100,
+  body: Body { width: 30, height: 30, far: 100 },
+}
+
 // A new design with these items, each a kind, an x and a y.
 pub fn design_with(items: [(Kind, Position, Position)]) -> Design {
   var built = Design.new()
   for (kind, x, y) in items { built.add(kind, x, y) }
   built
+}
+
+// Adds a part of a new type, with its center at (x, y).
+pub fn add_custom(edit layout: Design, part_type: PartType, x: Position, y: Position) {
+  layout.add_type(part_type)
+  layout.add(:part(Part { part_type: layout.part_types.size - 1 }), x, y)
 }
 
 pub fn positions(placed: Design) -> List<(Int, Int)> { placed.items.map(item => (item.x, item.y)) }
