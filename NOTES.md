@@ -32,6 +32,8 @@
 6. Aligning and spacing move only the parts that I chose, along one axis, and even gaps differ by no
    more than 0.1 mm.
 7. My work isn't lost: a change can be undone, and a save never replaces a file that I haven't seen.
+8. Every part that I gave finger room either has that room from every other part that shows in front,
+   or is reported with that part.
 
 ## Other rules
 - Things that only touch don't collide, in outline or in depth. Depth is measured from the panel's

@@ -278,34 +278,47 @@ pub proof fn no_edge_is_left_off_the_panel(
   claim if footprint_of(layout, item) returns shape { has_fault(:stranded, shape, layout.panel) }
 }
 
-// If fingers can't get between two knobs, that's reported. This goes by the numbers that the maker
-// typed, and not by outlines.
-pub proof fn a_tight_knob_is_flagged(
+// A part that was given finger room has it from every other part that shows in front, or is
+// reported with that part. This goes by the numbers that the maker typed, and not by outlines or
+// rules.
+pub proof fn missing_finger_room_is_reported(
   layout: Design,
-  first: Item,
-  second: Item,
+  at: Size,
+  other: Size,
   a: PartType,
   b: PartType,
+  a_diameter: Int,
+  b_diameter: Int,
 ) {
-  require first.kind is :part(placed) and layout.part_types.get(placed.part_type) == a
-  require second.kind is :part(other) and layout.part_types.get(other.part_type) == b
-  require a.knob > 0, b.knob > 0
+  require at < layout.items.size, other < layout.items.size, at != other
+  require layout.items[at].kind is :part(placed) and layout.part_types.get(placed.part_type) == a
+  require layout.items[other].kind is :part(near) and layout.part_types.get(near.part_type) == b
+
+  // Each is measured from its hole, knob or plug. With finger room, a diameter of 0 is its center.
+  require a_diameter == a.hole or a_diameter == a.knob or a_diameter == a.plug
+  require b_diameter == b.hole or b_diameter == b.knob or b_diameter == b.plug
+  require a_diameter > 0 or a.finger_room > 0, b_diameter > 0 or b.finger_room > 0
   require points.is_shorter(
-    2 * (first.x - second.x),
-    2 * (first.y - second.y),
-    a.knob + b.knob + 2 * max(a.finger_room, b.finger_room),
+    2 * (layout.items[at].x - layout.items[other].x),
+    2 * (layout.items[at].y - layout.items[other].y),
+    a_diameter + b_diameter + 2 * a.finger_room,
   )
 
-  claim if footprint_of(layout, first) returns one {
-    if footprint_of(layout, second) returns two {
-      has_clash(:cramped, one, two) or has_clash(:fronts_collide, one, two)
-    }
+  claim if find_problems(layout) returns problems {
+    (first, second) = (min(at, other), max(at, other))
+    problems.has(:clash(:cramped, first, second))
+      or problems.has(:clash(:fronts_collide, first, second))
   }
 
-  room = max(a.finger_room, b.finger_room)
-  geometry.near_circles_overlap(
-    geometry.circle(first.x, first.y, a.patched_face()).grown(room),
-    geometry.circle(second.x, second.y, b.patched_face()),
-    a.knob + b.knob + 2 * room,
+  (one, two) = (layout.items[at], layout.items[other])
+  points.a_short_step_fits_a_longer_length(
+    2 * (one.x - two.x),
+    2 * (one.y - two.y),
+    a_diameter + b_diameter + 2 * a.finger_room,
+    a.patched_face() + b.patched_face() + 2 * max(a.finger_room, b.finger_room),
   )
+  prove rules.is_tight(layout, one, two) and rules.is_tight(layout, two, one)
+  (first, second) = (min(at, other), max(at, other))
+  prove rules.is_real(:clash(:cramped, first, second), layout)
+    or rules.is_real(:clash(:fronts_collide, first, second), layout)
 }

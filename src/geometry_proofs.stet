@@ -1,12 +1,6 @@
 // What `overlaps` and `mirrored` mean, in terms of the points that an outline covers.
 part of geometry
 
-proof fn squares_keep_order(small: Int, large: Int) {
-  require 0 <= small <= large
-
-  claim small * small <= large * large
-}
-
 proof fn roots_keep_order(small: Int, large: Int) {
   require large >= 0, small * small <= large * large
 
@@ -325,13 +319,4 @@ pub proof fn sticking_out_at_some_depth(solid: Solid, area: Outline) {
   prove every point: Point {
     if covers(solid.outline, point) { solid.fills(Place { point, depth: solid.near }) }
   }
-}
-
-pub proof fn near_circles_overlap(a: Outline, b: Outline, reach: Int) {
-  require a.left == a.right, a.top == a.bottom, b.left == b.right, b.top == b.bottom
-  require 0 <= reach <= a.radius + b.radius, is_shorter(a.left - b.left, a.top - b.top, reach)
-
-  claim a.overlaps(b)
-
-  squares_keep_order(reach, a.radius + b.radius)
 }

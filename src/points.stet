@@ -17,6 +17,12 @@ pub proof fn a_short_step_has_short_sides(across: Int, down: Int, length: Int) {
   claim across.abs() < length and down.abs() < length
 }
 
+pub proof fn a_short_step_fits_a_longer_length(across: Int, down: Int, length: Int, longer: Int) {
+  require 0 <= length <= longer, is_shorter(across, down, length)
+
+  claim is_shorter(across, down, longer)
+}
+
 // The same point, measured from a center that's at (x, y) tenths.
 pub spec fn Point.from(self, x: Int, y: Int) -> Point {
   Point { x: @x - 2 * x * @scale, y: @y - 2 * y * @scale, scale: @scale }
