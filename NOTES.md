@@ -11,8 +11,6 @@
   hides the circle of its own diameter, and its cable hides nothing.
 - **May a plug cover a screw?** Here it may, as if it sat above the head, so a 20 mm plug that's
   11 mm from a screw is called clear. It could be reported as a knob is.
-- **Does a part with no hole, knob or plug need finger room?** Here it has no size in front, so its
-  finger room is ignored. It could be measured from its center. For now, give a touch pad a knob.
 - **Where do the screws go on a panel under 9.1 mm wide?** Here they're centered, which meets a
   rail's thread at 1 HP but not at 1.5 HP. They could be 2.4 mm from the left.
 - **May a failed export cost the old board.csv?** Here it may be left empty, so that it never has
@@ -42,6 +40,10 @@
   finer than 0.1 mm is refused, and never rounded.
 - Every socket is taken to have its plug in. Two parts need the larger of their two finger rooms
   between them. Labels and screws don't cramp fingers.
+- A part with finger room but no hole, knob or plug, such as a touch pad, counts as a point at its
+  center. Under a knob or a plug it's cramped, and doesn't collide in front. It covers no label and
+  is in no screw's way. With no finger room either, it has nothing in front and is never cramped.
+- Finger room is drawn only for the current item and the marked ones.
 - An item is stranded if any of its knob, nut, hole or label is off the panel, or its center if it
   has none of those. If only its body is, it overhangs. A plug may overhang.
 - A problem isn't repeated in a milder form. Parts that collide in front aren't also cramped, a label

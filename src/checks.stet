@@ -103,7 +103,7 @@ fn is_cramped(first: Footprint, second: Footprint) -> Bool {
   }
 
   room = max(first.finger_room, second.finger_room)
-  overlap(first.patched_face.map(face => face.grown(room)), second.patched_face)
+  overlap(first.finger_outline().map(outline => outline.grown(room)), second.finger_outline())
 }
 
 fn plug_hides_label(first: Footprint, second: Footprint) -> Bool {

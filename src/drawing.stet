@@ -96,8 +96,8 @@ fn draw_front(edit paper: Sketch, blank: Panel, shown: [Figure]) {
     if shape.plug is some(plug) { paper.draw(plug, figure.style, :dotted) }
     if shape.label is some(label) { paper.draw(label, figure.style, :dotted) }
     if shape.face is some(face) { paper.draw(face, figure.style) }
-    if figure.style.bold and shape.finger_room > 0 and shape.patched_face is some(face) {
-      paper.draw(face.grown(shape.finger_room), figure.style, :dotted)
+    if figure.style.bold and shape.finger_room > 0 and shape.finger_outline() is some(outline) {
+      paper.draw(outline.grown(shape.finger_room), figure.style, :dotted)
     }
   }
 }

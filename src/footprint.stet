@@ -23,6 +23,12 @@ pub data Footprint {
   is_on_board: Bool = false,
 }
 
+// What finger room is measured from. A part that needs some, and has no hole, knob or plug, counts
+// as a point at its center.
+pub fn Footprint.finger_outline(self) -> Outline? {
+  if @finger_room > 0 { @patched_face else @center } else { @patched_face }
+}
+
 // With no font to measure, this takes a character to be 0.8 of the label's height, which suits
 // capitals. A lone accent has no width in a terminal, but it's still printed.
 fn label_width(label: Label) -> Size {

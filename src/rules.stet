@@ -81,13 +81,14 @@ pub spec fn is_over_label(layout: Design, layer: Layer, first: Item, second: Ite
 }
 
 // Whether the gap between two parts' knobs, nuts or plugs is less than either wants for fingers.
+// A part that has none of those is measured from its center, if it wants any room itself.
 pub spec fn is_tight(layout: Design, first: Item, second: Item) -> Bool {
   opaque
 
   (one, two) = (patched_diameter(layout, first), patched_diameter(layout, second))
   room = max(finger_room(layout, first), finger_room(layout, second))
-  one > 0
-    and two > 0
+  (one > 0 or finger_room(layout, first) > 0)
+    and (two > 0 or finger_room(layout, second) > 0)
     and is_shorter(2 * (first.x - second.x), 2 * (first.y - second.y), one + two + 2 * room)
 }
 
