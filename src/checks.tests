@@ -1,7 +1,7 @@
 import ./design { Kind, Label, Part }
 import ./helpers {
-  add_custom, design_with, large_knob, led, out_label, pad, positions, power_header, small_knob,
-  socket,
+  add_custom, big_socket, design_with, large_knob, led, out_label, pad, positions, power_header,
+  small_knob, socket,
 }
 import ./mm { Length, Position }
 import ./part { Body, Turns }
@@ -148,6 +148,31 @@ test "the rails, the screws and the edges are in the way" {
   expect report_for([(out_label, 132, 30)]) == ["T1: in the way of a screw"]
   expect report_for([(socket, 44, 500)]) == ["J1: body overhangs the edge"]
   expect report_for([(socket, 39, 500)]) == ["J1: stranded off the panel"]
+}
+
+test "a plug may touch a screw's head and overhang the edge, but not sit on the head" {
+  layout = design_around(big_socket, 75, each(140, 157))
+  expect report(layout) == ["J1: in the way of a screw"]
+  expect find_problems(layout)[0].side() == :front
+  expect report(design_around(big_socket, 75, 158)).is_empty()
+}
+
+test "a plug is clear if there are no screws, or it's too small to reach one" {
+  var layout = design_around(big_socket, 75, 140)
+  layout.set_panel(Panel { has_screws: false })
+  expect report(layout).is_empty()
+  expect report_for([(socket, 75, 140)]).is_empty()
+}
+
+test "a part is reported once, however much of it is on however many screws" {
+  // This plug covers both screws, and the nut is on the top one.
+  layout = design_around(PartType { ..big_socket, plug: 3000 }, 75, 30)
+  expect report(layout).count(line => line == "J1: in the way of a screw") == 1
+}
+
+test "a screw doesn't cramp fingers" {
+  expect report(design_around(PartType { ..big_socket, finger_room: 100 }, 75, 158)).is_empty()
+  expect report(design_around(pad, 75, 140)).is_empty()
 }
 
 test "a part on the board has to meet it" {

@@ -22,6 +22,16 @@ pub const pad = PartType {
   body: Body { width: 30, height: 30, far: 100 },
 }
 
+// A socket whose plug is much wider than its nut.
+pub const big_socket = PartType {
+  name: "Big socket",
+  prefix: "J",
+  hole: 60,
+  knob: 80,
+  plug: 200,
+  body: Body { width: 50, height: 50, far: 100 },
+}
+
 // A new design with these items, each a kind, an x and a y.
 pub fn design_with(items: [(Kind, Position, Position)]) -> Design {
   var built = Design.new()

@@ -1,6 +1,6 @@
 // A Session runs the view with no terminal.
 import ./design { Design, Kind, Part }
-import ./helpers { design_with, positions, socket }
+import ./helpers { add_custom, big_socket, design_with, positions, socket }
 import ./panel { Panel }
 import ./part { starter_types }
 import ./sample
@@ -165,6 +165,13 @@ test "every chosen part is turned, and a copy keeps its turn" {
 
 test "screws that don't fit are listed as a problem in front" {
   expect blank_after("p{clear}3\r").contains("front The screw holes don't fit")
+}
+
+test "a plug on a screw is listed in front, and exporting asks first" {
+  var layout = Design.new()
+  add_custom(edit layout, big_socket, 75, each(140, 157))
+  expect screen_after(layout, "").contains("front J1: in the way of a screw")
+  expect screen_after(layout, "e").contains("Export anyway?")
 }
 
 table Press   | keys: Str {
