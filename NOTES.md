@@ -32,6 +32,7 @@
 7. My work isn't lost: a change can be undone, and a save never replaces a file that I haven't seen.
 8. Every part that I gave finger room either has that room from every other part that shows in front,
    or is reported with that part.
+9. On a panel with no problems, no knob, nut, hole, plug or label overlaps a screw's head.
 
 ## Other rules
 - Things that only touch don't collide, in outline or in depth. Depth is measured from the panel's

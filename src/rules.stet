@@ -242,12 +242,28 @@ spec fn rests_on_board(layout: Design, item: Item) -> Bool {
     and is_over_board(layout, item)
 }
 
+spec fn shows_at(layout: Design, item: Item, point: Point) -> Bool {
+  covers(layout, item, :face, point)
+    or covers(layout, item, :plug, point)
+    or covers(layout, item, :label, point)
+}
+
+// Whether nothing that an item shows in front is over the head of any screw.
+spec fn clears_screws(layout: Design, item: Item) -> Bool {
+  every screw in layout.panel.screws() {
+    every point: Point {
+      not (shows_at(layout, item, point)
+        and point.from(screw.0, screw.1).is_in_disc(panel.screw_head))
+    }
+  }
+}
+
 pub spec fn fits_panel(layout: Design, item: Item) -> Bool {
   opaque
 
   blank = layout.panel
   not is_stranded(layout, item)
-    and (every screw in blank.screws() { not is_under_screw(layout, item, screw.0, screw.1) })
+    and clears_screws(layout, item)
     and (not is_soldered(layout, item) or rests_on_board(layout, item))
     and every place: Place {
       if fills(layout, item, place) {
@@ -256,12 +272,6 @@ pub spec fn fits_panel(layout: Design, item: Item) -> Bool {
           and not board_fills(blank, place)
       }
     }
-}
-
-spec fn shows_at(layout: Design, item: Item, point: Point) -> Bool {
-  covers(layout, item, :face, point)
-    or covers(layout, item, :plug, point)
-    or covers(layout, item, :label, point)
 }
 
 pub spec fn fit_together(layout: Design, first: Item, second: Item) -> Bool {
