@@ -9,8 +9,6 @@
 - **How wide is a label?** There's no font, so each character is taken to be 0.8 of the label's
   height, or twice that for a wide one such as 漢, and a label is at least one character wide. A plug
   hides the circle of its own diameter, and its cable hides nothing.
-- **May a plug cover a screw?** Here it may, as if it sat above the head, so a 20 mm plug that's
-  11 mm from a screw is called clear. It could be reported as a knob is.
 - **Where do the screws go on a panel under 9.1 mm wide?** Here they're centered, which meets a
   rail's thread at 1 HP but not at 1.5 HP. They could be 2.4 mm from the left.
 - **May a failed export cost the old board.csv?** Here it may be left empty, so that it never has
@@ -55,6 +53,8 @@
 - A panel has two 3.2 mm screw holes, or four from 50 mm wide, unless they're turned off. They aren't
   parts, so they move with the panel's size. They're in the drilling list with no name. On a
   panel under 3.2 mm wide or 9.2 mm tall they don't fit, which is a problem.
+- An item is in the way of a screw if its knob, nut, hole, plug or label overlaps the 5.6 mm head.
+  That's reported once for the item.
 - A panel's HP is the fewest that it fits in, at 5.08 mm each. `[` and `]` give a standard width,
   which is 0.3 mm under that. If the panel is narrower than its own HP's, `]` goes there first.
 - Nothing is refused for causing a problem, but exporting a panel that has one asks first.

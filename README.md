@@ -67,7 +67,7 @@ cover every design, for every call that returns. That the checks never overflow 
   meets another. Each is 3 mm from an end, and on a panel 9.1 mm wide or more, on a rail's thread.
 
 These proofs take the size of a screw's head as given, and a label's width, which is an estimate.
-Plugs aren't checked against screws. Showing the problems on the screen is only tested.
+Showing the problems on the screen is only tested.
 
 **Mirroring.** Proved: a front x and its rear x add up to the panel's width, and a mirrored outline
 covers exactly the mirrored points. That the drawing and the forms use them is only tested.

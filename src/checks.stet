@@ -76,7 +76,7 @@ pub fn has_fault(fault: Fault, item: Footprint, blank: Panel) -> Bool {
   match fault {
     :stranded => is_stranded(item, blank)
     :under_screw => blank.screws().any(((x, y)) => {
-      overlap(item.label else item.face, geometry.circle(x, y, panel.screw_head))
+      overlap(item.label else item.patched_face, geometry.circle(x, y, panel.screw_head))
     })
     :overhangs => not is_stranded(item, blank)
       and item.solids.any(solid => not solid.outline.is_within(blank.outline()))

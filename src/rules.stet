@@ -196,7 +196,7 @@ pub spec fn is_soldered(layout: Design, item: Item) -> Bool {
 // Whether an item is in the way of the head of a screw that's at (x, y).
 pub spec fn is_under_screw(layout: Design, item: Item, x: Int, y: Int) -> Bool {
   any point: Point {
-    (covers(layout, item, :face, point) or covers(layout, item, :label, point))
+    (covers(layout, item, :patched_face, point) or covers(layout, item, :label, point))
       and point.from(x, y).is_in_disc(panel.screw_head)
   }
 }

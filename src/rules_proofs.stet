@@ -110,6 +110,7 @@ proof fn a_faultless_item_fits(layout: Design, item: Item) {
     and not has_fault(:off_board, layout, item)
     and not has_fault(:short_of_board, layout, item)
 
+  a_patched_face_is_both(layout, item)
   part_type = type_of(layout, item) else return
   if not part_type.is_on_board { return }
 
