@@ -31,6 +31,8 @@
 8. Every part that I gave finger room either has that room from every other part that shows in front,
    or is reported with that part.
 9. On a panel with no problems, no knob, nut, hole, plug or label overlaps a screw's head.
+10. A part that has nothing in front and needs no finger room never causes a problem with a knob or a
+    plug in front.
 
 ## Other rules
 - Things that only touch don't collide, in outline or in depth. Depth is measured from the panel's

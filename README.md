@@ -59,9 +59,14 @@ cover every design, for every call that returns. That the checks never overflow 
 - Every other problem is also reported just when it's real: cramped knobs, plugs that collide or
   hide a label, covered labels, a knob, hole, label or body that's even partly off the panel, and
   trouble with the screws, rails or board. NOTES.md says which are left out beside a worse one.
-- If there are no problems, no two items overlap on either side, fingers have their room, no part
-  hits a rail or the board, only a plug can be off the panel, and every soldered body lies against
-  the board.
+- A part that you gave finger room has it from every other part that shows in front, or is reported
+  with that part. One with finger room but no hole, knob or plug, such as a touch pad, counts as a
+  point at its center.
+- A part with no hole, knob or plug never collides in front, covers a label or is in a screw's way.
+  If it has no finger room either, it's never cramped.
+- If there are no problems, no two items overlap on either side, fingers have their room, no knob,
+  nut, hole, plug or label overlaps a screw's head, no part hits a rail or the board, only a plug can
+  be off the panel, and every soldered body lies against the board.
 - The list is always that of the current design, and `e` skips its question only for such a panel.
 - A panel has the right number of screw holes, and it's a problem just when one breaks the edge or
   meets another. Each is 3 mm from an end, and on a panel 9.1 mm wide or more, on a rail's thread.

@@ -322,3 +322,19 @@ pub proof fn missing_finger_room_is_reported(
   prove rules.is_real(:clash(:cramped, first, second), layout)
     or rules.is_real(:clash(:fronts_collide, first, second), layout)
 }
+
+// A part with no hole, knob or plug is in nothing's way in front. It can only be cramped, and then
+// only if it was given finger room.
+pub proof fn a_bare_part_blocks_nothing_in_front(layout: Design, at: Size, bare: PartType) {
+  require at < layout.items.size
+  require layout.items[at].kind is :part(placed) and layout.part_types.get(placed.part_type) == bare
+  require bare.hole == 0, bare.knob == 0, bare.plug == 0
+
+  claim if find_problems(layout) returns problems {
+    not problems.has(:fault(:under_screw, at)) and every problem in problems {
+      if problem is :clash(clash, first, second) and (first == at or second == at) {
+        clash is :bodies_collide or (clash is :cramped and bare.finger_room > 0)
+      }
+    }
+  }
+}
