@@ -1,21 +1,7 @@
 # Notes
 
 ## Open questions
-- **Which format?** The spec names none. A new panel is Eurorack: 128.5 mm tall and 8 HP wide. Its
-  size, rails and board can all be changed.
-- **Does a shaft count as part of a body?** Here it does. If a part has a hole and its body starts
-  some way behind the panel, a shaft as wide as the hole fills that gap. The shaft has its own
-  outline and depth range, so it can hit a shallow body that the deep body clears.
-- **How wide is a label?** There's no font, so each character is taken to be 0.8 of the label's
-  height, or twice that for a wide one such as 漢, and a label is at least one character wide. A plug
-  hides the circle of its own diameter, and its cable hides nothing.
-- **Where do the screws go on a panel under 9.1 mm wide?** Here they're centered, which meets a
-  rail's thread at 1 HP but not at 1.5 HP. They could be 2.4 mm from the left.
-- **May a failed export cost the old board.csv?** Here it may be left empty, so that it never has
-  another design's rows. Keeping both old lists would need a new folder for each export.
-- **Are the lists for a spreadsheet or for CAD?** A name such as `-IN` is written `'-IN`, so that a
-  spreadsheet won't run it, but CAD will keep the quote. There's no byte-order mark, which Excel
-  needs to show a name with Ω.
+None.
 
 ## Rules that must always hold
 1. Two parts collide behind the panel when both their outlines and their depth ranges overlap, and
@@ -35,8 +21,15 @@
     plug in front.
 
 ## Other rules
+- A new panel is Eurorack: 128.5 mm tall and 8 HP wide. Its size, rails and board can all be changed.
 - Things that only touch don't collide, in outline or in depth. Depth is measured from the panel's
   rear face.
+- If a part has a hole and its body starts some way behind the panel, a shaft as wide as the hole
+  fills that gap. The shaft is a solid with its own outline and depth range, so it can hit a shallow
+  body that the deep body clears.
+- A label's character is 0.8 of its height wide, or twice that for a wide one such as 漢, and a label
+  is at least one character wide. A plug hides the circle of its own diameter, and its cable hides
+  nothing.
 - A size or position is at most 10 m, so that the geometry can't overflow. A number with a digit
   finer than 0.1 mm is refused, and never rounded.
 - Every socket is taken to have its plug in. Two parts need the larger of their two finger rooms
@@ -55,6 +48,8 @@
 - A panel has two 3.2 mm screw holes, or four from 50 mm wide, unless they're turned off. They aren't
   parts, so they move with the panel's size. They're in the drilling list with no name. On a
   panel under 3.2 mm wide or 9.2 mm tall they don't fit, which is a problem.
+- On a panel under 9.1 mm wide the screws are centered, which meets a rail's thread at 1 HP but not
+  at 1.5 HP.
 - An item is in the way of a screw if its knob, nut, hole, plug or label overlaps the 5.6 mm head.
   That's reported once for the item.
 - A panel's HP is the fewest that it fits in, at 5.08 mm each. `[` and `]` give a standard width,
@@ -68,6 +63,8 @@
 - If panel.json has been given another design or removed, quitting rescues the one on the screen,
   even if it was only looked at.
 - If the design can't be saved at the end, in its own file or a rescued one, it's printed instead.
+- A failed export may leave board.csv empty, so that it never has another design's rows.
+- The lists are safe to open in a spreadsheet, so `-IN` is written `'-IN`. There's no byte-order mark.
 - A list may be a link to a file in the module's folder. A link that leads out of it is refused.
 - The exit code is 0 after `q`, 130 after Ctrl-C, 2 for a wrong command line, and 1 if the design
   can't be read or saved in panel.json, or there's no terminal.

@@ -46,8 +46,12 @@ Each module has a folder of its own.
   top left corner, with its side of the board and its turn, clockwise from the front.
 
 Both lists are in millimeters, and give x as seen from the front and as seen from the rear. They
-change only when you export. The starter parts have typical sizes, so check them against your data
-sheets.
+change only when you export. A failed export may leave `board.csv` empty, so export again before you
+order. The starter parts have typical sizes, so check them against your data sheets.
+
+The lists are safe to open in a spreadsheet. A name that could be taken for a formula gets a quote
+before it, so `-IN` is written `'-IN`, and **won't match that name in CAD**. They're UTF-8 with no
+byte-order mark, so Excel has to be told that to show a name with Ω.
 
 ## What's proved, and what's tested
 `src/rules.stet` says what each problem means, in the sizes and positions that you typed. The proofs

@@ -35,6 +35,13 @@ test "the two lists for a small panel" {
     """
 }
 
+test "a name that looks like a formula gets a quote, and there's no byte-order mark" {
+  var layout = design_with([(socket, 100, 900)])
+  layout.replace_item(0, design.Item { ..layout.items[0], name: "-IN" })
+  list = each(drilling_list(layout), board_positions(layout))
+  expect list.starts_with("name,") and csv.rows(list, ',').any(cells => cells[0] == "'-IN")
+}
+
 fn spot_in(list: Str, name: Str) -> List<Int> {
   [row] = csv.rows(list, ',').filter(cells => cells[0] == name) else panic("{name} needs one row")
   row[2..5].map(cell => mm.read(cell) else panic("{cell} isn't a length"))
