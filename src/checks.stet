@@ -311,16 +311,14 @@ pub proof fn missing_finger_room_is_reported(
   }
 
   (one, two) = (layout.items[at], layout.items[other])
+
+  // The rule takes each part's widest diameter and the larger room, so it asks for no less.
   points.a_short_step_fits_a_longer_length(
     2 * (one.x - two.x),
     2 * (one.y - two.y),
     a_diameter + b_diameter + 2 * a.finger_room,
     a.patched_face() + b.patched_face() + 2 * max(a.finger_room, b.finger_room),
   )
-  prove rules.is_tight(layout, one, two) and rules.is_tight(layout, two, one)
-  (first, second) = (min(at, other), max(at, other))
-  prove rules.is_real(:clash(:cramped, first, second), layout)
-    or rules.is_real(:clash(:fronts_collide, first, second), layout)
 }
 
 // A part with no hole, knob or plug is in nothing's way in front. It can only be cramped, and then

@@ -131,7 +131,11 @@ proof fn a_wider_disc_covers_more(point: Point, diameter: Int, wider: Int) {
   claim if point.is_in_disc(diameter) { point.is_in_disc(wider) }
 
   (radius, larger) = (diameter * point.scale, wider * point.scale)
+
+  // The radius grows with the diameter.
   product_grows(diameter, point.scale, wider, point.scale)
+
+  // So does its square.
   product_grows(radius, radius, larger, larger)
 }
 
