@@ -19,6 +19,10 @@ None.
 9. On a panel with no problems, no knob, nut, hole, plug or label overlaps a screw's head.
 10. A part that has nothing in front and needs no finger room never causes a problem with a knob or a
     plug in front.
+11. The drawing's holes are exactly those of the drilling list beside it, in place and size.
+12. On a panel with no problems, every label is drawn with all of its ink inside the box that was
+    checked.
+13. On a panel with no problems, every part's hole has the least metal all around it.
 
 ## Other rules
 - A new panel is Eurorack: 128.5 mm tall and 8 HP wide. Its size, rails and board can all be changed.
@@ -37,7 +41,9 @@ None.
 - A part with finger room but no hole, knob or plug, such as a touch pad, counts as a point at its
   center. Under a knob or a plug it's cramped, and doesn't collide in front. It covers no label and
   is in no screw's way. With no finger room either, it has nothing in front and is never cramped.
-- Finger room is drawn only for the current item and the marked ones.
+- Finger room is drawn only for the current item and the marked ones. A part that has only finger
+  room always has a `+` at its center in the front view, with its name beside it, in its problem's
+  color. That mark isn't exported.
 - An item is stranded if any of its knob, nut, hole or label is off the panel, or its center if it
   has none of those. If only its body is, it overhangs. A plug may overhang.
 - A problem isn't repeated in a milder form. Parts that collide in front aren't also cramped, a label
@@ -52,6 +58,14 @@ None.
   at 1.5 HP.
 - An item is in the way of a screw if its knob, nut, hole, plug or label overlaps the 5.6 mm head.
   That's reported once for the item.
+- The least metal is 1.0 mm in a new design and in one that was saved without it, and may be 0. It's
+  measured from the rim of a part's hole, and exactly that much is fine. Less is a problem in front:
+  - to another part's hole, unless those two collide in front
+  - to any edge, unless the part is stranded
+  - to any screw's hole, unless the part is in the way of a screw.
+
+  The last two are reported once for a part. Screw holes aren't held to it, at the edge or between
+  themselves.
 - A panel's HP is the fewest that it fits in, at 5.08 mm each. `[` and `]` give a standard width,
   which is 0.3 mm under that. If the panel is narrower than its own HP's, `]` goes there first.
 - Nothing is refused for causing a problem, but exporting a panel that has one asks first.
@@ -63,8 +77,19 @@ None.
 - If panel.json has been given another design or removed, quitting rescues the one on the screen,
   even if it was only looked at.
 - If the design can't be saved at the end, in its own file or a rescued one, it's printed instead.
-- A failed export may leave board.csv empty, so that it never has another design's rows.
+- shop.svg is seen from the front, and one design always gives the same bytes. It's valid whatever
+  was typed, so a control character that XML forbids is written as U+FFFD. After a yes to the
+  question, it has everything, even what's off the panel. A screw's circle has no title.
+- The lettering has printable ASCII, ±, °, µ and Ω, the last two in either Unicode form. Its lines
+  have round ends and are a tenth of the label's height wide, and a capital's ink is at least 0.7 of
+  that height tall.
+- A label's ink is centered across its box, and its capitals are centered down it. So labels of one
+  height in a row share a baseline, whether or not they have tails.
+- A label with any other character "needs a font", which is a problem in front. It's exported whole
+  as ordinary text, centered at its place.
+- A failed export may leave board.csv and shop.svg empty, so that neither is ever another design's.
 - The lists are safe to open in a spreadsheet, so `-IN` is written `'-IN`. There's no byte-order mark.
-- A list may be a link to a file in the module's folder. A link that leads out of it is refused.
+- A list or the drawing may be a link to a file in the module's folder, and keeps its permissions. A
+  link that leads out of the folder is refused.
 - The exit code is 0 after `q`, 130 after Ctrl-C, 2 for a wrong command line, and 1 if the design
   can't be read or saved in panel.json, or there's no terminal.
