@@ -31,6 +31,7 @@ pub table Field     | title: Str {
   board_end_margin  | "Board end margin"
   board_depth       | "Board starts at depth"
   board_thickness   | "Board thickness"
+  least_metal       | "Least metal"
   has_screws        | "Eurorack screw holes"
 }
 

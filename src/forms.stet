@@ -16,6 +16,7 @@ pub fn for_panel(blank: Panel) -> Form {
       number(:board_end_margin, blank.board_end_margin),
       number(:board_depth, blank.board_depth),
       number(:board_thickness, blank.board_thickness),
+      number(:least_metal, blank.least_metal),
       checkbox(:has_screws, blank.has_screws),
     ],
   }
@@ -31,6 +32,7 @@ pub fn read_panel(filled: Form) -> Panel {
     board_end_margin: filled.length(:board_end_margin),
     board_depth: filled.length(:board_depth),
     board_thickness: filled.extent(:board_thickness),
+    least_metal: filled.length(:least_metal),
     has_screws: filled.is_checked(:has_screws),
   }
 }

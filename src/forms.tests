@@ -92,6 +92,7 @@ test "each size that's typed for the panel goes where its title says" {
     ("Board end margin", "0.6"),
     ("Board starts at depth", "0.7"),
     ("Board thickness", "0.8"),
+    ("Least metal", "0.9"),
   ])
   expect read_panel(filled) == Panel {
     width: 1,
@@ -102,6 +103,7 @@ test "each size that's typed for the panel goes where its title says" {
     board_end_margin: 6,
     board_depth: 7,
     board_thickness: 8,
+    least_metal: 9,
   }
 }
 

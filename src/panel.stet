@@ -18,6 +18,8 @@ pub data Panel {
   board_end_margin: Length = 100,
   board_depth: Length = 100,
   board_thickness: Extent = 16,
+  // What has to be left around a part's hole, for the panel to be cut.
+  least_metal: Length = 10,
   has_screws: Bool = true,
 }
 

@@ -127,6 +127,16 @@ test "Enter accepts a form from its checkbox too" {
   expect not shown.contains("screw") and shown.contains("body hits a rail")
 }
 
+// Opens the panel's setup, and types this as the least metal.
+fn least_metal(typed: Str) -> Text { "p{back_tab}{back_tab}{clear}{typed}\r" }
+
+test "the least metal starts at 1 mm, may be 0, and is undone like any size" {
+  expect blank_after("p").lines().any(row => row.contains("Least metal") and row.contains("1.0"))
+  expect design_after(Design.new(), least_metal("0")).panel == Panel { least_metal: 0 }
+  expect design_after(Design.new(), "{least_metal("0")}u").panel.least_metal == 10
+  expect blank_after(least_metal("-0.1")).contains("Least metal has to be from 0.0")
+}
+
 test "the maker defines a part, and places it" {
   shown = blank_after("an{clear}Fader{down}{clear}F{"\t".repeat(5)}{clear}45\r\r")
   expect shown.contains("F1    Fader") and shown.contains("F1: body overhangs the edge")
