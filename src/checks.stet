@@ -12,6 +12,8 @@ import ./rules
 pub table Fault  | side: Side | message: Str {
   stranded       | :front     | "stranded off the panel"
   under_screw    | :front     | "in the way of a screw"
+  near_edge      | :front     | "hole too near the edge"
+  near_screw     | :front     | "hole too near a screw"
   overhangs      | :rear      | "body overhangs the edge"
   hits_rail      | :rear      | "body hits a rail"
   hits_board     | :rear      | "body runs into the board"
@@ -23,6 +25,7 @@ pub table Fault  | side: Side | message: Str {
 pub table Clash  | side: Side | message: Str {
   bodies_collide | :rear      | "bodies collide"
   fronts_collide | :front     | "collide in front"
+  holes_close    | :front     | "holes too close"
   cramped        | :front     | "cramped for fingers"
   label_hidden   | :front     | "plug hides label"
   label_covered  | :front     | "part covers label"
@@ -52,6 +55,14 @@ fn is_stranded(item: Footprint, blank: Panel) -> Bool {
   not (item.label else item.face else item.center).is_within(blank.outline())
 }
 
+fn meets_a_screw(outline: Outline?, blank: Panel, diameter: Size) -> Bool {
+  blank.screws().any(((x, y)) => overlap(outline, geometry.circle(x, y, diameter)))
+}
+
+fn is_under_screw(item: Footprint, blank: Panel) -> Bool {
+  meets_a_screw(item.label else item.patched_face, blank, panel.screw_head)
+}
+
 // A body that's offset can be beside the board, even though the part's center is over it.
 fn is_over_board(item: Footprint, blank: Panel) -> Bool {
   blank.board() is some(board)
@@ -60,7 +71,8 @@ fn is_over_board(item: Footprint, blank: Panel) -> Bool {
     and body.outline.overlaps(board.outline)
 }
 
-// A stranded item isn't also reported for overhanging the edge or missing the board.
+// A stranded item isn't also reported for being near the edge, overhanging it or missing the board.
+// One that's in a screw's way isn't also near a screw.
 pub fn has_fault(fault: Fault, item: Footprint, blank: Panel) -> Bool {
   claim every layout: Design {
     every placed: Item {
@@ -75,9 +87,12 @@ pub fn has_fault(fault: Fault, item: Footprint, blank: Panel) -> Bool {
 
   match fault {
     :stranded => is_stranded(item, blank)
-    :under_screw => blank.screws().any(((x, y)) => {
-      overlap(item.label else item.patched_face, geometry.circle(x, y, panel.screw_head))
-    })
+    :under_screw => is_under_screw(item, blank)
+    :near_edge => item.metal is some(metal)
+      and not metal.is_within(blank.outline())
+      and not is_stranded(item, blank)
+    :near_screw =>
+      meets_a_screw(item.metal, blank, panel.screw_hole) and not is_under_screw(item, blank)
     :overhangs => not is_stranded(item, blank)
       and item.solids.any(solid => not solid.outline.is_within(blank.outline()))
     :hits_rail => blank.rails().any(rail => item.solids.any(solid => solid.collides(rail)))
@@ -110,7 +125,8 @@ fn plug_hides_label(first: Footprint, second: Footprint) -> Bool {
   overlap(first.plug, second.label) or overlap(first.label, second.plug)
 }
 
-// Parts that collide in front aren't also cramped, and a hidden label isn't also covered.
+// Parts that collide in front aren't also cramped or too close, and a hidden label isn't also
+// covered.
 pub fn has_clash(clash: Clash, first: Footprint, second: Footprint) -> Bool {
   // Bodies collide just when both their outlines and their depth ranges overlap.
   claim if clash is :bodies_collide {
@@ -136,6 +152,8 @@ pub fn has_clash(clash: Clash, first: Footprint, second: Footprint) -> Bool {
   match clash {
     :bodies_collide => first.solids.any(a => second.solids.any(b => a.collides(b)))
     :fronts_collide => overlap(first.patched_face, second.patched_face)
+    :holes_close =>
+      overlap(first.metal, second.hole) and not overlap(first.patched_face, second.patched_face)
     :cramped => is_cramped(first, second) and not overlap(first.patched_face, second.patched_face)
     :label_hidden => plug_hides_label(first, second)
     :label_covered => (overlap(first.face, second.label) or overlap(first.label, second.face))

@@ -1,7 +1,7 @@
 import ./design { Kind, Label, Part }
 import ./helpers {
-  add_custom, big_socket, design_with, large_knob, led, out_label, pad, positions, power_header,
-  small_knob, socket,
+  add_custom, big_socket, design_with, large_knob, led, light_pipe, light_pipes, out_label, pad,
+  positions, power_header, small_knob, socket,
 }
 import ./mm { Length, Position }
 import ./part { Body, Turns }
@@ -280,6 +280,62 @@ test "screw holes can't break the panel's edge, or run into each other" {
   expect report_for_panel(blank) == ["The screw holes don't fit"]
   expect report_for_panel(Panel { ..blank, has_screws: false }).is_empty()
   expect report_for_panel(Panel { width: 32, height: 92 }).is_empty()
+}
+
+fn beside_a_light_pipe(x: Position, y: Position, blank: Panel = Panel {}) -> List<Text> {
+  report(light_pipes([(200, 500), (x, y)], blank))
+}
+
+test "two holes need the least metal between them" {
+  (x, y) = each((230, 500), (239, 500), (224, 531))
+  expect beside_a_light_pipe(x, y) == ["LP1, LP2: holes too close"]
+  expect beside_a_light_pipe(240, 500).is_empty() and beside_a_light_pipe(224, 532).is_empty()
+  expect beside_a_light_pipe(230, 500, Panel { least_metal: 0 }).is_empty()
+}
+
+test "parts that collide in front aren't also too close" {
+  expect beside_a_light_pipe(229, 500) == ["LP1, LP2: bodies collide", "LP1, LP2: collide in front"]
+}
+
+test "a hole needs the least metal at every edge, unless it's stranded" {
+  blank = Panel { rail_height: 0 }
+  (x, y) = each((15, 500), (24, 500), (379, 500), (200, 24), (200, 1261), (379, 24))
+  expect report(light_pipes([(x, y)], blank)) == ["LP1: hole too near the edge"]
+  expect report(light_pipes([(25, 500), (378, 500), (200, 25), (200, 1260)], blank)).is_empty()
+  expect report(light_pipes([(14, 500)])) == ["LP1: stranded off the panel"]
+}
+
+test "screw holes aren't measured against the edge or each other" {
+  expect report_for_panel(Panel { width: 98 }).is_empty()
+  expect report_for_panel(Panel { width: 32, height: 92, least_metal: 50 }).is_empty()
+}
+
+test "a hole needs the least metal beside a screw's, unless it's in the screw's way" {
+  blank = Panel { rail_height: 0, least_metal: 20 }
+  expect report(light_pipes([(75, each(73, 80))], blank)) == ["LP1: hole too near a screw"]
+  expect report(light_pipes([(75, 81)], blank)).is_empty()
+  expect report(light_pipes([(75, 72)], blank)) == ["LP1: in the way of a screw"]
+  expect report(light_pipes([(75, 73)], Panel { ..blank, has_screws: false })).is_empty()
+}
+
+test "a hole between two screws is reported once" {
+  blank = Panel { height: 150, rail_height: 0, least_metal: 20 }
+  expect report(light_pipes([(75, 75)], blank)) == ["LP1: hole too near a screw"]
+}
+
+test "metal is measured from a hole's rim, and not from a knob or a part with no hole" {
+  // These knobs touch each other and the edge.
+  part_type = PartType { ..light_pipe, hole: each(0, 30), knob: 50 }
+  var layout = design_around(part_type, 25, 500)
+  add_custom(edit layout, part_type, 75, 500)
+  expect report(layout).is_empty()
+  layout.set_panel(Panel { least_metal: 21 })
+  expect report(layout)
+    == if part_type.hole == 0 {
+      []
+    } else {
+      ["LP1: hole too near the edge", "LP1, LP2: holes too close"]
+    }
 }
 
 // The proofs are about checks that return, so these two tests look for one that overflows.

@@ -12,6 +12,8 @@ pub data Footprint {
   center: Outline,
   label: Outline? = none,
   hole: Outline? = none,
+  // The hole, with the least metal all around it.
+  metal: Outline? = none,
   // The knob, nut or hole, whichever is largest.
   face: Outline? = none,
   plug: Outline? = none,
@@ -125,9 +127,11 @@ pub fn footprint_of(layout: Design, item: Item) -> Footprint {
     }
     :part(placed) => {
       part_type = layout.part_types[placed.part_type]
+      hole = circle_around(item, part_type.hole)
       Footprint {
         center,
-        hole: circle_around(item, part_type.hole),
+        hole,
+        metal: hole.map(rim => rim.grown(layout.panel.least_metal)),
         face: circle_around(item, part_type.face()),
         plug: circle_around(item, part_type.plug),
         patched_face: circle_around(item, part_type.patched_face()),

@@ -1,6 +1,7 @@
 // What the tests of several modules share.
 import ./design { Design, Kind, Label, Part }
 import ./mm { Position }
+import ./panel { Panel }
 import ./part { Body, PartType }
 
 // The starter types.
@@ -30,6 +31,23 @@ pub const big_socket = PartType {
   knob: 80,
   plug: 200,
   body: Body { width: 50, height: 50, far: 100 },
+}
+
+// A bare 3 mm hole, whose body is no wider.
+pub const light_pipe = PartType {
+  name: "Light pipe",
+  prefix: "LP",
+  hole: 30,
+  body: Body { width: 30, height: 30, is_round: true, far: 50 },
+  is_on_board: false,
+}
+
+// A new design that has a light pipe at each (x, y).
+pub fn light_pipes(places: [(Position, Position)], blank: Panel = Panel {}) -> Design {
+  var built = Design.new()
+  built.set_panel(blank)
+  for (x, y) in places { add_custom(edit built, light_pipe, x, y) }
+  built
 }
 
 // A new design with these items, each a kind, an x and a y.

@@ -3,6 +3,8 @@ import sockets { FakeSignals }
 import system { FakeDisk, FakeEnv, FakeLog, FakeStdin, FakeStdout }
 import tasks
 import unix { FakeTerminal }
+import ./helpers
+import ./panel
 
 with Env = FakeEnv { vars: Map(), arguments: ["vco"] },
   Fs, Disk, FileInfo, FileControl = FakeDisk.new(),
@@ -26,6 +28,41 @@ test "q saves and quits, and the next run carries on" {
   expect main() == 0 and Terminal.mode is :normal and saved_names() == ["RV1"]
   Stdin.after(1s, "dq")
   expect main() == 0 and saved_names() == ["RV1", "RV2"]
+}
+
+// This was saved before there was a least metal.
+const older_design = `
+  {
+    "panel": {
+      "width": 403, "height": 1285, "rail_height": 90, "rail_depth": 200, "board_side_margin": 10,
+      "board_end_margin": 100, "board_depth": 100, "board_thickness": 16, "has_screws": true
+    },
+    "part_types": [{
+      "name": "Light pipe", "prefix": "LP", "hole": 30, "knob": 0, "plug": 0, "finger_room": 0,
+      "body": {
+        "width": 30, "height": 30, "is_round": true, "offset_x": 0, "offset_y": 0,
+        "near": 0, "far": 50
+      },
+      "is_on_board": false
+    }],
+    "items": [
+      {"name": "LP1", "x": 200, "y": 500, "kind": {"part": {"part_type": 0, "turns": 0}}},
+      {"name": "LP2", "x": 239, "y": 500, "kind": {"part": {"part_type": 0, "turns": 0}}}
+    ]
+  }
+  `
+
+test "an older design opens with 1 mm of least metal, and keeps what it's given" {
+  run_as_written()
+  io.make_folders("vco")
+  io.save("vco/panel.json", older_design)
+  expect open("vco", false).app.editor.layout.panel == panel.Panel { least_metal: 10 }
+
+  Stdin.after(1s, "p{"\t".repeat(8)}\x150.9\rq")
+  expect main() == 0 and Stdout.out.contains("LP1, LP2: holes too close")
+  reopened = open("vco", false).app.editor
+  expect reopened.layout.panel == panel.Panel { least_metal: 9 } and reopened.problems.is_empty()
+  expect helpers.positions(reopened.layout.value) == [(200, 500), (239, 500)]
 }
 
 test "a blank design leaves nothing behind" {

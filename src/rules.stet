@@ -33,7 +33,10 @@ pub spec fn fills(layout: Design, item: Item, place: Place) -> Bool {
   }
 }
 
-// The diameter of a part's knob, nut or hole. This and the next three are 0 if there's none.
+// This and the next four are 0 if there's none.
+pub spec fn hole_diameter(layout: Design, item: Item) -> Int { type_of(layout, item)?.hole else 0 }
+
+// The diameter of a part's knob, nut or hole.
 pub spec fn face_diameter(layout: Design, item: Item) -> Int {
   part_type = type_of(layout, item) else return 0
   max(part_type.hole, part_type.knob)
@@ -92,6 +95,18 @@ pub spec fn is_tight(layout: Design, first: Item, second: Item) -> Bool {
     and is_shorter(2 * (first.x - second.x), 2 * (first.y - second.y), one + two + 2 * room)
 }
 
+// Whether less than the least metal lies between a part's hole and another that's at (x, y).
+pub spec fn is_near_hole(layout: Design, item: Item, x: Int, y: Int, diameter: Int) -> Bool {
+  own = hole_diameter(layout, item)
+  own > 0
+    and diameter > 0
+    and is_shorter(
+      2 * (item.x - x),
+      2 * (item.y - y),
+      own + diameter + 2 * layout.panel.least_metal,
+    )
+}
+
 pub spec fn has_clash(clash: Clash, layout: Design, first: Item, second: Item) -> Bool {
   opaque
 
@@ -102,6 +117,8 @@ pub spec fn has_clash(clash: Clash, layout: Design, first: Item, second: Item) -
       fills(layout, first, place) and fills(layout, second, place)
     }
     :fronts_collide => fronts_collide
+    :holes_close => is_near_hole(layout, first, second.x, second.y, hole_diameter(layout, second))
+      and not fronts_collide
     :cramped => is_tight(layout, first, second) and not fronts_collide
     :label_hidden => is_hidden
     :label_covered => is_over_label(layout, :face, first, second) and not is_hidden
@@ -126,6 +143,13 @@ pub spec fn is_stranded(layout: Design, item: Item) -> Bool {
     (covers(layout, item, :face, point) or covers(layout, item, :label, point))
       and not is_on_panel(blank, point)
   }
+}
+
+// Whether less than the least metal lies between a part's hole and an edge.
+pub spec fn is_near_edge(layout: Design, item: Item) -> Bool {
+  (blank, hole) = (layout.panel, hole_diameter(layout, item))
+  nearest = min(min(item.x, blank.width - item.x), min(item.y, blank.height - item.y))
+  hole > 0 and 2 * nearest - hole < 2 * blank.least_metal
 }
 
 // A rail has no ends, since it runs on behind the panel's neighbors.
@@ -205,9 +229,14 @@ pub spec fn has_fault(fault: Fault, layout: Design, item: Item) -> Bool {
   opaque
 
   blank = layout.panel
+  blocks_a_screw = any screw in blank.screws() { is_under_screw(layout, item, screw.0, screw.1) }
   match fault {
     :stranded => is_stranded(layout, item)
-    :under_screw => any screw in blank.screws() { is_under_screw(layout, item, screw.0, screw.1) }
+    :under_screw => blocks_a_screw
+    :near_edge => is_near_edge(layout, item) and not is_stranded(layout, item)
+    :near_screw => not blocks_a_screw and any screw in blank.screws() {
+      is_near_hole(layout, item, screw.0, screw.1, panel.screw_hole)
+    }
     :overhangs => not is_stranded(layout, item) and any place: Place {
       fills(layout, item, place) and not is_on_panel(blank, place.point)
     }

@@ -1,6 +1,6 @@
 // A Session runs the view with no terminal.
 import ./design { Design, Kind, Part }
-import ./helpers { add_custom, big_socket, design_with, positions, socket }
+import ./helpers { add_custom, big_socket, design_with, light_pipes, positions, socket }
 import ./panel { Panel }
 import ./part { starter_types }
 import ./sample
@@ -135,6 +135,28 @@ test "the least metal starts at 1 mm, may be 0, and is undone like any size" {
   expect design_after(Design.new(), least_metal("0")).panel == Panel { least_metal: 0 }
   expect design_after(Design.new(), "{least_metal("0")}u").panel.least_metal == 10
   expect blank_after(least_metal("-0.1")).contains("Least metal has to be from 0.0")
+}
+
+test "holes that are too close are a problem in front, until the least metal allows them" {
+  layout = light_pipes([(200, 500), (230, 500)])
+  expect screen_after(layout, "").contains("front LP1, LP2: holes too close")
+  expect screen_after(layout, "fn").contains(" FRONT ")
+  expect screen_after(layout, "e").contains("Export anyway?")
+  expect screen_after(layout, least_metal("0")).contains("0 problems")
+  expect screen_after(layout, "{least_metal("0")}u").contains("LP1, LP2: holes too close")
+}
+
+test "narrowing flags a hole that's left too near the edge, and doesn't move it" {
+  layout = light_pipes([(280, 500)])
+  expect screen_after(layout, each("", "[")).contains("0 problems")
+  shown = screen_after(layout, "[[")
+  expect shown.contains("30.1 × 128.5 mm") and shown.contains("LP1  front x 28.0")
+  expect shown.contains("1 problem") and shown.contains("front LP1: hole too near the edge")
+}
+
+test "a hole that's too near a screw is listed in front" {
+  layout = light_pipes([(75, 73)], Panel { rail_height: 0, least_metal: 20 })
+  expect screen_after(layout, "").contains("front LP1: hole too near a screw")
 }
 
 test "the maker defines a part, and places it" {
