@@ -14,6 +14,7 @@ pub table Fault  | side: Side | message: Str {
   under_screw    | :front     | "in the way of a screw"
   near_edge      | :front     | "hole too near the edge"
   near_screw     | :front     | "hole too near a screw"
+  needs_font     | :front     | "needs a font"
   overhangs      | :rear      | "body overhangs the edge"
   hits_rail      | :rear      | "body hits a rail"
   hits_board     | :rear      | "body runs into the board"
@@ -93,6 +94,7 @@ pub fn has_fault(fault: Fault, item: Footprint, blank: Panel) -> Bool {
       and not is_stranded(item, blank)
     :near_screw =>
       meets_a_screw(item.metal, blank, panel.screw_hole) and not is_under_screw(item, blank)
+    :needs_font => item.needs_font
     :overhangs => not is_stranded(item, blank)
       and item.solids.any(solid => not solid.outline.is_within(blank.outline()))
     :hits_rail => blank.rails().any(rail => item.solids.any(solid => solid.collides(rail)))

@@ -1,7 +1,7 @@
 import ./design { Kind, Label, Part }
 import ./helpers {
-  add_custom, big_socket, design_with, large_knob, led, light_pipe, light_pipes, out_label, pad,
-  positions, power_header, small_knob, socket,
+  add_custom, alphabet, big_socket, design_with, large_knob, led, light_pipe, light_pipes,
+  out_label, pad, positions, power_header, small_knob, socket,
 }
 import ./mm { Length, Position }
 import ./part { Body, Turns }
@@ -263,9 +263,24 @@ test "a soldered body can't lie beside the board, even if its hole is over it" {
 }
 
 test "a label that's only an accent is as wide as a letter" {
-  mark: Kind = :label(Label { text: each("I", "\u{301}") })
-  expect report_for([(mark, 200, 500), (mark, 219, 500)]) == ["T1, T2: labels overlap"]
-  expect report_for([(mark, 200, 500), (mark, 220, 500)]).is_empty()
+  letter: Kind = :label(Label { text: "I" })
+  expect report_for([(letter, 200, 500), (letter, 219, 500)]) == ["T1, T2: labels overlap"]
+  expect report_for([(letter, 200, 500), (letter, 220, 500)]).is_empty()
+
+  mark: Kind = :label(Label { text: "\u{301}" })
+  expect report_for([(mark, 200, 500), (mark, 219, 500)])
+    == ["T1: needs a font", "T1, T2: labels overlap", "T2: needs a font"]
+  expect report_for([(mark, 200, 500), (mark, 220, 500)])
+    == ["T1: needs a font", "T2: needs a font"]
+}
+
+test "a label needs a font if any of its characters has no lettering" {
+  layout = design_with([
+    (:label(Label { text: each("音量 <&>", "Café", "A\tB", "A\x7f", "A\u{a0}B") }), 200, 500),
+  ])
+  expect report(layout) == ["T1: needs a font"] and find_problems(layout)[0].side() == :front
+  expect report_for([(:label(Label { text: "Hz ±5 <g&y>" }), 200, 500)]).is_empty()
+  expect report_for([(:label(Label { text: alphabet, height: 4 }), 200, 500)]).is_empty()
 }
 
 fn report_for_panel(blank: Panel) -> List<Text> {

@@ -3,6 +3,7 @@
 import unicode
 import ./design { Design, Item, Label }
 import ./geometry { Outline, Solid, covers, has_area }
+import ./glyphs
 import ./mm { Length }
 import ./points { Place, Point }
 import ./rules { Layer }
@@ -11,6 +12,7 @@ import ./rules { Layer }
 pub data Footprint {
   center: Outline,
   label: Outline? = none,
+  needs_font: Bool = false,
   hole: Outline? = none,
   // The hole, with the least metal all around it.
   metal: Outline? = none,
@@ -124,6 +126,7 @@ pub fn footprint_of(layout: Design, item: Item) -> Footprint {
     :label(label) => Footprint {
       center,
       label: geometry.rectangle(item.x, item.y, label_width(label), label.height),
+      needs_font: not glyphs.has_glyphs(label.text),
     }
     :part(placed) => {
       part_type = layout.part_types[placed.part_type]

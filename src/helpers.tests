@@ -15,6 +15,10 @@ pub const power_header: Kind = :part(Part { part_type: 5 })
 // This is 6 mm wide and 2.5 mm tall.
 pub const out_label: Kind = :label(Label { text: "OUT" })
 
+// Every character that the lettering has to cover.
+pub const alphabet = " !\"#$%&'()*+,-./0123456789:;<=>?@ABCDEFGHIJKLMNOPQRSTUVWXYZ[\\]^_`"
+  + "abcdefghijklmnopqrstuvwxyz\{|}~±°\u{b5}\u{3bc}\u{3a9}\u{2126}"
+
 // A touch pad, which has no hole, knob or plug.
 pub const pad = PartType {
   name: "Pad",

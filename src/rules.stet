@@ -225,6 +225,13 @@ pub spec fn is_under_screw(layout: Design, item: Item, x: Int, y: Int) -> Bool {
   }
 }
 
+// Whether the text is all printable ASCII, ±, °, and either form of µ or Ω.
+pub spec fn is_lettered(text: Str) -> Bool {
+  every code in utf8_chars(text) {
+    0x20 <= code <= 0x7e or code is 0xb1 | 0xb0 | 0xb5 | 0x3bc | 0x3a9 | 0x2126
+  }
+}
+
 pub spec fn has_fault(fault: Fault, layout: Design, item: Item) -> Bool {
   opaque
 
@@ -237,6 +244,7 @@ pub spec fn has_fault(fault: Fault, layout: Design, item: Item) -> Bool {
     :near_screw => not blocks_a_screw and any screw in blank.screws() {
       is_near_hole(layout, item, screw.0, screw.1, panel.screw_hole)
     }
+    :needs_font => item.kind is :label(label) and not is_lettered(label.text)
     :overhangs => not is_stranded(layout, item) and any place: Place {
       fills(layout, item, place) and not is_on_panel(blank, place.point)
     }
