@@ -7,9 +7,9 @@ import ./panel { Panel }
 import ./rules
 
 // A position in tenths from the top left corner of the panel or the board, as seen from each side.
-data Spot { front_x: Int, rear_x: Int, y: Int }
+pub data Spot { front_x: Int, rear_x: Int, y: Int }
 
-data Hole { name: Text, part_type: Text, diameter: Length, spot: Spot }
+pub data Hole { name: Text, part_type: Text, diameter: Length, spot: Spot }
 data BoardPart { name: Text, part_type: Text, is_on_back: Bool, degrees: Int, spot: Spot }
 
 fn on_panel(blank: Panel, x: Int, y: Int) -> Spot {
@@ -88,7 +88,7 @@ spec fn Hole.is_for_screw(self, blank: Panel, center: (Int, Int)) -> Bool {
 }
 
 // Holes of one size are together, so that each drill bit is fitted once.
-fn holes(layout: Design) -> List<Hole> {
+pub fn holes(layout: Design) -> List<Hole> {
   // Every part that needs a hole has one, and so does every screw.
   claim every item in layout.items {
     if is_drilled(layout, item) {
