@@ -1,9 +1,10 @@
-// A module's folder, which holds its design in panel.json, and the lists that are exported from it.
+// A module's folder, which holds its design in panel.json, and the files that are exported from it.
 import file_changes { Snapshot }
 import io
 import json
 import ./design { Design }
 import ./export
+import ./shop
 
 // What panel.json held when this program last read or wrote it. Both are none if it was missing.
 pub type Saved { pub readonly layout: Frozen<Design>?, bytes: Frozen<List<u8>>? }
@@ -64,15 +65,17 @@ pub fn rescue(folder: Path, layout: Design) -> Text {
   }
 }
 
-// board.csv is emptied first, so that a failure can't leave its old rows beside a new drill.csv.
-// The lock keeps another copy of the program from mixing its lists with these.
-pub fn write_lists(folder: Path, layout: Design) {
+// shop.svg and board.csv are emptied first, so that a failure can't leave an old one beside a new
+// drill.csv. The lock keeps another copy of the program from mixing its files with these.
+pub fn write_exports(folder: Path, layout: Design) {
   // A save keeps a file's link and its permissions, which a removal or a rename would lose.
   claim never uses files except [io.make_folders, io.lock, io.save]
 
   io.make_folders(folder)
   _lock = io.lock("{folder}/", wait: 2s)
+  io.save("{folder}/shop.svg", "")
   io.save("{folder}/board.csv", "")
   io.save("{folder}/drill.csv", export.drilling_list(layout))
   io.save("{folder}/board.csv", export.board_positions(layout))
+  io.save("{folder}/shop.svg", shop.drawing(layout))
 }

@@ -88,33 +88,73 @@ test "a power cut leaves the old design or the new one" {
   expect on_disk() == sample.oscillator() or (not is_saved and on_disk() == Design.new())
 }
 
-fn lists_match(versions: [Design]) -> Bool {
-  drilling = io.read_text("vco/drill.csv")
-  board = io.read_text("vco/board.csv")
-  versions.any(
-    layout => drilling == export.drilling_list(layout) and board == export.board_positions(layout)
-  )
+fn exports_match(versions: [Design], folder: Path = "vco") -> Bool {
+  versions.any(layout => {
+    io.read_text("{folder}/drill.csv") == export.drilling_list(layout)
+      and io.read_text("{folder}/board.csv") == export.board_positions(layout)
+      and io.read_text("{folder}/shop.svg") == shop.drawing(layout)
+  })
 }
 
-test "a power cut never leaves lists from two different designs" {
-  write_lists("vco", Design.new())
-  Disk.power_loss_after = each(0..16)
-  write_lists("vco", sample.oscillator()) catch _ {}
+// Whether drill.csv is from one of these designs, and each other file is from it too, or empty.
+fn nothing_is_mixed(versions: [Design]) -> Bool {
+  (board, drawing) = (io.read_text("vco/board.csv"), io.read_text("vco/shop.svg"))
+  versions.any(layout => {
+    io.read_text("vco/drill.csv") == export.drilling_list(layout)
+      and (board.is_empty() or board == export.board_positions(layout))
+      and (drawing.is_empty() or drawing == shop.drawing(layout))
+  })
+}
+
+// An export makes fewer changes to the disk than this.
+const export_steps = 32
+
+test "a power cut never leaves files from two different designs" {
+  set_time_limit(120s)
+  versions: List<Design> = [Design.new(), sample.oscillator()]
+  write_exports("vco", versions[0])
+  cut_after = each(0..=export_steps)
+  Disk.power_loss_after = cut_after
+  var is_written = true
+  write_exports("vco", versions[1]) catch _ { is_written = false }
   Disk.restart(each(0..10))
-  expect io.read("vco/board.csv").is_empty() or lists_match([Design.new(), sample.oscillator()])
+  expect if is_written {
+    exports_match(versions[1..])
+  } else {
+    cut_after < export_steps and nothing_is_mixed(versions)
+  }
 }
 
-test "two exports at once leave the lists of one" {
+test "an export that fails at any step mixes nothing, and can be tried again" {
   versions: List<Design> = [design_with([(led, 1, 1)]), design_with([(socket, 2, 2)])]
-  _ = tasks.map(versions, layout => write_lists("vco", layout))
-  expect lists_match(versions)
+  write_exports("vco", versions[0])
+  Fs.failing_changes = [Fs.changes_tried + each(0..export_steps)]
+  write_exports("vco", versions[1]) catch _ {}
+  expect nothing_is_mixed(versions)
+  Fs.failing_changes = []
+  write_exports("vco", versions[1])
+  expect exports_match(versions[1..])
 }
 
-test "lists that are linked to a folder for the workshop still match there" {
-  write_lists("vco/order", Design.new())
+test "two exports at once leave the files of one" {
+  versions: List<Design> = [design_with([(led, 1, 1)]), design_with([(socket, 2, 2)])]
+  _ = tasks.map(versions, layout => write_exports("vco", layout))
+  expect exports_match(versions)
+}
+
+test "files that are linked to a folder for the workshop still match there" {
+  write_exports("vco/order", Design.new())
   file_details.make_symlink("order/drill.csv", "vco/drill.csv")
   file_details.make_symlink("order/board.csv", "vco/board.csv")
-  write_lists("vco", sample.oscillator())
-  expect io.read_text("vco/order/drill.csv") == export.drilling_list(sample.oscillator())
-  expect io.read_text("vco/order/board.csv") == export.board_positions(sample.oscillator())
+  file_details.make_symlink("order/shop.svg", "vco/shop.svg")
+  write_exports("vco", sample.oscillator())
+  expect exports_match([sample.oscillator()], "vco/order")
+}
+
+test "an exported file keeps its permissions" {
+  path: Path = "vco/{each("drill.csv", "board.csv", "shop.svg")}"
+  write_exports("vco", Design.new())
+  file_details.chmod(path, 0o640)
+  write_exports("vco", sample.oscillator())
+  expect file_details.metadata(path, follow: true)?.mode == 0o640
 }

@@ -81,6 +81,6 @@ pub const guide: List<(Text, Text)> = [
   ("f, +, -", "flip between front and rear, zoom in, zoom out"),
   ("n, N", "go to the next or the previous problem"),
   ("u, U", "undo, redo"),
-  ("e", "export drill.csv and board.csv"),
+  ("e", "export drill.csv, board.csv and shop.svg"),
   ("q", "quit (changes are saved as you go)"),
 ]

@@ -75,10 +75,10 @@ fn autosave(path: Path, edit state: State) {
   }
 }
 
-fn export_lists(path: Path, edit state: App) {
+fn export_design(path: Path, edit state: App) {
   state.wants_export = false
-  state.notice = "Wrote drill.csv and board.csv."
-  folder.write_lists(path, state.editor.layout.value) catch e {
+  state.notice = "Wrote drill.csv, board.csv and shop.svg."
+  folder.write_exports(path, state.editor.layout.value) catch e {
     // The path goes last, since the line is cut off at the edge of the screen.
     state.notice = "Not exported: {e.reason} ({e.path})"
   }
@@ -105,7 +105,7 @@ fn run(path: Path, wants_sample: Bool) -> ui.Ending {
     ui.run(edit state, screen_options, (edit draft, edit provider) => with ui.View = edit provider {
       view.show(edit draft.app)
       autosave(path, edit draft)
-      if draft.app.wants_export { export_lists(path, edit draft.app) }
+      if draft.app.wants_export { export_design(path, edit draft.app) }
     })
   }) catch e {
     fail Failure { message: "drafter: can't use the terminal: {e}" }

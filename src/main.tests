@@ -181,7 +181,8 @@ test "a clear panel is exported at once" {
   run_as_written()
   Stdin.after(1s, "a\re")
   Stdin.after(2s, "q")
-  expect main() == 0 and Stdout.out.contains("Wrote drill.csv")
+  expect main() == 0 and Stdout.out.contains("Wrote drill.csv, board.csv and shop.svg.")
+  expect io.read_text("vco/shop.svg").contains(`<circle cx="20.1" cy="64.2" r="3.5"><title>RV1<`)
   expect io.read_text("vco/drill.csv").contains("RV1,Small knob,20.1,20.2,64.2,7.0")
   expect io.read_text("vco/board.csv").contains("RV1,Small knob,19.1,19.2,54.2,front,0")
 }
@@ -190,7 +191,7 @@ test "a key that comes with the e isn't in the export" {
   run_as_written()
   Stdin.after(1s, "a\redq")
   expect main() == 0 and saved_names() == ["RV1", "RV2"]
-  expect not io.read_text(each("vco/drill.csv", "vco/board.csv")).contains("RV2")
+  expect not io.read_text(each("vco/drill.csv", "vco/board.csv", "vco/shop.svg")).contains("RV2")
 }
 
 test "a panel with problems is exported only after y" {
@@ -198,6 +199,54 @@ test "a panel with problems is exported only after y" {
   answer = each("y", "n", "\x1b")
   Stdin.after(1s, "a\rde\r{answer}q")
   expect main() == 0 and io.exists("vco/drill.csv") == (answer == "y")
+  expect io.exists("vco/shop.svg") == (answer == "y")
+}
+
+test "a label that needs a font is exported as text, after y" {
+  run_as_written()
+  Stdin.after(1s, "t音量 <&>\re")
+  Stdin.after(2s, "yq")
+  expect main() == 0 and Stdout.out.contains("T1: needs a font")
+  expect io.read_text("vco/shop.svg").contains("<title>T1</title>音量 &lt;&amp;&gt;</text>")
+}
+
+fn export_mended_sample() {
+  io.make_folders("vco")
+  io.save("vco/panel.json", folder.to_json(sample.oscillator()))
+  Stdin.after(1s, "nlnjjnkeq")
+  expect main() == 0
+}
+
+test "the drawing has the same bytes from either side, at any zoom" {
+  run_as_written()
+  export_mended_sample()
+  first = io.read_text("vco/shop.svg")
+  expect first.count("<circle") == 12 and first.count("<path") == 6
+  io.remove("vco/shop.svg")
+  Stdin.after(1s, "f++eq")
+  expect main() == 0 and io.read_text("vco/shop.svg") == first
+}
+
+test "with a folder in one file's place, the export says why, and the others agree" {
+  run_as_written()
+  export_mended_sample()
+  blocked = each("shop.svg", "drill.csv", "board.csv")
+  io.remove("vco/{blocked}")
+  io.make_folders("vco/{blocked}")
+  Stdin.after(1s, "le")
+  Stdin.after(2s, "q")
+  expect main() == 0 and Stdout.out.contains("Not exported: it's a folder (vco/{blocked})")
+
+  // RV1 was at 25.2 before it moved.
+  for (name, old_place) in [
+    ("shop.svg", `cx="25.2" cy="29" r="3.75"><title>RV1<`),
+    ("drill.csv", "RV1,Large knob,25.2,"),
+    ("board.csv", "RV1,Large knob,24.2,"),
+  ] {
+    if name == blocked { continue }
+    written = io.read_text("vco/{name}")
+    expect written.contains(old_place) or (written.is_empty() and name != "drill.csv")
+  }
 }
 
 test "an export that fails says so" {

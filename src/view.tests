@@ -98,6 +98,10 @@ test "the help takes the keys until it's closed" {
   expect sample_after("?x{escape}") == sample_after("")
 }
 
+test "the help names what's exported" {
+  expect sample_after("?").contains("export drill.csv, board.csv and shop.svg")
+}
+
 const down = "\x1b[B"
 const clear = "\x15"
 

@@ -63,4 +63,8 @@ fn main() {
   drive([("", "0 problems"), ("jf", "bodies collide"), ("ue", "Wrote drill.csv")])
   rows = io.read_text("module/board.csv").lines().size
   if rows != 1001 { panic("board.csv has {rows} rows") }
+
+  // Four of them are for screws.
+  circles = io.read_text("module/shop.svg").count("<circle")
+  if circles != 1004 { panic("shop.svg has {circles} circles") }
 }
