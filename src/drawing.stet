@@ -115,34 +115,77 @@ fn draw_rear(edit paper: Sketch, blank: Panel, shown: [Figure]) {
   }
 }
 
-fn put_centered(edit frame: Frame, cell: (Size, Size)?, text: Str, style: Style) {
-  (column, row) = cell else return
-  frame.put(column - (tui.display_width(text) - 1) / 2, row, text, style)
+// Text that's written over the picture, starting at this cell.
+type Caption { column: Int, row: Int, text: Text, style: Style }
+
+fn centered(cell: (Int, Int), text: Str, style: Style) -> Caption {
+  Caption { column: cell.0 - (tui.display_width(text) - 1) / 2, row: cell.1, text, style }
 }
 
-// Writes each label's text, and the name of each part that's large enough to hold it.
-fn put_captions(edit frame: Frame, view: Viewport, state: Editor, side: Side, shown: [Figure]) {
-  for figure in shown {
-    item = state.layout.items[figure.at]
-    if item.kind is :label(label) {
-      if side is :front {
-        put_centered(edit frame, view.cell_of(figure.shape.center), label.text, figure.style)
-      }
+fn Caption.cells(self) -> List<(Int, Int)> {
+  List<(Int, Int)>.filled_by(tui.display_width(@text), at => (@column + at, @row))
+}
 
-      continue
-    }
-
-    outline = if side is :front {
-      figure.shape.face else continue
-    } else {
-      figure.shape.solids[0].outline
-    }
-
-    if view.spans(outline, tui.display_width(item.name) + 2, 2) {
-      cell = view.cell_of(seen_from(side, state.layout.panel, outline))
-      put_centered(edit frame, cell, item.name, figure.style)
-    }
+fn put_all(edit frame: Frame, captions: [Caption]) {
+  for caption in captions {
+    frame.put(caption.column, caption.row, caption.text, caption.style)
   }
+}
+
+// A label's text, or the name of a part that's large enough to hold it.
+fn caption_for(view: Viewport, state: Editor, side: Side, figure: Figure) -> Caption? {
+  item = state.layout.items[figure.at]
+  if item.kind is :label(label) {
+    if side is :rear { return none }
+    return centered(try view.cell_of(figure.shape.center), label.text, figure.style)
+  }
+
+  outline = if side is :front { try figure.shape.face } else { figure.shape.solids[0].outline }
+  if not view.spans(outline, tui.display_width(item.name) + 2, 2) { return none }
+  centered(try view.cell_of(seen_from(side, state.layout.panel, outline)), item.name, figure.style)
+}
+
+// A part that has only finger room has no outline in front, so its center is marked. Its name goes
+// on whichever side of the mark hides least, and the marks come last so that nothing hides them.
+fn center_marks(
+  view: Viewport,
+  state: Editor,
+  shown: [Figure],
+  captions: [Caption],
+) -> List<Caption> {
+  bare = shown.filter_map(figure => {
+    is_bare = figure.shape.finger_room > 0 and figure.shape.patched_face is none
+    if is_bare and view.cell_of(figure.shape.center) is some(cell) {
+      (state.layout.items[figure.at].name, centered(cell, "+", figure.style))
+    } else {
+      none
+    }
+  })
+
+  if bare.is_empty() { return [] }
+
+  marks = bare.map(((_, mark)) => mark)
+  var taken = Set.of((marks + captions).flat_map(caption => caption.cells()))
+  var names = List<Caption>()
+  for (name, mark) in bare {
+    below = centered((mark.column, mark.row + 1), name, mark.style)
+    places: List<Caption> = [
+      below,
+      Caption { ..below, column: mark.column + 1, row: mark.row },
+      Caption { ..below, column: mark.column - tui.display_width(name), row: mark.row },
+      Caption { ..below, row: mark.row - 1 },
+    ]
+
+    // The first row and column are the pointers'.
+    best = places.min_by(place => place.cells().count(((column, row)) => {
+      taken.has((column, row)) or not (0 < column < view.columns and 0 < row < view.rows)
+    })) else panic("there are four places")
+
+    taken.extend(best.cells())
+    names.push(best)
+  }
+
+  names + marks
 }
 
 fn face_view(state: Editor, side: Side, view: Viewport, shown: [Figure]) -> Frame {
@@ -155,7 +198,8 @@ fn face_view(state: Editor, side: Side, view: Viewport, shown: [Figure]) -> Fram
   }
 
   var frame = paper.frame()
-  put_captions(edit frame, view, state, side, shown)
+  captions = shown.filter_map(figure => caption_for(view, state, side, figure))
+  put_all(edit frame, captions)
 
   // These point at the current item, even if it has nothing on this side or there are no colors.
   if state.current() is some(at) {
@@ -164,6 +208,10 @@ fn face_view(state: Editor, side: Side, view: Viewport, shown: [Figure]) -> Fram
       frame.put(column, 0, "▼", pointer_style)
       frame.put(0, row, "▶", pointer_style)
     }
+  }
+
+  if side is :front {
+    put_all(edit frame, center_marks(view, state, shown, captions))
   }
 
   frame

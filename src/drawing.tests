@@ -1,3 +1,4 @@
+import ./design { Design, Label }
 import ./helpers { add_custom, design_with, pad, socket }
 import ./mm { Position }
 import ./part { PartType }
@@ -54,8 +55,56 @@ fn front_with(part_type: PartType) -> Text {
 
 test "a pad's finger room is a dotted ring around its center" {
   // A plug is a dotted ring too, and this one's radius is the pad's finger room.
-  expect front_with(pad) == front_with(PartType { ..pad, finger_room: 0, plug: 200 })
-  expect front_with(pad) != front_with(PartType { ..pad, finger_room: 0 })
+  unmarked = front_with(pad).replace("+", " ").replace("TP1", "   ")
+  expect unmarked == front_with(PartType { ..pad, finger_room: 0, plug: 200 })
+  expect unmarked != front_with(PartType { ..pad, finger_room: 0 })
+}
+
+// A socket that's the current item, and then a pad at each (x, y).
+fn with_pads(places: [(Position, Position)]) -> Design {
+  var layout = design_with([(socket, 200, 1000)])
+  for (x, y) in places { add_custom(edit layout, pad, x, y) }
+  layout
+}
+
+// The color of this text, where it's first written in the front view.
+fn color_of(text: Str, layout: Design) -> tui.Color? {
+  var frame = Frame.new((44, 21))
+  draw(edit frame, Editor.new(layout), :front, 0)
+  frame.runs().flat_map(row => row).first_where(run => run.text.contains(text))?.style.color
+}
+
+test "a pad that isn't chosen has a mark and its name, in its problem's color" {
+  text = each("+", "TP1")
+  expect color_of(text, with_pads([(200, 500)])) == :usual
+  expect color_of(text, with_pads([(200, 860)])) == :red
+  expect color_of(text, with_pads([(200, each(0, 1285))])) == :yellow
+}
+
+test "the mark is at the pad's center, where the pointers meet" {
+  rows = front_with(pad).lines().map(row => row.char_list())
+  column = rows[0].find('▼') else panic("the pad is in view")
+  expect rows.first_where(row => row.has('▶'))?.get(column) == '+'
+}
+
+test "only a part with finger room and nothing else is marked, and only in front" {
+  other = each(
+    PartType { ..pad, finger_room: 0 },
+    PartType { ..pad, hole: 10 },
+    PartType { ..pad, knob: 10 },
+    PartType { ..pad, plug: 10 },
+  )
+  expect not front_with(other).contains("+")
+  expect not picture(Editor.new(with_pads([(200, 500)])), :rear).contains("+")
+}
+
+test "a label doesn't hide a pad's mark, and its name hides no label or other pad" {
+  var layout = with_pads([(200, 300), (200, 370), (200, 440), (200, 700)])
+  layout.add(:label(Label { text: "TOUCH" }), 200, 700)
+  layout.add(:label(Label { text: "HERE" }), 200, 765)
+  shown = picture(Editor.new(layout), :front, 0, (44, 21))
+  expect shown.count("+") == 4 and shown.contains("HERE")
+  expect ["TP1", "TP2", "TP3", "TP4"].all(name => shown.contains(name))
 }
 
 test "a problem is red on its own side, and yellow from the other" {
