@@ -96,6 +96,19 @@ spec fn is_circle_around(outline: Outline, item: Item, diameter: Int) -> Bool {
     and outline.radius == diameter
 }
 
+// Whether the hole and the metal around it are circles of the right sizes, or are both missing.
+pub spec fn Footprint.matches_hole(self, layout: Design, item: Item) -> Bool {
+  opaque
+
+  diameter = rules.hole_diameter(layout, item)
+  if diameter == 0 { return @hole is none and @metal is none }
+
+  @hole is some(hole)
+    and is_circle_around(hole, item, diameter)
+    and @metal is some(metal)
+    and is_circle_around(metal, item, diameter + 2 * layout.panel.least_metal)
+}
+
 pub spec fn Footprint.matches(self, layout: Design, item: Item) -> Bool {
   opaque
 
@@ -104,6 +117,8 @@ pub spec fn Footprint.matches(self, layout: Design, item: Item) -> Bool {
     and (@label is none) == (item.kind is :part(_))
     and (@face is none) == (rules.face_diameter(layout, item) == 0)
     and @is_on_board == rules.is_soldered(layout, item)
+    and @needs_font == rules.needs_font(item)
+    and @matches_hole(layout, item)
     and @matches_behind(layout, item)
     and @matches_body(layout, item)
     and @matches_layer(layout, item, :face)

@@ -30,6 +30,35 @@ proof fn triangle(x1: Int, y1: Int, r1: Int, x2: Int, y2: Int, r2: Int) {
   roots_keep_order(dot, r1 * r2)
 }
 
+// Two discs that share a point have centers that are nearer than their radii add up to.
+pub proof fn discs_that_meet_are_near(
+  point: Point,
+  x: Int,
+  y: Int,
+  diameter: Int,
+  other_x: Int,
+  other_y: Int,
+  other_diameter: Int,
+) {
+  require diameter >= 0, other_diameter >= 0
+
+  claim if point.from(x, y).is_in_disc(diameter)
+      and point.from(other_x, other_y).is_in_disc(other_diameter) {
+    is_shorter(2 * (x - other_x), 2 * (y - other_y), diameter + other_diameter)
+  }
+
+  (one, two) = (point.from(x, y), point.from(other_x, other_y))
+  if not (one.is_in_disc(diameter) and two.is_in_disc(other_diameter)) { return }
+
+  scale = point.scale
+  triangle(-one.x, -one.y, diameter * scale, two.x, two.y, other_diameter * scale)
+  prove is_shorter(
+    2 * (x - other_x) * scale,
+    2 * (y - other_y) * scale,
+    (diameter + other_diameter) * scale,
+  )
+}
+
 proof fn smaller_steps_are_shorter(x1: Int, y1: Int, x2: Int, y2: Int, length: Int) {
   require 0 <= x1 <= x2, 0 <= y1 <= y2, is_shorter(x2, y2, length)
 

@@ -1,5 +1,6 @@
 // The shape of each character that labels can be lettered in, as the lines that a pen would follow.
 // Sizes are in thousandths of the label's height.
+import ./rules
 
 pub const line_width = 100
 pub const capital_height = 620
@@ -208,4 +209,8 @@ pub fn glyph_for(character: Char) -> Glyph {
 }
 
 // Whether the text can be lettered, with no font.
-pub fn has_glyphs(text: Str) -> Bool { text.char_list().all(character => has_glyph(character)) }
+pub fn has_glyphs(text: Str) -> Bool {
+  claim result == rules.is_lettered(text)
+
+  text.char_list().all(character => has_glyph(character))
+}

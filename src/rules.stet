@@ -5,6 +5,7 @@ part rules_proofs
 import unicode
 import ./checks { Clash, Fault, Problem }
 import ./design { Design, Item }
+import ./geometry
 import ./mm
 import ./panel { Panel, is_within_rail_reach }
 import ./part { PartType }
@@ -232,6 +233,12 @@ pub spec fn is_lettered(text: Str) -> Bool {
   }
 }
 
+pub spec fn needs_font(item: Item) -> Bool {
+  opaque
+
+  item.kind is :label(label) and not is_lettered(label.text)
+}
+
 pub spec fn has_fault(fault: Fault, layout: Design, item: Item) -> Bool {
   opaque
 
@@ -244,7 +251,7 @@ pub spec fn has_fault(fault: Fault, layout: Design, item: Item) -> Bool {
     :near_screw => not blocks_a_screw and any screw in blank.screws() {
       is_near_hole(layout, item, screw.0, screw.1, panel.screw_hole)
     }
-    :needs_font => item.kind is :label(label) and not is_lettered(label.text)
+    :needs_font => needs_font(item)
     :overhangs => not is_stranded(layout, item) and any place: Place {
       fills(layout, item, place) and not is_on_panel(blank, place.point)
     }
@@ -295,12 +302,43 @@ spec fn clears_screws(layout: Design, item: Item) -> Bool {
   }
 }
 
+// Whether the point is in a part's hole, or less than the least metal from its rim.
+spec fn is_around_hole(layout: Design, item: Item, point: Point) -> Bool {
+  hole = hole_diameter(layout, item)
+  hole > 0 and point.from(item.x, item.y).is_in_disc(hole + 2 * layout.panel.least_metal)
+}
+
+// Whether the metal around a part's hole is all on the panel, and no screw's hole cuts into it.
+pub spec fn has_metal(layout: Design, item: Item) -> Bool {
+  opaque
+
+  every point: Point {
+    if is_around_hole(layout, item, point) {
+      is_on_panel(layout.panel, point) and every screw in layout.panel.screws() {
+        not point.from(screw.0, screw.1).is_in_disc(panel.screw_hole)
+      }
+    }
+  }
+}
+
+// Whether the other part's hole stays out of the metal around this one's.
+pub spec fn keeps_metal(layout: Design, item: Item, other: Item) -> Bool {
+  opaque
+
+  every point: Point {
+    not (is_around_hole(layout, item, point)
+      and point.from(other.x, other.y).is_in_disc(hole_diameter(layout, other)))
+  }
+}
+
 pub spec fn fits_panel(layout: Design, item: Item) -> Bool {
   opaque
 
   blank = layout.panel
   not is_stranded(layout, item)
     and clears_screws(layout, item)
+    and has_metal(layout, item)
+    and not needs_font(item)
     and (not is_soldered(layout, item) or rests_on_board(layout, item))
     and every place: Place {
       if fills(layout, item, place) {
@@ -315,6 +353,8 @@ pub spec fn fit_together(layout: Design, first: Item, second: Item) -> Bool {
   opaque
 
   not is_tight(layout, first, second)
+    and keeps_metal(layout, first, second)
+    and keeps_metal(layout, second, first)
     and (every place: Place {
       not (fills(layout, first, place) and fills(layout, second, place))
     })

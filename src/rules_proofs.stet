@@ -96,6 +96,56 @@ proof fn a_shaft_crosses_the_board(layout: Design, item: Item, part_type: PartTy
   prove fills(layout, item, place) and board_fills(layout.panel, place)
 }
 
+proof fn a_box_is_between(point: Point, x: Int, y: Int, size: Int, right: Int, bottom: Int) {
+  require point.from(x, y).is_in_box(size, size)
+  require size <= 2 * x <= 2 * right - size, size <= 2 * y <= 2 * bottom - size
+
+  claim point.is_between(0, 0, right, bottom)
+}
+
+proof fn metal_is_on_the_panel(layout: Design, item: Item, point: Point) {
+  require not is_near_edge(layout, item), is_around_hole(layout, item, point)
+
+  claim is_on_panel(layout.panel, point)
+
+  diameter = hole_diameter(layout, item) + 2 * layout.panel.least_metal
+  a_disc_is_in_its_box(point.from(item.x, item.y), diameter)
+  a_box_is_between(point, item.x, item.y, diameter, layout.panel.width, layout.panel.height)
+}
+
+proof fn a_far_hole_leaves_the_metal(layout: Design, item: Item, x: Int, y: Int, diameter: Int) {
+  require diameter >= 0, not is_near_hole(layout, item, x, y, diameter)
+
+  claim every point: Point {
+    not (is_around_hole(layout, item, point) and point.from(x, y).is_in_disc(diameter))
+  } by {
+    around = hole_diameter(layout, item) + 2 * layout.panel.least_metal
+    geometry.discs_that_meet_are_near(point, item.x, item.y, around, x, y, diameter)
+  }
+}
+
+proof fn a_faultless_hole_has_metal(layout: Design, item: Item) {
+  require not has_fault(:stranded, layout, item), not has_fault(:near_edge, layout, item)
+  require not has_fault(:under_screw, layout, item), not has_fault(:near_screw, layout, item)
+
+  claim has_metal(layout, item)
+
+  prove every point: Point {
+    if is_around_hole(layout, item, point) { is_on_panel(layout.panel, point) }
+  } by {
+    metal_is_on_the_panel(layout, item, point)
+  }
+
+  prove every screw in layout.panel.screws() {
+    every point: Point {
+      not (is_around_hole(layout, item, point)
+        and point.from(screw.0, screw.1).is_in_disc(panel.screw_hole))
+    }
+  } by {
+    a_far_hole_leaves_the_metal(layout, item, screw.0, screw.1, panel.screw_hole)
+  }
+}
+
 proof fn a_faultless_item_fits(layout: Design, item: Item) {
   require every fault: Fault { not has_fault(fault, layout, item) }
 
@@ -104,12 +154,16 @@ proof fn a_faultless_item_fits(layout: Design, item: Item) {
   // No kind of fault can be spared.
   prove not has_fault(:stranded, layout, item)
     and not has_fault(:under_screw, layout, item)
+    and not has_fault(:near_edge, layout, item)
+    and not has_fault(:near_screw, layout, item)
+    and not has_fault(:needs_font, layout, item)
     and not has_fault(:overhangs, layout, item)
     and not has_fault(:hits_rail, layout, item)
     and not has_fault(:hits_board, layout, item)
     and not has_fault(:off_board, layout, item)
     and not has_fault(:short_of_board, layout, item)
 
+  a_faultless_hole_has_metal(layout, item)
   a_patched_face_is_both(layout, item)
   part_type = type_of(layout, item) else return
   if not part_type.is_on_board { return }
@@ -163,11 +217,14 @@ proof fn items_that_never_clash_fit(layout: Design, first: Item, second: Item) {
   // No kind of clash can be spared.
   prove not has_clash(:bodies_collide, layout, first, second)
     and not has_clash(:fronts_collide, layout, first, second)
+    and not has_clash(:holes_close, layout, first, second)
     and not has_clash(:cramped, layout, first, second)
     and not has_clash(:label_hidden, layout, first, second)
     and not has_clash(:label_covered, layout, first, second)
     and not has_clash(:labels_overlap, layout, first, second)
 
+  a_far_hole_leaves_the_metal(layout, first, second.x, second.y, hole_diameter(layout, second))
+  a_far_hole_leaves_the_metal(layout, second, first.x, first.y, hole_diameter(layout, first))
   a_patched_face_is_both(layout, first)
   a_patched_face_is_both(layout, second)
 }
