@@ -15,6 +15,16 @@ fn tenths(count: Int) -> Text { length(count * units_per_tenth) }
 data Circle { name: Text, center: Vertex, radius: Int }
 
 fn circles(layout: Design) -> List<Circle> {
+  // They're the drilling list's holes, in its order, with the same names, places and sizes.
+  spec listed = export.holes(layout)
+  claim result.size == listed.size and every at in 0..listed.size {
+    (circle, hole) = (result[at], listed[at])
+    circle.name == hole.name
+      and circle.center.x == 1000 * hole.spot.front_x
+      and circle.center.y == 1000 * hole.spot.y
+      and 2 * circle.radius == 1000 * hole.diameter
+  }
+
   export.holes(layout).map(hole => Circle {
     name: hole.name,
     center: Vertex { x: hole.spot.front_x * units_per_tenth, y: hole.spot.y * units_per_tenth },
