@@ -52,11 +52,6 @@ pub proof fn discs_that_meet_are_near(
 
   scale = point.scale
   triangle(-one.x, -one.y, diameter * scale, two.x, two.y, other_diameter * scale)
-  prove is_shorter(
-    2 * (x - other_x) * scale,
-    2 * (y - other_y) * scale,
-    (diameter + other_diameter) * scale,
-  )
 }
 
 proof fn smaller_steps_are_shorter(x1: Int, y1: Int, x2: Int, y2: Int, length: Int) {

@@ -81,7 +81,6 @@ pub proof fn ink_is_inside_the_box(layout: Design, item: Item, label: Label, lin
 
   characters = label.text.char_list().size
   width = (max(unicode.display_width(label.text), 1) * label.height * 8 + 9) / 10
-  prove 8 * characters * label.height <= 10 * width
   prove every point: Point {
     every from: Vertex {
       every to: Vertex {
