@@ -2,7 +2,8 @@
 
 A full-screen terminal program for laying out a synthesizer module's panel. You define parts and
 place them, and after every key it checks both sides: finger room, plugs and labels in front, and
-bodies, rails and the circuit board behind. It exports a drilling list and matching board positions.
+bodies, rails and the circuit board behind. It exports a drawing that a panel shop can cut and print
+from, a drilling list and matching board positions.
 
     stet build
     tmp/main /tmp/vco --sample    # a sample with three mistakes
@@ -27,14 +28,32 @@ The tools act on the current item and any that are marked. `?` shows this list.
 | `c`, `r` | Line centers up with the current item's, in a column or a row |
 | `C`, `R` | Space centers evenly between the outer two, down or across |
 | `m` | Move to the middle of the panel's width |
-| `[`, `]`, `p` | One HP narrower, one wider, set up the panel, rails and board |
+| `[`, `]`, `p` | One HP narrower, one wider, set up the panel, rails, board and least metal |
 | `f`, `+`, `-` | Flip between front and rear, zoom in, zoom out |
 | `n`, `N` | Go to the next or the previous problem |
 | `u`, `U` | Undo, redo |
 | `e`, `q` | Export, quit |
 
 Red marks a problem on the side that's in view, and yellow one on the other side. Dotted rings are
-plugs and finger room. The rear has a view from the side next to it, which shows depths.
+plugs and finger room, and a `+` is the center of a part that has only finger room. The rear has a
+view from the side next to it, which shows depths.
+
+## Ordering a panel
+1. Ask the shop how much metal it needs around a hole, and type that as "Least metal" under `p`. It
+   starts at 1.0 mm.
+2. Mend every problem, press `e`, and look for "Wrote drill.csv, board.csv and shop.svg."
+3. Open `shop.svg` in a browser to look it over, and send it to the shop. Tell them:
+   - It's seen from the front at full size, in millimeters, and the page is the panel. Give them the
+     width and height too, since some programs scale an SVG as they open it.
+   - The red group, `cut`, is the outline and the holes. The middle of each line is the finished
+     edge, with nothing allowed for the cutter's width.
+   - The black group, `print`, is the labels. They're lines with round ends, to be printed as wide as
+     they're drawn. That's a tenth of the label's height, so check that they can print that fine.
+
+Labels need no font if they keep to printable ASCII, ±, °, µ and Ω. One with any other character
+"needs a font". If you export it anyway, it goes in as ordinary text, in whatever font the shop has,
+and may not fit the box that was checked. Anything that's off the panel is in the file too, though a
+viewer may not show it.
 
 ## Files
 Each module has a folder of its own.
@@ -44,10 +63,13 @@ Each module has a folder of its own.
 - `drill.csv` has every hole, smallest first, measured from the panel's top left corner.
 - `board.csv` has the center of every part that's soldered to the board, measured from the board's
   top left corner, with its side of the board and its turn, clockwise from the front.
+- `shop.svg` is the drawing. It has a circle for each row of `drill.csv`, and each part's circle and
+  each label has its item's name as its title.
 
-Both lists are in millimeters, and give x as seen from the front and as seen from the rear. They
-change only when you export. A failed export may leave `board.csv` empty, so export again before you
-order. The starter parts have typical sizes, so check them against your data sheets.
+Both lists are in millimeters, and give x as seen from the front and as seen from the rear. They and
+the drawing change only when you export. A failed export may leave `board.csv` and `shop.svg` empty,
+so export again before you order. The starter parts have typical sizes, so check them against your
+data sheets.
 
 The lists are safe to open in a spreadsheet. A name that could be taken for a formula gets a quote
 before it, so `-IN` is written `'-IN`, and **won't match that name in CAD**. They're UTF-8 with no
@@ -61,8 +83,9 @@ cover every design, for every call that returns. That the checks never overflow 
 - Two parts are reported to collide just when some place behind the panel is inside both. That takes
   in their turns, offsets, round or square bodies and shafts. Parts that only touch aren't reported.
 - Every other problem is also reported just when it's real: cramped knobs, plugs that collide or
-  hide a label, covered labels, a knob, hole, label or body that's even partly off the panel, and
-  trouble with the screws, rails or board. NOTES.md says which are left out beside a worse one.
+  hide a label, covered labels, a knob, hole, label or body that's even partly off the panel, a
+  hole with too little metal, a label that needs a font, and trouble with the screws, rails or board.
+  NOTES.md says which are left out beside a worse one.
 - A part that you gave finger room has it from every other part that shows in front, or is reported
   with that part. One with finger room but no hole, knob or plug, such as a touch pad, counts as a
   point at its center.
@@ -71,6 +94,8 @@ cover every design, for every call that returns. That the checks never overflow 
 - If there are no problems, no two items overlap on either side, fingers have their room, no knob,
   nut, hole, plug or label overlaps a screw's head, no part hits a rail or the board, only a plug can
   be off the panel, and every soldered body lies against the board.
+- If there are no problems, everywhere within the least metal of a part's hole is on the panel, and
+  is in no other part's hole and no screw's.
 - The list is always that of the current design, and `e` skips its question only for such a panel.
 - A panel has the right number of screw holes, and it's a problem just when one breaks the edge or
   meets another. Each is 3 mm from an end, and on a panel 9.1 mm wide or more, on a rail's thread.
@@ -79,7 +104,7 @@ These proofs take the size of a screw's head as given, and a label's width, whic
 Showing the problems on the screen is only tested.
 
 **Mirroring.** Proved: a front x and its rear x add up to the panel's width, and a mirrored outline
-covers exactly the mirrored points. That the drawing and the forms use them is only tested.
+covers exactly the mirrored points. That the screen and the forms use them is only tested.
 
 **Narrowing and the tools.** Proved:
 - Narrowing, widening or typing a size for the panel moves no item.
@@ -101,7 +126,17 @@ The last four are proved of each tool. That a key picks the right tool, and that
   and position, and the right side if its body is wholly on one side of the board.
 - A part's board position is its hole's position less the board's margins.
 
-Writing those rows as CSV is only tested, as is that the two files are always from one design.
+Writing those rows as CSV is only tested.
+
+**The shop's drawing.** Proved:
+- Its circles are the drilling list's holes, in that order, with the same names, places and sizes.
+- A label is drawn in lines just when the lettering has all of its characters, so every label is if
+  there are no problems. The lines are a tenth of its height wide.
+- All of their ink, round ends included, is inside the box that was checked. That takes it as given
+  that the box counts each of those characters as one, which is tested for all of them.
+
+Writing the circles and lines as SVG is only tested, as are the letters' shapes, height and centering,
+and that the three exported files are never from different designs.
 
 **Your work.** Proved:
 - Undo and redo each go one design back or on.
@@ -114,5 +149,5 @@ the file first, that a rescue only makes a new file, and that an export removes 
 saving and loading is only tested, which includes rescuing a design that was replaced, full disks,
 power cuts and two copies that run at once.
 
-The keys, forms and drawing are only tested, and so is which items or types are turned, copied,
+The keys, forms and screen are only tested, and so is which items or types are turned, copied,
 edited or deleted. Typed or loaded numbers are checked at run time.
