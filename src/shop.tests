@@ -1,5 +1,4 @@
 import csv
-import xml
 import ./design { Kind, Part }
 import ./glyphs
 import ./helpers { add_custom, design_with, led, pad }
@@ -17,26 +16,76 @@ data Element {
   text: Text = "",
 }
 
-// Reads the design's drawing back, and fails if it isn't well-formed XML.
+const entities: List<(Text, Text)> = [
+  ("lt", "<"),
+  ("gt", ">"),
+  ("amp", "&"),
+  ("quot", "\""),
+  ("#34", "\""),
+  ("#39", "'"),
+  ("#13", "\r"),
+]
+
+// Reads the text between two tags, and expects nothing in it that XML forbids.
+fn read_text(source: Str) -> Text {
+  expect not source.contains("]]>") and source.char_list().all(character => {
+    character is '\t' | '\n' | '\r'
+      or (character >= ' ' and character is not '\u{fffe}' | '\u{ffff}')
+  })
+
+  pieces = source.split('&').list()
+  var text = "{pieces[0]}"
+  for piece in pieces[1..] {
+    (name, some(rest)) = piece.cut(';') else panic("&{piece} has no end")
+    (_, character) =
+      entities.first_where(entity => entity.0 == name) else panic("&{name}; is unknown")
+    text.add("{character}{rest}")
+  }
+
+  text
+}
+
+// Reads `name="value"` pairs.
+fn read_attributes(source: Str) -> Map<Text, Text> {
+  pieces = source.split('"').list()
+  expect pieces.size % 2 == 1 and pieces[pieces.size - 1].is_empty()
+  var attributes = Map<Text, Text>()
+  for at in 0..pieces.size - 1 by 2 {
+    name = pieces[at].trim().strip_suffix("=") else panic("{pieces[at]} has no value")
+    expect not attributes.has(name)
+    attributes[name] = read_text(pieces[at + 1])
+  }
+
+  attributes
+}
+
+// Reads the design's drawing back, and expects every tag to be closed in order.
 fn elements_of(layout: Design) -> List<Element> {
-  var elements = List<Element>(), group = "", is_in_title = false
-  for event in xml.read_all(drawing(layout), xml.Limits {}) {
-    match event {
-      :open(start) if start.name == "title" => is_in_title = true
-      :open(start) => {
-        expect start.uri == "http://www.w3.org/2000/svg"
-        attributes = Map.of(start.attributes, attribute => (attribute.name, attribute.value))
-        if start.name == "g" { group = attributes["id"] }
-        elements.push(Element { tag: start.name, group, attributes })
-      }
-      :text(text) => {
-        edit last = elements[elements.size - 1]
-        if is_in_title { last.title = text } else { last.text.add(text) }
-      }
-      else => is_in_title = false
+  file = drawing(layout)
+  body =
+    file.strip_prefix("<?xml version=\"1.0\" encoding=\"UTF-8\"?>\n<") else panic("it isn't XML")
+  var elements = List<Element>(), open = List<Text>(), group = ""
+  for piece in body.split('<') {
+    (inside, some(after)) = piece.cut('>') else panic("<{piece} has no end")
+    if inside.strip_prefix("/") is some(closed) {
+      expect open.pop() == "{closed}"
+    } else {
+      (tag, rest) = inside.cut(' ')
+      attributes = read_attributes(rest else "")
+      open.push(tag)
+      if tag == "g" { group = attributes["id"] }
+      if tag != "title" { elements.push(Element { tag, group, attributes }) }
+    }
+
+    edit last = elements[elements.size - 1]
+    match open.last() else "" {
+      "title" => last.title = read_text(after)
+      "text" => last.text.add(read_text(after))
+      else => expect after.is_blank()
     }
   }
 
+  expect open.is_empty()
   elements
 }
 
@@ -134,7 +183,7 @@ test "signs, tails and markup are lettered inside the box" {
 test "a label that needs a font goes in whole, as text that's centered at its place" {
   typed: Name = each("音量 <&>", "Café  </text>]]>&amp;")
   [text] = tagged(with_label(typed), "text") else panic("there should be one text")
-  expect text.text.trim_end() == typed and text.title == "T1" and text.group == "print"
+  expect text.text == typed and text.title == "T1" and text.group == "print"
   expect text.values(["x", "y", "font-size", "text-anchor", "dominant-baseline"])
     == ["20", "50", "2.5", "middle", "central"]
   expect tagged(with_label(typed), "path").is_empty()
@@ -150,7 +199,7 @@ fn drawn_as(name: Name, kind: Kind) -> (Text, Text?) {
 }
 
 test "a title is the name as it was typed, less what XML forbids" {
-  name: Name = each("-IN", "</title><g>", "A&B 'x' \"y\" ]]>", "音量")
+  name: Name = each("-IN", "\ra\n\tb", "</title><g>", "A&B 'x' \"y\" ]]>", "音量")
   expect drawn_as(name, led) == ("circle", name)
   expect drawn_as(name, :label(Label { text: "OUT" })) == ("path", name)
   expect drawn_as("A\x00\x1b\u{ffff}", :label(Label { text: "\x01\u{fffe}" }))
