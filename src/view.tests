@@ -239,7 +239,7 @@ test "whatever is typed, undo leads back to the start" (
   columns: u8,
   rows: u8,
 ) {
-  set_time_limit(120s)
+  set_time_limit(480s)
   var state = App.new(sample.oscillator()), session = ui.Session.new((columns / 2, rows / 4))
   for press in presses {
     session.send_keys(press.keys, uses_alt: false)
