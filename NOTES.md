@@ -1,7 +1,9 @@
 # Notes
 
 ## Open questions
-None.
+- Should the paint allowance count against the least metal, and against the screw holes' fit? Its
+  ticket doesn't say. It does now, since both are about what the shop cuts, and rule 13 would
+  otherwise be false of the exported holes. So raising the allowance can give a clear panel a problem.
 
 ## Rules that must always hold
 1. Two parts collide behind the panel when both their outlines and their depth ranges overlap, and
@@ -22,7 +24,10 @@ None.
 11. The drawing's holes are exactly those of the drilling list beside it, in place and size.
 12. On a panel with no problems, every label is drawn with all of its ink inside the box that was
     checked.
-13. On a panel with no problems, every part's hole has the least metal all around it.
+13. On a panel with no problems, every part's hole has the least metal all around it, as it's cut.
+14. Every exported hole is wider than its own size by exactly the paint allowance, however often I
+    export or reopen the design.
+15. A paint allowance of 0 changes no problem and no exported byte.
 
 ## Other rules
 - A new panel is Eurorack: 128.5 mm tall and 8 HP wide. Its size, rails and board can all be changed.
@@ -52,20 +57,28 @@ None.
   there's no board. A part that's soldered to it needs its center and some of its body over the
   board, and its body has to meet the board's front or back exactly.
 - A panel has two 3.2 mm screw holes, or four from 50 mm wide, unless they're turned off. They aren't
-  parts, so they move with the panel's size. They're in the drilling list with no name. On a
-  panel under 3.2 mm wide or 9.2 mm tall they don't fit, which is a problem.
+  parts, so they move with the panel's size. They're in the drilling list with no name. If one
+  would break an edge or run into another as it's cut, they don't fit, which is a problem. With no
+  paint allowance, that's on a panel under 3.2 mm wide or 9.2 mm tall.
 - On a panel under 9.1 mm wide the screws are centered, which meets a rail's thread at 1 HP but not
   at 1.5 HP.
 - An item is in the way of a screw if its knob, nut, hole, plug or label overlaps the 5.6 mm head.
   That's reported once for the item.
 - The least metal is 1.0 mm in a new design and in one that was saved without it, and may be 0. It's
-  measured from the rim of a part's hole, and exactly that much is fine. Less is a problem in front:
+  measured from the rim of a part's hole, with every hole as it's cut, and exactly that much is fine.
+  Less is a problem in front:
   - to another part's hole, unless those two collide in front
   - to any edge, unless the part is stranded
   - to any screw's hole, unless the part is in the way of a screw.
 
   The last two are reported once for a part. Screw holes aren't held to it, at the edge or between
   themselves.
+- The paint allowance is from 0.0 to 1.0 mm, typed or loaded. It's 0 in a new design and in one that
+  was saved without it. Every hole's diameter is cut that much wider, a screw's too, and a part with
+  no hole gets none. If it isn't 0, the message after an export gives it.
+- Only drill.csv, shop.svg, the least metal and the screw holes' fit go by the holes as they're cut.
+  The screen and every other problem go by the painted panel, whose sizes are those that I typed. So
+  a hole that breaks the edge only as it's cut is too near the edge, and isn't stranded.
 - A panel's HP is the fewest that it fits in, at 5.08 mm each. `[` and `]` give a standard width,
   which is 0.3 mm under that. If the panel is narrower than its own HP's, `]` goes there first.
 - Nothing is refused for causing a problem, but exporting a panel that has one asks first.
