@@ -1,7 +1,7 @@
 // A form holds what's been typed into a dialog's fields, and reads it as checked values.
 import unicode
 import ./mm { Extent, Length, Position }
-import ./panel { Panel, Side }
+import ./panel { PaintAllowance, Panel, Side }
 import ./part { Name }
 
 pub table Field     | title: Str {
@@ -32,6 +32,7 @@ pub table Field     | title: Str {
   board_depth       | "Board starts at depth"
   board_thickness   | "Board thickness"
   least_metal       | "Least metal"
+  paint_allowance   | "Paint allowance"
   has_screws        | "Eurorack screw holes"
 }
 
@@ -71,8 +72,8 @@ fn Form.tenths(self, field: Field) -> Int {
     else fail Invalid { field, reason: "needs millimeters, with one decimal at most" }
 }
 
-fn out_of_range(field: Field, least: Int) -> Invalid {
-  Invalid { field, reason: "has to be from {mm.text(least)} to {mm.text(mm.limit)}" }
+fn out_of_range(field: Field, least: Int, most: Int = mm.limit) -> Invalid {
+  Invalid { field, reason: "has to be from {mm.text(least)} to {mm.text(most)}" }
 }
 
 pub fn Form.position(self, field: Field) -> Position {
@@ -96,4 +97,8 @@ pub fn Form.length(self, field: Field) -> Length {
 
 pub fn Form.extent(self, field: Field) -> Extent {
   Extent.of(@tenths(field)) else fail out_of_range(field, 1)
+}
+
+pub fn Form.paint_allowance(self, field: Field) -> PaintAllowance {
+  PaintAllowance.of(@tenths(field)) else fail out_of_range(field, 0, panel.most_paint_allowance)
 }

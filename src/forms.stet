@@ -17,6 +17,7 @@ pub fn for_panel(blank: Panel) -> Form {
       number(:board_depth, blank.board_depth),
       number(:board_thickness, blank.board_thickness),
       number(:least_metal, blank.least_metal),
+      number(:paint_allowance, blank.paint_allowance),
       checkbox(:has_screws, blank.has_screws),
     ],
   }
@@ -33,6 +34,7 @@ pub fn read_panel(filled: Form) -> Panel {
     board_depth: filled.length(:board_depth),
     board_thickness: filled.extent(:board_thickness),
     least_metal: filled.length(:least_metal),
+    paint_allowance: filled.paint_allowance(:paint_allowance),
     has_screws: filled.is_checked(:has_screws),
   }
 }

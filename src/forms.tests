@@ -93,6 +93,7 @@ test "each size that's typed for the panel goes where its title says" {
     ("Board starts at depth", "0.7"),
     ("Board thickness", "0.8"),
     ("Least metal", "0.9"),
+    ("Paint allowance", "1"),
   ])
   expect read_panel(filled) == Panel {
     width: 1,
@@ -104,6 +105,7 @@ test "each size that's typed for the panel goes where its title says" {
     board_depth: 7,
     board_thickness: 8,
     least_metal: 9,
+    paint_allowance: 10,
   }
 }
 

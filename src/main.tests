@@ -30,7 +30,7 @@ test "q saves and quits, and the next run carries on" {
   expect main() == 0 and saved_names() == ["RV1", "RV2"]
 }
 
-// This was saved before there was a least metal.
+// This was saved before there was a least metal or a paint allowance.
 const older_design = `
   {
     "panel": {
@@ -63,6 +63,20 @@ test "an older design opens with 1 mm of least metal, and keeps what it's given"
   reopened = open("vco", false).app.editor
   expect reopened.layout.panel == panel.Panel { least_metal: 9 } and reopened.problems.is_empty()
   expect helpers.positions(reopened.layout.value) == [(200, 500), (239, 500)]
+}
+
+// Opens the panel's setup, and types this as the paint allowance.
+fn paint_allowance(typed: Str) -> Text { "p{"\t".repeat(9)}\x15{typed}\r" }
+
+test "an older design opens with no paint allowance, and keeps the one that it's given" {
+  run_as_written()
+  io.make_folders("vco")
+  io.save("vco/panel.json", older_design)
+  expect open("vco", false).app.editor.layout.panel.paint_allowance == 0
+
+  Stdin.after(1s, "{paint_allowance("1")}q")
+  expect main() == 0
+  expect open("vco", false).app.editor.layout.panel == panel.Panel { paint_allowance: 10 }
 }
 
 test "a blank design leaves nothing behind" {
@@ -157,6 +171,9 @@ test "a file that isn't a valid design is left alone" {
     valid.replace(`"x": 420`, `"x": 100001`),
     valid.replace(`"far": 206`, `"far": 116`),
     valid.replace(`"has_screws"`, `"has_skrews"`),
+    valid.replace(`"paint_allowance": 0`, `"paint_allowance": 11`),
+    valid.replace(`"paint_allowance": 0`, `"paint_allowance": -1`),
+    valid.replace(`"paint_allowance": 0`, `"paint_allowance": 1.5`),
   )
   io.make_folders("vco")
   io.save("vco/panel.json", damaged)

@@ -7,6 +7,9 @@ import ./mm { Extent, Length }
 import ./points { Place, Point }
 import ./rules
 
+pub const most_paint_allowance = 10
+pub type PaintAllowance = Int where 0 <= it <= most_paint_allowance
+
 // The defaults are those of an 8 HP Eurorack module.
 pub data Panel {
   width: Extent = 403,
@@ -20,6 +23,8 @@ pub data Panel {
   board_thickness: Extent = 16,
   // What has to be left around a part's hole, for the panel to be cut.
   least_metal: Length = 10,
+  // How much wider every hole is cut, for paint to bring it back to its own diameter.
+  paint_allowance: PaintAllowance = 0,
   has_screws: Bool = true,
 }
 

@@ -132,7 +132,7 @@ test "Enter accepts a form from its checkbox too" {
 }
 
 // Opens the panel's setup, and types this as the least metal.
-fn least_metal(typed: Str) -> Text { "p{back_tab}{back_tab}{clear}{typed}\r" }
+fn least_metal(typed: Str) -> Text { "p{back_tab.repeat(3)}{clear}{typed}\r" }
 
 test "the least metal starts at 1 mm, may be 0, and is undone like any size" {
   expect blank_after("p").lines().any(row => row.contains("Least metal") and row.contains("1.0"))
@@ -161,6 +161,37 @@ test "narrowing flags a hole that's left too near the edge, and doesn't move it"
 test "a hole that's too near a screw is listed in front" {
   layout = light_pipes([(75, 73)], Panel { rail_height: 0, least_metal: 20 })
   expect screen_after(layout, "").contains("front LP1: hole too near a screw")
+}
+
+// Opens the panel's setup, and types this as the paint allowance.
+fn paint_allowance(typed: Str) -> Text { "p{back_tab.repeat(2)}{clear}{typed}\r" }
+
+test "the paint allowance starts at 0, may be up to 1 mm, and is undone like any size" {
+  expect blank_after("p")
+    .lines()
+    .any(row => row.contains("Paint allowance") and row.contains("0.0"))
+  (typed, tenths) = each(("0.1", 1), ("1.0", 10))
+  setting = paint_allowance(typed)
+  expect design_after(Design.new(), setting).panel == Panel { paint_allowance: tenths }
+  expect design_after(Design.new(), "{setting}u") == Design.new()
+  expect design_after(Design.new(), "{setting}uU").panel.paint_allowance == tenths
+  expect design_after(Design.new(), "{setting}{paint_allowance("0")}") == Design.new()
+}
+
+test "a bad paint allowance is refused, and the whole setup fits on 80 by 24 with the reason" {
+  (typed, reason) = each(
+    ("1.1", "has to be from 0.0 to 1.0."),
+    ("-0.1", "has to be from 0.0 to 1.0."),
+    ("0.15", "needs millimeters, with one decimal at most."),
+    ("", "needs millimeters, with one decimal at most."),
+  )
+  shown = sample_after(paint_allowance(typed))
+  expect shown.contains("Paint allowance {reason}")
+  for words in ["Panel, rails and board", "Panel width", "Eurorack screw holes", "Esc cancel"] {
+    expect shown.contains(words)
+  }
+
+  expect design_after(sample.oscillator(), paint_allowance(typed)) == sample.oscillator()
 }
 
 test "the maker defines a part, and places it" {
