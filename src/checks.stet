@@ -92,8 +92,8 @@ pub fn has_fault(fault: Fault, item: Footprint, blank: Panel) -> Bool {
     :near_edge => item.metal is some(metal)
       and not metal.is_within(blank.outline())
       and not is_stranded(item, blank)
-    :near_screw =>
-      meets_a_screw(item.metal, blank, panel.screw_hole) and not is_under_screw(item, blank)
+    :near_screw => meets_a_screw(item.metal, blank, blank.cut_diameter(panel.screw_hole))
+      and not is_under_screw(item, blank)
     :needs_font => item.needs_font
     :overhangs => not is_stranded(item, blank)
       and item.solids.any(solid => not solid.outline.is_within(blank.outline()))
@@ -155,7 +155,7 @@ pub fn has_clash(clash: Clash, first: Footprint, second: Footprint) -> Bool {
     :bodies_collide => first.solids.any(a => second.solids.any(b => a.collides(b)))
     :fronts_collide => overlap(first.patched_face, second.patched_face)
     :holes_close =>
-      overlap(first.metal, second.hole) and not overlap(first.patched_face, second.patched_face)
+      overlap(first.metal, second.cut_hole) and not overlap(first.patched_face, second.patched_face)
     :cramped => is_cramped(first, second) and not overlap(first.patched_face, second.patched_face)
     :label_hidden => plug_hides_label(first, second)
     :label_covered => (overlap(first.face, second.label) or overlap(first.label, second.face))
@@ -167,8 +167,11 @@ pub fn has_clash(clash: Clash, first: Footprint, second: Footprint) -> Bool {
 fn has_room_for_screws(blank: Panel) -> Bool {
   claim result == rules.screws_fit(blank)
 
-  not blank.has_screws
-    or (blank.width >= panel.screw_hole and blank.height >= panel.least_height_for_screws)
+  if not blank.has_screws { return true }
+
+  diameter = blank.cut_diameter(panel.screw_hole)
+  blank.height >= blank.least_height_for_screws()
+    and blank.screws().all(((x, _)) => 2 * min(x, blank.width - x) >= diameter)
 }
 
 fn board_hits_rail(blank: Panel) -> Bool {

@@ -353,6 +353,66 @@ test "metal is measured from a hole's rim, and not from a knob or a part with no
     }
 }
 
+test "the metal between two holes is measured as both are cut" {
+  blank = Panel { paint_allowance: 2 }
+  expect beside_a_light_pipe(each(240, 241), 500, blank) == ["LP1, LP2: holes too close"]
+  expect beside_a_light_pipe(242, 500, blank).is_empty()
+}
+
+test "the metal at an edge is measured as the hole is cut, to half a tenth" {
+  blank = Panel { rail_height: 0, paint_allowance: each(1, 2) }
+  (x, y) = each((25, 500), (378, 500), (200, 25), (200, 1260))
+  expect report(light_pipes([(x, y)], blank)) == ["LP1: hole too near the edge"]
+  expect report(light_pipes([(26, 500), (377, 500), (200, 26), (200, 1259)], blank)).is_empty()
+}
+
+test "the metal beside a screw is measured as both holes are cut" {
+  blank = Panel { rail_height: 0, least_metal: 20, paint_allowance: 4 }
+  expect report(light_pipes([(75, each(73, 81, 84))], blank)) == ["LP1: hole too near a screw"]
+  expect report(light_pipes([(75, 85)], blank)).is_empty()
+}
+
+test "a hole that breaks into another or the edge only as it's cut is short of metal" {
+  blank = Panel { least_metal: 0, paint_allowance: 1 }
+  expect beside_a_light_pipe(230, 500, blank) == ["LP1, LP2: holes too close"]
+  expect report(light_pipes([(15, 500)], blank)) == ["LP1: hole too near the edge"]
+}
+
+test "screw holes have to fit as they're cut" {
+  // At 9.1 mm wide, the screws move from the middle to 1.6 mm from the right edge.
+  blank = Panel { paint_allowance: 2 }
+  (tight, roomy) = each(
+    (Panel { ..blank, width: 33 }, Panel { ..blank, width: 34 }),
+    (Panel { ..blank, width: 91 }, Panel { ..blank, width: 92 }),
+    (Panel { ..blank, height: 93 }, Panel { ..blank, height: 94 }),
+  )
+  expect report_for_panel(tight) == ["The screw holes don't fit"]
+  expect report_for_panel(Panel { ..tight, paint_allowance: 0 }).is_empty()
+  expect report_for_panel(roomy).is_empty()
+}
+
+test "the screws of a 1 or 2 HP panel fit with the most paint allowance" {
+  expect report_for_panel(Panel { width: each(47, 98), paint_allowance: 10 }).is_empty()
+}
+
+test "fingers need no more room for paint" {
+  var layout = design_with([(small_knob, 120, 500), (led, 245, 500)])
+  layout.set_panel(Panel { paint_allowance: each(0, 4) })
+  expect report(layout).is_empty()
+  layout.move_to(1, 244, 500)
+  expect report(layout) == ["RV1, D1: cramped for fingers"]
+}
+
+test "paint widens no shaft, covers no label, and gives no hole to a part that has none" {
+  // The label and the shaft just touch their neighbors, and the pad's body touches the edge.
+  label: Kind = :label(Label { text: "ON", height: 20 })
+  var layout = design_around(pad, 15, 1000, [(led, 200, 200), (label, 200, 225)])
+  add_wired(edit layout, 0, 0, 40, 500)
+  add_wired(edit layout, 60, 40, 80, 680)
+  layout.set_panel(Panel { least_metal: 20, paint_allowance: 10 })
+  expect report(layout).is_empty()
+}
+
 // The proofs are about checks that return, so these two tests look for one that overflows.
 test "any design can be checked" (
   blank: Panel,

@@ -13,8 +13,9 @@ pub data Footprint {
   center: Outline,
   label: Outline? = none,
   needs_font: Bool = false,
-  hole: Outline? = none,
-  // The hole, with the least metal all around it.
+  // The hole as the shop cuts it. The face and the shaft go by its own size, after paint.
+  cut_hole: Outline? = none,
+  // The cut hole, with the least metal all around it.
   metal: Outline? = none,
   // The knob, nut or hole, whichever is largest.
   face: Outline? = none,
@@ -39,7 +40,7 @@ fn label_width(label: Label) -> Size {
   (max(unicode.display_width(label.text), 1) * label.height * 8).ceil_div(10)
 }
 
-fn circle_around(item: Item, diameter: Length) -> Outline? {
+fn circle_around(item: Item, diameter: Size) -> Outline? {
   if diameter == 0 { none } else { geometry.circle(item.x, item.y, diameter) }
 }
 
@@ -96,14 +97,14 @@ spec fn is_circle_around(outline: Outline, item: Item, diameter: Int) -> Bool {
     and outline.radius == diameter
 }
 
-// Whether the hole and the metal around it are circles of the right sizes, or are both missing.
+// Whether the cut hole and the metal around it are circles of the right sizes, or are both missing.
 pub spec fn Footprint.matches_hole(self, layout: Design, item: Item) -> Bool {
   opaque
 
-  diameter = rules.hole_diameter(layout, item)
-  if diameter == 0 { return @hole is none and @metal is none }
+  diameter = rules.cut_diameter(layout, item)
+  if diameter == 0 { return @cut_hole is none and @metal is none }
 
-  @hole is some(hole)
+  @cut_hole is some(hole)
     and is_circle_around(hole, item, diameter)
     and @metal is some(metal)
     and is_circle_around(metal, item, diameter + 2 * layout.panel.least_metal)
@@ -145,11 +146,11 @@ pub fn footprint_of(layout: Design, item: Item) -> Footprint {
     }
     :part(placed) => {
       part_type = layout.part_types[placed.part_type]
-      hole = circle_around(item, part_type.hole)
+      cut_hole = circle_around(item, layout.panel.cut_diameter(part_type.hole))
       Footprint {
         center,
-        hole,
-        metal: hole.map(rim => rim.grown(layout.panel.least_metal)),
+        cut_hole,
+        metal: cut_hole.map(rim => rim.grown(layout.panel.least_metal)),
         face: circle_around(item, part_type.face()),
         plug: circle_around(item, part_type.plug),
         patched_face: circle_around(item, part_type.patched_face()),

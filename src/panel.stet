@@ -41,6 +41,11 @@ pub fn Panel.x_from(self, side: Side, x: Int) -> Int {
   if side is :front { x } else { @width - x }
 }
 
+// How wide the shop cuts a hole that has this diameter once it's painted.
+pub fn Panel.cut_diameter(self, hole: Length) -> Size {
+  if hole == 0 { 0 } else { hole + @paint_allowance }
+}
+
 // Eurorack widths go up by one HP, which is 5.08 mm. A panel is cut 0.3 mm under, so that it fits
 // between its neighbors.
 fn width_of_hp(hp: Int) -> Int { hp * 508 / 10 - 3 }
@@ -122,7 +127,7 @@ const screw_from_end = 30
 const least_width_for_four_screws = 500
 
 // On a shorter panel, the top and bottom holes would meet, or be off the edge.
-pub const least_height_for_screws = 2 * screw_from_end + screw_hole
+pub fn Panel.least_height_for_screws(self) -> Int { 2 * screw_from_end + @cut_diameter(screw_hole) }
 
 // Whether x is on a rail's thread, to the nearest tenth. They're an HP apart, from 7.5 mm.
 spec fn is_on_thread(x: Int) -> Bool {
@@ -140,7 +145,7 @@ pub fn Panel.screws(self) -> List<(Int, Int)> {
     (screw.1 == 30 or screw.1 == @height - 30) and if @width >= 91 { is_on_thread(screw.0) }
   }
 
-  // No hole breaks the edge of a panel that's 3.2 by 4.6 mm or more.
+  // No 3.2 mm hole breaks the edge of a panel that's 3.2 by 4.6 mm or more.
   claim every screw in result {
     if @width >= 32 and @height >= 46 {
       16 <= screw.0 <= @width - 16 and 16 <= screw.1 <= @height - 16

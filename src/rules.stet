@@ -34,8 +34,14 @@ pub spec fn fills(layout: Design, item: Item, place: Place) -> Bool {
   }
 }
 
-// This and the next four are 0 if there's none.
+// This and the next five are 0 if there's none.
 pub spec fn hole_diameter(layout: Design, item: Item) -> Int { type_of(layout, item)?.hole else 0 }
+
+// The diameter of a part's hole as the shop cuts it, before paint.
+pub spec fn cut_diameter(layout: Design, item: Item) -> Int {
+  hole = hole_diameter(layout, item)
+  if hole > 0 { hole + layout.panel.paint_allowance } else { 0 }
+}
 
 // The diameter of a part's knob, nut or hole.
 pub spec fn face_diameter(layout: Design, item: Item) -> Int {
@@ -53,6 +59,8 @@ pub spec fn patched_diameter(layout: Design, item: Item) -> Int {
 pub spec fn finger_room(layout: Design, item: Item) -> Int {
   type_of(layout, item)?.finger_room else 0
 }
+
+pub spec fn screw_cut_diameter(blank: Panel) -> Int { panel.screw_hole + blank.paint_allowance }
 
 // What an item can have in front of the panel.
 pub type Layer = face | plug | patched_face | label
@@ -96,9 +104,9 @@ pub spec fn is_tight(layout: Design, first: Item, second: Item) -> Bool {
     and is_shorter(2 * (first.x - second.x), 2 * (first.y - second.y), one + two + 2 * room)
 }
 
-// Whether less than the least metal lies between a part's hole and another that's at (x, y).
+// Whether less than the least metal lies between a part's cut hole and another that's at (x, y).
 pub spec fn is_near_hole(layout: Design, item: Item, x: Int, y: Int, diameter: Int) -> Bool {
-  own = hole_diameter(layout, item)
+  own = cut_diameter(layout, item)
   own > 0
     and diameter > 0
     and is_shorter(
@@ -118,7 +126,7 @@ pub spec fn has_clash(clash: Clash, layout: Design, first: Item, second: Item) -
       fills(layout, first, place) and fills(layout, second, place)
     }
     :fronts_collide => fronts_collide
-    :holes_close => is_near_hole(layout, first, second.x, second.y, hole_diameter(layout, second))
+    :holes_close => is_near_hole(layout, first, second.x, second.y, cut_diameter(layout, second))
       and not fronts_collide
     :cramped => is_tight(layout, first, second) and not fronts_collide
     :label_hidden => is_hidden
@@ -146,9 +154,9 @@ pub spec fn is_stranded(layout: Design, item: Item) -> Bool {
   }
 }
 
-// Whether less than the least metal lies between a part's hole and an edge.
+// Whether less than the least metal lies between a part's cut hole and an edge.
 pub spec fn is_near_edge(layout: Design, item: Item) -> Bool {
-  (blank, hole) = (layout.panel, hole_diameter(layout, item))
+  (blank, hole) = (layout.panel, cut_diameter(layout, item))
   nearest = min(min(item.x, blank.width - item.x), min(item.y, blank.height - item.y))
   hole > 0 and 2 * nearest - hole < 2 * blank.least_metal
 }
@@ -183,16 +191,16 @@ pub spec fn board_hits_rail(blank: Panel) -> Bool {
   any place: Place { board_fills(blank, place) and rail_fills(blank, place) }
 }
 
-// Whether each screw's hole is wholly on the panel, and clear of the others.
+// Whether each screw's cut hole is wholly on the panel, and clear of the others.
 pub spec fn screws_fit(blank: Panel) -> Bool {
   opaque
 
   screws = blank.screws()
   every at in 0..screws.size {
     (x, y) = screws[at]
-    2 * min(min(x, blank.width - x), min(y, blank.height - y)) >= panel.screw_hole
+    2 * min(min(x, blank.width - x), min(y, blank.height - y)) >= screw_cut_diameter(blank)
       and every earlier in 0..at {
-        not is_shorter(x - screws[earlier].0, y - screws[earlier].1, panel.screw_hole)
+        not is_shorter(x - screws[earlier].0, y - screws[earlier].1, screw_cut_diameter(blank))
       }
   }
 }
@@ -249,7 +257,7 @@ pub spec fn has_fault(fault: Fault, layout: Design, item: Item) -> Bool {
     :under_screw => blocks_a_screw
     :near_edge => is_near_edge(layout, item) and not is_stranded(layout, item)
     :near_screw => not blocks_a_screw and any screw in blank.screws() {
-      is_near_hole(layout, item, screw.0, screw.1, panel.screw_hole)
+      is_near_hole(layout, item, screw.0, screw.1, screw_cut_diameter(blank))
     }
     :needs_font => needs_font(item)
     :overhangs => not is_stranded(layout, item) and any place: Place {
@@ -302,9 +310,9 @@ spec fn clears_screws(layout: Design, item: Item) -> Bool {
   }
 }
 
-// Whether the point is in a part's hole, or less than the least metal from its rim.
+// Whether the point is in a part's cut hole, or less than the least metal from its rim.
 spec fn is_around_hole(layout: Design, item: Item, point: Point) -> Bool {
-  hole = hole_diameter(layout, item)
+  hole = cut_diameter(layout, item)
   hole > 0 and point.from(item.x, item.y).is_in_disc(hole + 2 * layout.panel.least_metal)
 }
 
@@ -315,7 +323,7 @@ pub spec fn has_metal(layout: Design, item: Item) -> Bool {
   every point: Point {
     if is_around_hole(layout, item, point) {
       is_on_panel(layout.panel, point) and every screw in layout.panel.screws() {
-        not point.from(screw.0, screw.1).is_in_disc(panel.screw_hole)
+        not point.from(screw.0, screw.1).is_in_disc(screw_cut_diameter(layout.panel))
       }
     }
   }
@@ -327,7 +335,7 @@ pub spec fn keeps_metal(layout: Design, item: Item, other: Item) -> Bool {
 
   every point: Point {
     not (is_around_hole(layout, item, point)
-      and point.from(other.x, other.y).is_in_disc(hole_diameter(layout, other)))
+      and point.from(other.x, other.y).is_in_disc(cut_diameter(layout, other)))
   }
 }
 

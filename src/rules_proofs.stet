@@ -108,7 +108,7 @@ proof fn metal_is_on_the_panel(layout: Design, item: Item, point: Point) {
 
   claim is_on_panel(layout.panel, point)
 
-  diameter = hole_diameter(layout, item) + 2 * layout.panel.least_metal
+  diameter = cut_diameter(layout, item) + 2 * layout.panel.least_metal
   a_disc_is_in_its_box(point.from(item.x, item.y), diameter)
   a_box_is_between(point, item.x, item.y, diameter, layout.panel.width, layout.panel.height)
 }
@@ -119,7 +119,7 @@ proof fn a_far_hole_leaves_the_metal(layout: Design, item: Item, x: Int, y: Int,
   claim every point: Point {
     not (is_around_hole(layout, item, point) and point.from(x, y).is_in_disc(diameter))
   } by {
-    around = hole_diameter(layout, item) + 2 * layout.panel.least_metal
+    around = cut_diameter(layout, item) + 2 * layout.panel.least_metal
     geometry.discs_that_meet_are_near(point, item.x, item.y, around, x, y, diameter)
   }
 }
@@ -139,10 +139,10 @@ proof fn a_faultless_hole_has_metal(layout: Design, item: Item) {
   prove every screw in layout.panel.screws() {
     every point: Point {
       not (is_around_hole(layout, item, point)
-        and point.from(screw.0, screw.1).is_in_disc(panel.screw_hole))
+        and point.from(screw.0, screw.1).is_in_disc(screw_cut_diameter(layout.panel)))
     }
   } by {
-    a_far_hole_leaves_the_metal(layout, item, screw.0, screw.1, panel.screw_hole)
+    a_far_hole_leaves_the_metal(layout, item, screw.0, screw.1, screw_cut_diameter(layout.panel))
   }
 }
 
@@ -223,8 +223,8 @@ proof fn items_that_never_clash_fit(layout: Design, first: Item, second: Item) {
     and not has_clash(:label_covered, layout, first, second)
     and not has_clash(:labels_overlap, layout, first, second)
 
-  a_far_hole_leaves_the_metal(layout, first, second.x, second.y, hole_diameter(layout, second))
-  a_far_hole_leaves_the_metal(layout, second, first.x, first.y, hole_diameter(layout, first))
+  a_far_hole_leaves_the_metal(layout, first, second.x, second.y, cut_diameter(layout, second))
+  a_far_hole_leaves_the_metal(layout, second, first.x, first.y, cut_diameter(layout, first))
   a_patched_face_is_both(layout, first)
   a_patched_face_is_both(layout, second)
 }

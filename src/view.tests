@@ -194,6 +194,13 @@ test "a bad paint allowance is refused, and the whole setup fits on 80 by 24 wit
   expect design_after(sample.oscillator(), paint_allowance(typed)) == sample.oscillator()
 }
 
+test "a paint allowance that leaves too little metal is a problem, and exporting asks first" {
+  layout = light_pipes([(200, 500), (240, 500)])
+  expect screen_after(layout, paint_allowance("0.2")).contains("front LP1, LP2: holes too close")
+  expect screen_after(layout, "{paint_allowance("0.2")}e").contains("Export anyway?")
+  expect screen_after(layout, "{paint_allowance("0.2")}u").contains("0 problems")
+}
+
 test "the maker defines a part, and places it" {
   shown = blank_after("an{clear}Fader{down}{clear}F{"\t".repeat(5)}{clear}45\r\r")
   expect shown.contains("F1    Fader") and shown.contains("F1: body overhangs the edge")
