@@ -2,14 +2,15 @@
 // Both give x from the front and from the rear, and a part has the same name in each.
 import csv
 import ./design { Design, Item }
-import ./mm { Length }
+import ./mm
 import ./panel { Panel }
 import ./rules
 
 // A position in tenths from the top left corner of the panel or the board, as seen from each side.
 pub data Spot { front_x: Int, rear_x: Int, y: Int }
 
-pub data Hole { name: Text, part_type: Text, diameter: Length, spot: Spot }
+// The diameter is the one to cut, with the paint allowance in it.
+pub data Hole { name: Text, part_type: Text, diameter: Size, spot: Spot }
 data BoardPart { name: Text, part_type: Text, is_on_back: Bool, degrees: Int, spot: Spot }
 
 fn on_panel(blank: Panel, x: Int, y: Int) -> Spot {
@@ -30,7 +31,8 @@ fn hole_for(layout: Design, item: Item) -> Hole? {
   if part_type.hole == 0 { return none }
 
   spot = on_panel(layout.panel, item.x, item.y)
-  Hole { name: item.name, part_type: part_type.name, diameter: part_type.hole, spot }
+  diameter = layout.panel.cut_diameter(part_type.hole)
+  Hole { name: item.name, part_type: part_type.name, diameter, spot }
 }
 
 fn board_part_for(layout: Design, item: Item) -> BoardPart? {
@@ -79,12 +81,14 @@ spec fn Hole.is_for_part(self, layout: Design, item: Item) -> Bool {
   part_type = rules.type_of(layout, item) else return false
   @name == item.name
     and @part_type == part_type.name
-    and @diameter == part_type.hole
+    and @diameter == part_type.hole + layout.panel.paint_allowance
     and @spot.is_at(layout.panel, item.x, item.y, 0, 0)
 }
 
 spec fn Hole.is_for_screw(self, blank: Panel, center: (Int, Int)) -> Bool {
-  @name.is_empty() and @diameter == 32 and @spot.is_at(blank, center.0, center.1, 0, 0)
+  @name.is_empty()
+    and @diameter == 32 + blank.paint_allowance
+    and @spot.is_at(blank, center.0, center.1, 0, 0)
 }
 
 // Holes of one size are together, so that each drill bit is fitted once.
@@ -113,7 +117,7 @@ pub fn holes(layout: Design) -> List<Hole> {
   screws = layout.panel.screws().map(((x, y)) => Hole {
     name: "",
     part_type: "Mounting screw",
-    diameter: panel.screw_hole,
+    diameter: layout.panel.cut_diameter(panel.screw_hole),
     spot: on_panel(layout.panel, x, y),
   })
 

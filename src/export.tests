@@ -42,6 +42,13 @@ test "a name that looks like a formula gets a quote, and there's no byte-order m
   expect list.starts_with("name,") and csv.rows(list, ',').any(cells => cells[0] == "'-IN")
 }
 
+test "the largest hole that can be typed gets its whole paint allowance" {
+  var layout = design_with([(led, 200, 500)])
+  layout.replace_type(4, PartType { ..layout.part_types[4], hole: mm.limit })
+  layout.set_panel(Panel { paint_allowance: 10 })
+  expect drilling_list(layout).ends_with("D1,LED,20.0,20.3,50.0,10001.0\n")
+}
+
 fn spot_in(list: Str, name: Str) -> List<Int> {
   [row] = csv.rows(list, ',').filter(cells => cells[0] == name) else panic("{name} needs one row")
   row[2..5].map(cell => mm.read(cell) else panic("{cell} isn't a length"))
@@ -89,7 +96,8 @@ test "each list has just its own parts, whatever they're called" (
     )
     names: List<Text> = [layout.items[layout.items.size - 1].name, part_type.name]
     if part_type.hole > 0 {
-      lengths: List<Int> = [item.x, blank.width - item.x, item.y, part_type.hole]
+      diameter = part_type.hole + blank.paint_allowance
+      lengths: List<Int> = [item.x, blank.width - item.x, item.y, diameter]
       drilled.push(names + lengths.map(tenths => mm.text(tenths)))
     }
 

@@ -12,6 +12,7 @@ import ./design { Design }
 import ./folder { Saved }
 import ./sample
 import ./view
+import ./mm
 
 // Drafts a synthesizer panel, and keeps it in FOLDER.
 data Options {
@@ -78,6 +79,11 @@ fn autosave(path: Path, edit state: State) {
 fn export_design(path: Path, edit state: App) {
   state.wants_export = false
   state.notice = "Wrote drill.csv, board.csv and shop.svg."
+  allowance = state.editor.layout.panel.paint_allowance
+  if allowance > 0 {
+    state.notice.add(" Holes are {mm.text(allowance)} mm wider for paint.")
+  }
+
   folder.write_exports(path, state.editor.layout.value) catch e {
     // The path goes last, since the line is cut off at the edge of the screen.
     state.notice = "Not exported: {e.reason} ({e.path})"

@@ -1,4 +1,6 @@
 // These tests run the real main on a fake terminal. Time is simulated, so waiting takes no time.
+import codec
+import sha256
 import sockets { FakeSignals }
 import system { FakeDisk, FakeEnv, FakeLog, FakeStdin, FakeStdout }
 import tasks
@@ -242,6 +244,89 @@ test "the drawing has the same bytes from either side, at any zoom" {
   io.remove("vco/shop.svg")
   Stdin.after(1s, "f++eq")
   expect main() == 0 and io.read_text("vco/shop.svg") == first
+}
+
+fn exported_files() -> List<Text> {
+  ["drill.csv", "board.csv", "shop.svg"].map(name => io.read_text("vco/{name}"))
+}
+
+// Opens the design, types the keys, exports and quits. Returns what's in the three files.
+fn export_after(typed: Str) -> List<Text> {
+  Stdout.out.clear()
+  Stdin.after(1s, "{typed}e")
+  Stdin.after(2s, "q")
+  expect main() == 0 and Stdout.out.contains("Wrote drill.csv, board.csv and shop.svg.")
+  exported_files()
+}
+
+test "a paint allowance widens each hole once, however often it's exported or reopened" {
+  run_as_written()
+  export_mended_sample()
+  bare = exported_files()
+  widened = export_after(paint_allowance("0.2"))
+  expect Stdout.out.contains(
+    "Wrote drill.csv, board.csv and shop.svg. Holes are 0.2 mm wider for paint."
+  )
+  expect widened[0] == """
+    name,type,front_x_mm,rear_x_mm,y_mm,diameter_mm
+    D1,LED,42.0,8.5,16.0,3.2
+    ,Mounting screw,7.5,43.0,3.0,3.4
+    ,Mounting screw,43.1,7.4,3.0,3.4
+    ,Mounting screw,7.5,43.0,125.5,3.4
+    ,Mounting screw,43.1,7.4,125.5,3.4
+    J1,Socket,10.0,40.5,85.0,6.2
+    J2,Socket,25.2,25.3,85.0,6.2
+    J3,Socket,40.4,10.1,96.0,6.2
+    J4,Socket,40.4,10.1,109.0,6.2
+    RV2,Small knob,13.0,37.5,58.0,7.2
+    RV3,Small knob,30.0,20.5,58.0,7.2
+    RV1,Large knob,25.2,25.3,29.0,7.7
+
+    """
+  expect widened[1] == bare[1] and widened[2].contains(`r="1.6"><title>D1<`)
+  expect widened[2].cut_text("<circle").0 == bare[2].cut_text("<circle").0
+  expect widened[2].cut_text(`<g id="print"`).1 == bare[2].cut_text(`<g id="print"`).1
+
+  expect export_after("e") == widened and export_after("") == widened
+  reopened = open("vco", false).app.editor.layout
+  expect reopened.panel.paint_allowance == 2 and reopened.part_types == Design.new().part_types
+}
+
+test "the least and the most paint allowance are exported exactly" {
+  run_as_written()
+  (typed, diameters) = each(("0.1", "3.1 3.3 7.6"), ("1.0", "4.0 4.2 8.5"))
+  export_mended_sample()
+  drilling = export_after(paint_allowance(typed))[0]
+  expect [1, 2, 12].map(row => drilling.lines()[row].last_bytes(3)).join(" ") == diameters
+  expect Stdout.out.contains("Holes are {typed} mm wider for paint.")
+}
+
+test "one undo takes the paint allowance out of the files and the message" {
+  run_as_written()
+  export_mended_sample()
+  bare = exported_files()
+  Stdin.after(1s, "{paint_allowance("0.2")}e")
+  Stdin.after(2s, "u")
+  Stdin.after(3s, "e")
+  Stdin.after(4s, "q")
+  expect main() == 0 and exported_files() == bare
+  after_first = Stdout.out.cut_bytes("for paint.").1 else panic("the first export should say so")
+  expect after_first.contains("Wrote drill.csv, board.csv and shop.svg.")
+  expect not after_first.contains("Holes are")
+}
+
+fn fingerprint(file: Str) -> Text { codec.hex(sha256.sha256(file)[..8]) }
+
+// The fingerprints are of the files that the last build with no paint allowance wrote.
+test "the mended sample, as saved before there was a paint allowance, exports as it did then" {
+  run_as_written()
+  export_mended_sample()
+  older = io.read_text("vco/panel.json").replace("    \"paint_allowance\": 0,\n", "")
+  expect fingerprint(older) == "897fa46a71d84dde"
+  io.save("vco/panel.json", older)
+  expect open("vco", false).app.editor.layout.panel.paint_allowance == 0
+  expect export_after("").map(file => fingerprint(file))
+    == ["bb2d44368b1ba178", "d4de2704028e3087", "72fc3231f74ab8b2"]
 }
 
 test "with a folder in one file's place, the export says why, and the others agree" {

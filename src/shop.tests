@@ -156,6 +156,25 @@ test "the sample has its outline, twelve holes and six lettered labels" {
   expect tune.is_within("21.2", "29.2", "12.75", "15.25")
 }
 
+test "a paint allowance goes on each circle's diameter, and changes nothing else" {
+  (paint_allowance, led_radius, screw_radius, knob_radius) =
+    each((1, "1.55", "1.65", "3.8"), (2, "1.6", "1.7", "3.85"), (10, "2", "2.1", "4.25"))
+  var layout = sample.oscillator()
+  bare = elements_of(layout)
+  layout.set_panel(Panel { ..layout.panel, paint_allowance })
+  radii = tagged(layout, "circle").map(circle => circle.attributes["r"])
+  expect radii[0] == led_radius and radii[1] == screw_radius and radii[11] == knob_radius
+
+  var painted = elements_of(layout)
+  for edit element in painted {
+    if edit element.attributes.get("r") is some(radius) {
+      radius = length(units(radius) - paint_allowance * units("0.05"))
+    }
+  }
+
+  expect painted == bare
+}
+
 test "the circles are the drilling list's rows, in order, even off the panel" (
   blank: Panel,
   parts: List<(PartType, Position, Position)>,
