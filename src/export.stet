@@ -1,9 +1,11 @@
 // The two lists that go to the workshop: the holes to drill, and where the parts sit on the board.
 // Both give x from the front and from the rear, and a part has the same name in each.
 import csv
+import ./checks
 import ./design { Design, Item }
 import ./mm
 import ./panel { Panel }
+import ./points { is_shorter }
 import ./rules
 
 // A position in tenths from the top left corner of the panel or the board, as seen from each side.
@@ -123,6 +125,45 @@ pub fn holes(layout: Design) -> List<Hole> {
 
   all = screws + layout.items.filter_map(item => hole_for(layout, item))
   all.sorted_by(hole => (hole.diameter, hole.spot.y, hole.spot.front_x))
+}
+
+spec fn Hole.is_clear_of_edges(self, blank: Panel, metal: Int) -> Bool {
+  nearest = min(min(@spot.front_x, @spot.rear_x), min(@spot.y, blank.height - @spot.y))
+  2 * nearest >= @diameter + 2 * metal
+}
+
+spec fn Hole.is_clear_of(self, other: Hole, metal: Int) -> Bool {
+  not is_shorter(
+    2 * (@spot.front_x - other.spot.front_x),
+    2 * (@spot.y - other.spot.y),
+    @diameter + other.diameter + 2 * metal,
+  )
+}
+
+// Whatever the paint allowance is, the holes that are exported from a panel with no problems can be
+// cut. This goes by the numbers in the list, in which a screw has no name.
+pub proof fn listed_holes_have_their_metal(layout: Design, hole: Hole, other: Hole) {
+  require every problem: checks.Problem { not rules.is_real(problem, layout) }
+  require holes(layout).has(hole), holes(layout).has(other)
+
+  claim hole.is_clear_of_edges(layout.panel, 0)
+  claim if not hole.name.is_empty() {
+    hole.is_clear_of_edges(layout.panel, layout.panel.least_metal)
+      and (other.name == hole.name or hole.is_clear_of(other, layout.panel.least_metal))
+  }
+
+  items = layout.items
+  prove not rules.is_real(:no_room_for_screws, layout)
+  at = items.find_where(item => item.name == hole.name) else return
+  prove not rules.is_real(:fault(:stranded, at), layout)
+    and not rules.is_real(:fault(:near_edge, at), layout)
+    and not rules.is_real(:fault(:under_screw, at), layout)
+    and not rules.is_real(:fault(:near_screw, at), layout)
+
+  other_at = items.find_where(item => item.name == other.name) else return
+  (first, second) = (min(at, other_at), max(at, other_at))
+  prove not rules.is_real(:clash(:fronts_collide, first, second), layout)
+    and not rules.is_real(:clash(:holes_close, first, second), layout)
 }
 
 spec fn BoardPart.is_for(self, layout: Design, item: Item) -> Bool {

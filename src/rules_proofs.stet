@@ -254,3 +254,34 @@ pub proof fn a_panel_with_no_problems_can_be_built(layout: Design) {
     items_that_never_clash_fit(layout, items[earlier], items[at])
   }
 }
+
+// Paint can only change whether there's enough metal. No knob, plug, shaft or body is bigger for
+// it, and fingers need no more room.
+pub proof fn paint_changes_only_the_metal(layout: Design, bare: Design, item: Item, other: Item) {
+  require bare.part_types == layout.part_types
+  require bare.panel == Panel { ..layout.panel, paint_allowance: 0 }
+
+  claim board_hits_rail(layout.panel) == board_hits_rail(bare.panel)
+  claim every fault: Fault {
+    fault is :near_edge | :near_screw
+      or has_fault(fault, layout, item) == has_fault(fault, bare, item)
+  } by {
+    cases fault
+  }
+
+  claim every clash: Clash {
+    clash is :holes_close
+      or has_clash(clash, layout, item, other) == has_clash(clash, bare, item, other)
+  } by {
+    cases clash
+  }
+
+  prove layout.panel.screws() == bare.panel.screws()
+  prove every placed: Item {
+    every layer: Layer {
+      every point: Point {
+        covers(layout, placed, layer, point) == covers(bare, placed, layer, point)
+      }
+    }
+  }
+}
