@@ -67,4 +67,8 @@ fn main() {
   // Four of them are for screws.
   circles = io.read_text("module/shop.svg").count("<circle")
   if circles != 1004 { panic("shop.svg has {circles} circles") }
+
+  drive([("", "0 problems"), ("p{"\t".repeat(9)}\x150.2\re", "Holes are 0.2 mm wider for paint.")])
+  widened = io.read_text("module/drill.csv").count(",6.2\n")
+  if widened != 1000 { panic("drill.csv has {widened} wider sockets") }
 }
