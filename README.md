@@ -28,7 +28,7 @@ The tools act on the current item and any that are marked. `?` shows this list.
 | `c`, `r` | Line centers up with the current item's, in a column or a row |
 | `C`, `R` | Space centers evenly between the outer two, down or across |
 | `m` | Move to the middle of the panel's width |
-| `[`, `]`, `p` | One HP narrower, one wider, set up the panel, rails, board and least metal |
+| `[`, `]`, `p` | One HP narrower, one wider, set up the panel, rails, board, least metal and paint allowance |
 | `f`, `+`, `-` | Flip between front and rear, zoom in, zoom out |
 | `n`, `N` | Go to the next or the previous problem |
 | `u`, `U` | Undo, redo |
@@ -41,12 +41,18 @@ view from the side next to it, which shows depths.
 ## Ordering a panel
 1. Ask the shop how much metal it needs around a hole, and type that as "Least metal" under `p`. It
    starts at 1.0 mm.
-2. Mend every problem, press `e`, and look for "Wrote drill.csv, board.csv and shop.svg."
-3. Open `shop.svg` in a browser to look it over, and send it to the shop. Tell them:
+2. If the panel will be powder coated or painted after it's cut, ask how much that takes off a hole's
+   diameter, and type it as "Paint allowance" under `p`, from 0.0 to 1.0 mm. Otherwise leave it at 0.
+   Every hole is exported that much wider, screw holes too, so give your part types their true sizes.
+   Set it before you mend problems, since the least metal and the screw holes' fit go by the wider holes.
+3. Mend every problem, press `e`, and look for "Wrote drill.csv, board.csv and shop.svg." With an
+   allowance of 0.2, it goes on "Holes are 0.2 mm wider for paint."
+4. Open `shop.svg` in a browser to look it over, and send it to the shop. Tell them:
    - It's seen from the front at full size, in millimeters, and the page is the panel. Give them the
      width and height too, since some programs scale an SVG as they open it.
-   - The red group, `cut`, is the outline and the holes. The middle of each line is the finished
-     edge, with nothing allowed for the cutter's width.
+   - The red group, `cut`, is the outline and the holes. The middle of each line is the metal's
+     edge before paint, with nothing allowed for the cutter's width.
+   - Any paint allowance is **already in `shop.svg` and `drill.csv`**, so they mustn't add it again.
    - The black group, `print`, is the labels. They're lines with round ends, to be printed as wide as
      they're drawn. That's a tenth of the label's height, so check that they can print that fine.
 
@@ -60,7 +66,8 @@ Each module has a folder of its own.
 - `panel.json` is the design with its part types, in tenths of a millimeter. It's saved as you work.
   If something else changes it meanwhile, yours goes in `rescued-1.json` when you quit. Rename that
   to `panel.json` to use it.
-- `drill.csv` has every hole, smallest first, measured from the panel's top left corner.
+- `drill.csv` has every hole, smallest first, measured from the panel's top left corner. Its
+  diameters include the paint allowance.
 - `board.csv` has the center of every part that's soldered to the board, measured from the board's
   top left corner, with its side of the board and its turn, clockwise from the front.
 - `shop.svg` is the drawing. It has a circle for each row of `drill.csv`, and each part's circle and
@@ -96,9 +103,12 @@ cover every design, for every call that returns. That the checks never overflow 
   be off the panel, and every soldered body lies against the board.
 - If there are no problems, everywhere within the least metal of a part's hole is on the panel, and
   is in no other part's hole and no screw's.
+- Those holes are measured as they're cut, with the paint allowance. It changes no problem but too
+  little metal and screw holes that don't fit.
 - The list is always that of the current design, and `e` skips its question only for such a panel.
-- A panel has the right number of screw holes, and it's a problem just when one breaks the edge or
-  meets another. Each is 3 mm from an end, and on a panel 9.1 mm wide or more, on a rail's thread.
+- A panel has the right number of screw holes, and it's a problem just when one, as it's cut, breaks
+  the edge or meets another. Each is 3 mm from an end, and on a panel 9.1 mm wide or more, on a rail's
+  thread.
 
 These proofs take the size of a screw's head as given, and a label's width, which is an estimate.
 Showing the problems on the screen is only tested.
@@ -121,12 +131,17 @@ The last four are proved of each tool. That a key picks the right tool, and that
 
 **The lists.** Proved:
 - The drilling list has one row for each part with a hole and one for each screw, smallest first,
-  and no others. Each has the right name, diameter and position.
+  and no others. Each has the right name and position, and a diameter that's its own size plus
+  exactly the paint allowance.
+- If there are no problems, no hole in that list breaks an edge, and each part's has the least metal
+  to every edge and every other hole in it.
 - The board list has one row for each soldered part, and no others. Each has the right name, turn
   and position, and the right side if its body is wholly on one side of the board.
 - A part's board position is its hole's position less the board's margins.
 
-Writing those rows as CSV is only tested.
+Writing those rows as CSV is only tested. So is that the paint allowance keeps holes of one size in
+their order, that exporting or reopening never adds it twice, and that 0 gives the same files as
+before there was one.
 
 **The shop's drawing.** Proved:
 - Its circles are the drilling list's holes, in that order, with the same names, places and sizes.
