@@ -40,7 +40,7 @@ view from the side next to it, which shows depths.
 
 ## Ordering a panel
 1. Ask the shop how much metal it needs around a hole, and type that as "Least metal" under `p`. It
-   starts at 1.0 mm.
+   starts at 1.0 mm. Screw holes aren't held to it, so check those yourself on a narrow panel.
 2. If the panel will be powder coated or painted after it's cut, ask how much that takes off a hole's
    diameter, and type it as "Paint allowance" under `p`, from 0.0 to 1.0 mm. Otherwise leave it at 0.
    Every hole is exported that much wider, screw holes too, so give your part types their true sizes.
@@ -84,18 +84,20 @@ byte-order mark, so Excel has to be told that to show a name with Ω.
 
 ## What's proved, and what's tested
 `src/rules.stet` says what each problem means, in the sizes and positions that you typed. The proofs
-cover every design, for every call that returns. That the checks never overflow is only tested.
+cover every design. They say that an answer is right, and not that the program never crashes, which
+is only tested.
 
 **Problems.** Proved:
 - Two parts are reported to collide just when some place behind the panel is inside both. That takes
   in their turns, offsets, round or square bodies and shafts. Parts that only touch aren't reported.
+  Only a body that starts some way behind the panel has a shaft.
 - Every other problem is also reported just when it's real: cramped knobs, plugs that collide or
   hide a label, covered labels, a knob, hole, label or body that's even partly off the panel, a
-  hole with too little metal, a label that needs a font, and trouble with the screws, rails or board.
-  NOTES.md says which are left out beside a worse one.
+  part's hole with too little metal, a label that needs a font, and trouble with the screws, rails or
+  board. NOTES.md says which are left out beside a worse one.
 - A part that you gave finger room has it from every other part that shows in front, or is reported
   with that part. One with finger room but no hole, knob or plug, such as a touch pad, counts as a
-  point at its center.
+  point at its center. No room is kept from the panel's edge or the next module.
 - A part with no hole, knob or plug never collides in front, covers a label or is in a screw's way.
   If it has no finger room either, it's never cramped.
 - If there are no problems, no two items overlap on either side, fingers have their room, no knob,
@@ -103,12 +105,15 @@ cover every design, for every call that returns. That the checks never overflow 
   be off the panel, and every soldered body lies against the board.
 - If there are no problems, everywhere within the least metal of a part's hole is on the panel, and
   is in no other part's hole and no screw's.
-- Those holes are measured as they're cut, with the paint allowance. It changes no problem but too
-  little metal and screw holes that don't fit.
-- The list is always that of the current design, and `e` skips its question only for such a panel.
-- A panel has the right number of screw holes, and it's a problem just when one, as it's cut, breaks
-  the edge or meets another. Each is 3 mm from an end, and on a panel 9.1 mm wide or more, on a rail's
-  thread.
+- `e` exports without asking only if those two rules hold of the panel.
+- A panel has two screw holes, or four from 50 mm wide, unless you turn them off. Each is 3 mm from
+  the top or the bottom, and on a panel 9.1 mm wide or more, it's on a rail's thread. That they're
+  spread over both rails is only tested.
+- Screw holes are reported not to fit just when one breaks the edge or runs into another. **They
+  aren't held to the least metal there,** so one may even touch the edge.
+- The least metal and the screw holes' fit go by the holes as they're cut, with the paint allowance.
+  The allowance changes no other problem.
+- The list of problems is always that of the current design.
 
 These proofs take the size of a screw's head as given, and a label's width, which is an estimate.
 Showing the problems on the screen is only tested.
@@ -121,20 +126,20 @@ covers exactly the mirrored points. That the screen and the forms use them is on
 - Moving, aligning, centering and spacing change only the chosen items, along one axis.
 - A move takes each of them one step the way that the arrow points, from either side. It's refused
   only if one would go beyond 10 m, and then none moves.
-- Aligned items end up in line with the current one.
+- Aligned items end up with their centers in line with the current one's.
 - A centered group keeps its shape, and its outer centers are equally far from the sides, to 0.1 mm.
   It's refused only if the group is more than 10 m wide.
-- Spacing keeps the outer two and the order, and its gaps differ by 0.1 mm at most.
+- Spacing keeps the outer two and the order, and the gaps between centers differ by 0.1 mm at most.
 
-The last four are proved of each tool. That a key picks the right tool, and that the screen says
-"too far" only when the tool refuses, is only tested.
+That a key picks the right tool, and that the screen says "too far" only when the tool refuses, is
+only tested.
 
 **The lists.** Proved:
 - The drilling list has one row for each part with a hole and one for each screw, smallest first,
   and no others. Each has the right name and position, and a diameter that's its own size plus
   exactly the paint allowance.
-- If there are no problems, no hole in that list breaks an edge, and each part's has the least metal
-  to every edge and every other hole in it.
+- If there are no problems, no hole in that list breaks an edge, and each part's hole has the least
+  metal to every edge and every other hole.
 - The board list has one row for each soldered part, and no others. Each has the right name, turn
   and position, and the right side if its body is wholly on one side of the board.
 - A part's board position is its hole's position less the board's margins.
@@ -145,24 +150,27 @@ before there was one.
 
 **The shop's drawing.** Proved:
 - Its circles are the drilling list's holes, in that order, with the same names, places and sizes.
-- A label is drawn in lines just when the lettering has all of its characters, so every label is if
-  there are no problems. The lines are a tenth of its height wide.
-- All of their ink, round ends included, is inside the box that was checked. That takes it as given
-  that the box counts each of those characters as one, which is tested for all of them.
+- A label needs a font just when it has a character that the lettering lacks. If there are no
+  problems, none does.
+- Any other label's lines are a tenth of its height wide, and all of their ink, round ends included,
+  is inside the box that was checked. That relies on the box allowing one character's width for each
+  character, which is tested for all of them.
 
-Writing the circles and lines as SVG is only tested, as are the letters' shapes, height and centering,
-and that the three exported files are never from different designs.
+It's only tested that every label is in the drawing with all of its letters. So are the letters'
+shapes, height and centering, writing the circles and lines as SVG, and that the three exported files
+are never from different designs.
 
 **Your work.** Proved:
-- Undo and redo each go one design back or on.
+- Undo goes back one step, and redo goes forward one. The steps are kept only until you quit.
 - Any other command that changes the design adds one step to undo, and loses no earlier step. So
   does placing a part, deleting a type or accepting a form. A move may share the last move's step.
 - No two items have one name, every part has a type, and deleting a type changes no part's sizes.
 
-The compiler checks that only `src/folder.stet` touches files, that a save writes only by comparing
-the file first, that a rescue only makes a new file, and that an export removes no file. The rest of
-saving and loading is only tested, which includes rescuing a design that was replaced, full disks,
-power cuts and two copies that run at once.
+The compiler checks that only `src/folder.stet` touches files, that a save looks for changes to the
+file before it writes, that a rescue only makes a new file, and that an export removes no file. An
+export does replace its three files without asking, even if you've edited them. The rest of saving
+and loading is only tested, which includes rescuing a design that was replaced, full disks, power
+cuts and two copies that run at once.
 
 The keys, forms and screen are only tested, and so is which items or types are turned, copied,
 edited or deleted. Typed or loaded numbers are checked at run time.
