@@ -1,9 +1,7 @@
 # Notes
 
 ## Open questions
-- Should the paint allowance count against the least metal, and against the screw holes' fit? Its
-  ticket doesn't say. It does now, since both are about what the shop cuts, and rule 13 would
-  otherwise be false of the exported holes. So raising the allowance can give a clear panel a problem.
+None.
 
 ## Rules that must always hold
 1. Two parts collide behind the panel when both their outlines and their depth ranges overlap, and
