@@ -105,3 +105,92 @@ test "the top line has room to say it on the largest panel" with scenarios {
     expect is_flagged_after(exported_sample(), "p\x1510000\t\x1510000\r++++")
   })
 }
+
+table Export | file: Str {
+  drilling   | "drill.csv"
+  board      | "board.csv"
+  drawing    | "shop.svg"
+}
+
+// Some of these change every file, some change one, and some change none. The y answers the
+// question about problems, and does nothing if there's none.
+table Press     | keys: Str {
+  export        | "ey"
+  move_part     | "\tj"
+  move_current  | "k"
+  turn          | "o"
+  delete        | "x"
+  paint         | "p\x1b[Z\x1b[Z\x150.2\r"
+  rail_depth    | "p\t\t\t\x1519\r"
+  flip_and_zoom | "f+"
+  undo          | "u"
+  redo          | "U"
+}
+
+type Mishap = removed | emptied | longer | altered | folder
+type Event = press(Press) | mishap(Mishap, Export)
+type Events = List<Event> where it.size <= 6
+
+fn befall(mishap: Mishap, name: Str) {
+  path = "vco/{name}"
+  if is_folder(path) { return }
+
+  had = read_file(path) else ""
+  match mishap {
+    :removed => remove_file(name)
+    :emptied => write_file(path, "")
+    :longer => write_file(path, "{had}\n")
+    :altered => write_file(path, had.replace("5", "6"))
+    :folder => put_folder_at(name)
+  }
+}
+
+fn is_folder(path: Str) -> Bool { read_file("{path}/notes.txt") is not none }
+
+fn exported_files() -> List<Text?> { Export.all.map(export => read_file("vco/{export.file}")) }
+
+// Whether the folder has anything other than what `e` writes for its design in an empty folder.
+fn would_mislead() -> Bool {
+  _ = tasks.sleep(1s)
+  write_file("fresh/panel.json", read_file("vco/panel.json") else panic("it should be saved"))
+  expect leave(start_command("fresh", has_terminal: true), "eyq").0 == 0
+  Export.all.any(export => {
+    fresh = read_file("fresh/{export.file}") else panic("it should be exported")
+    is_folder("vco/{export.file}") or (read_file("vco/{export.file}") is some(had) and had != fresh)
+  })
+}
+
+test "whatever happens, I'm told of old exports and no others, and only e writes them" (
+  events: Events,
+  uses_ctrl_c: Bool,
+) with scenarios {
+  set_time_limit(240s)
+  scenarios.run(main.main, autostart: false, () => {
+    drafter = exported_sample()
+
+    // The top line needn't notice another program's changes.
+    var is_tampered = false
+    for event in events {
+      match event {
+        :press(press) => {
+          before = exported_files()
+          is_flagged = is_flagged_after(drafter, press.keys)
+          if press is :export { is_tampered = false } else { expect exported_files() == before }
+          if not is_tampered { expect is_flagged == would_mislead() }
+        }
+        :mishap(mishap, export) => {
+          befall(mishap, export.file)
+          is_tampered = true
+        }
+      }
+    }
+
+    left = exported_files()
+    (key, code) = if uses_ctrl_c { ("\x03", 130) } else { ("q", 0) }
+    ending = leave(drafter, key)
+    is_old = would_mislead()
+    expect ending == (code, if is_old { warning } else { "" })
+    expect is_flagged_after(start_command("vco", has_terminal: true), "") == is_old
+    expect exported_files() == left
+  })
+}
