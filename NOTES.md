@@ -26,6 +26,7 @@ None.
 14. Every exported hole is wider than its own size by exactly the paint allowance, however often I
     export or reopen the design.
 15. A paint allowance of 0 changes no problem and no exported byte.
+16. I never quit without being told that an exported file in the folder doesn't match my design.
 
 ## Other rules
 - A new panel is Eurorack: 128.5 mm tall and 8 HP wide. Its size, rails and board can all be changed.
@@ -99,6 +100,9 @@ None.
 - A label with any other character "needs a font", which is a problem in front. It's exported whole
   as ordinary text, centered at its place.
 - A failed export may leave board.csv and shop.svg empty, so that neither is ever another design's.
+- A folder, a pipe or a link to nothing in an exported file's place can't be read, so it's old.
+- The top line goes by the exported files as they were at the start, or after the last change or
+  export. The warning about old exports is the last thing printed, and follows a signal too.
 - The lists are safe to open in a spreadsheet, so `-IN` is written `'-IN`. There's no byte-order mark.
 - A list or the drawing may be a link to a file in the module's folder, and keeps its permissions. A
   link that leads out of the folder is refused.

@@ -73,10 +73,15 @@ Each module has a folder of its own.
 - `shop.svg` is the drawing. It has a circle for each row of `drill.csv`, and each part's circle and
   each label has its item's name as its title.
 
-Both lists are in millimeters, and give x as seen from the front and as seen from the rear. They and
-the drawing change only when you export. A failed export may leave `board.csv` and `shop.svg` empty,
-so export again before you order. The starter parts have typical sizes, so check them against your
-data sheets.
+Both lists are in millimeters, and give x as seen from the front and as seen from the rear. The
+starter parts have typical sizes, so check them against your data sheets.
+
+The lists and the drawing change only when you export, and a failed export may leave `board.csv` and
+`shop.svg` empty. They're old if any of the three is there, and either can't be read or isn't byte for
+byte what `e` would write now. A missing file isn't old. While they're old, the top line says "exports
+are old", though it may not notice another program's changes. When you leave, they're looked at
+afresh, and if they're old it prints "drafter: the exports are old, so export again before you order"
+on standard error. That doesn't change the exit code.
 
 The lists are safe to open in a spreadsheet. A name that could be taken for a formula gets a quote
 before it, so `-IN` is written `'-IN`, and **won't match that name in CAD**. They're UTF-8 with no
@@ -167,10 +172,10 @@ are never from different designs.
 - No two items have one name, every part has a type, and deleting a type changes no part's sizes.
 
 The compiler checks that only `src/folder.stet` touches files, that a save looks for changes to the
-file before it writes, that a rescue only makes a new file, and that an export removes no file. An
-export does replace its three files without asking, even if you've edited them. The rest of saving
-and loading is only tested, which includes rescuing a design that was replaced, full disks, power
-cuts and two copies that run at once.
+file before it writes, that a rescue only makes a new file, that an export removes no file, and that
+looking for old exports only reads. An export does replace its three files without asking, even if
+you've edited them. The rest of saving and loading is only tested, which includes telling you of old
+exports, rescuing a design that was replaced, full disks, power cuts and two copies that run at once.
 
 The keys, forms and screen are only tested, and so is which items or types are turned, copied,
 edited or deleted. Typed or loaded numbers are checked at run time.

@@ -45,7 +45,7 @@ pub fn save(folder: Path, edit saved: Saved, layout: Frozen<Design>) {
 }
 
 fn holds(path: Path, bytes: [u8]) -> Bool {
-  (io.read(path) catch _ { return false }) == bytes
+  (io.read(path, max_bytes: bytes.size) catch _ { return false }) == bytes
 }
 
 // Saves the design beside panel.json under a name that's free, and returns that name.
@@ -78,4 +78,23 @@ pub fn write_exports(folder: Path, layout: Design) {
   io.save("{folder}/drill.csv", export.drilling_list(layout))
   io.save("{folder}/board.csv", export.board_positions(layout))
   io.save("{folder}/shop.svg", shop.drawing(layout))
+}
+
+// Whether something is at the path, and either can't be read or isn't what `fresh` returns.
+fn is_old(path: Path, fresh: fn() -> Text) -> Bool {
+  is_there = io.exists(path) catch _ { return true }
+  if not is_there { return false }
+
+  // Only a file is read, since a pipe would keep the screen waiting.
+  found = io.stat(path) catch _ { return true }
+  found?.kind != :file or not holds(path, fresh())
+}
+
+// Whether any exported file that's there isn't what `write_exports` would write now.
+pub fn has_old_exports(folder: Path, layout: Design) -> Bool {
+  claim never uses files except [files.read]
+
+  is_old("{folder}/drill.csv", () => export.drilling_list(layout))
+    or is_old("{folder}/board.csv", () => export.board_positions(layout))
+    or is_old("{folder}/shop.svg", () => shop.drawing(layout))
 }

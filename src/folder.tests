@@ -149,6 +149,19 @@ test "files that are linked to a folder for the workshop still match there" {
   file_details.make_symlink("order/shop.svg", "vco/shop.svg")
   write_exports("vco", sample.oscillator())
   expect exports_match([sample.oscillator()], "vco/order")
+  expect not has_old_exports("vco", sample.oscillator()) and has_old_exports("vco", Design.new())
+}
+
+test "an exported file that can't be read is old, and so is a link to nothing" {
+  path: Path = "vco/{each("drill.csv", "board.csv", "shop.svg")}"
+  write_exports("vco", Design.new())
+  expect not has_old_exports("vco", Design.new())
+  file_details.chmod(path, 0o200)
+  expect has_old_exports("vco", Design.new())
+  io.remove(path)
+  expect not has_old_exports("vco", Design.new())
+  file_details.make_symlink("gone", path)
+  expect has_old_exports("vco", Design.new())
 }
 
 test "an exported file keeps its permissions" {

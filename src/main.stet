@@ -31,7 +31,12 @@ const save_interval = 500ms
 
 type Failure { message: LogLine }
 
-type State { app: App, saved: Saved }
+type State {
+  app: App,
+  saved: Saved,
+  // The design that the exported files were last compared with, unless they've been written since.
+  compared: Frozen<Design>? = none,
+}
 
 fn open(path: Path, wants_sample: Bool) -> State {
   saved = folder.load(path) catch e {
@@ -76,6 +81,15 @@ fn autosave(path: Path, edit state: State) {
   }
 }
 
+// The view runs several times for each key, so the files are read only after a change.
+fn compare_exports(path: Path, edit state: State) {
+  layout = state.app.editor.layout
+  if state.compared == layout { return }
+
+  state.app.has_old_exports = folder.has_old_exports(path, layout.value)
+  state.compared = layout
+}
+
 fn export_design(path: Path, edit state: App) {
   state.wants_export = false
   state.notice = "Wrote drill.csv, board.csv and shop.svg."
@@ -105,13 +119,18 @@ fn save_at_exit(path: Path, edit state: State) {
   }
 }
 
-fn run(path: Path, wants_sample: Bool) -> ui.Ending {
+// Returns the exit code.
+fn run(path: Path, wants_sample: Bool) -> u8 {
   var state = open(path, wants_sample)
   (ending, received) = terminal.full_screen(time_to_stop, screen => with ScreenIo = screen.io() {
     ui.run(edit state, screen_options, (edit draft, edit provider) => with ui.View = edit provider {
+      compare_exports(path, edit draft)
       view.show(edit draft.app)
       autosave(path, edit draft)
-      if draft.app.wants_export { export_design(path, edit draft.app) }
+      if draft.app.wants_export {
+        export_design(path, edit draft.app)
+        draft.compared = none
+      }
     })
   }) catch e {
     fail Failure { message: "drafter: can't use the terminal: {e}" }
@@ -119,15 +138,21 @@ fn run(path: Path, wants_sample: Bool) -> ui.Ending {
 
   // If a signal stopped the program, it exits by that signal once main has returned.
   if received is some(signal) { Signals.exit_with_signal(signal) }
-  save_at_exit(path, edit state)
-  ending
+
+  var exit_code: u8 = match ending {
+    :quit => 0
+    :interrupted => 130  // as a shell reports Ctrl-C
+  }
+
+  save_at_exit(path, edit state) catch e { exit_code = io.report(1, e.message) }
+  if folder.has_old_exports(path, state.app.editor.layout.value) {
+    Log.line("drafter: the exports are old, so export again before you order")
+  }
+
+  exit_code
 }
 
 fn main() -> u8 {
   options = cli.read<Options>("drafter") catch e { return cli.report(e) }
-  ending = run(options.folder.path(), options.sample) catch e { return io.report(1, e.message) }
-  match ending {
-    :quit => 0
-    :interrupted => 130  // as a shell reports Ctrl-C
-  }
+  run(options.folder.path(), options.sample) catch e { io.report(1, e.message) }
 }

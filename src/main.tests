@@ -351,6 +351,25 @@ test "with a folder in one file's place, the export says why, and the others agr
   }
 }
 
+const old_exports = "drafter: the exports are old, so export again before you order"
+
+test "old exports are reported along with a design that can't be saved" {
+  run_as_written()
+  export_mended_sample()
+  Fs.free_bytes = 0
+  Stdin.after(1s, "j{each("q", "\x03")}")
+  expect main() == 1 and has_logged("printed above") and Log.lines.last() == old_exports
+}
+
+test "old exports are reported after a signal too" {
+  run_as_written()
+  export_mended_sample()
+  Stdin.after(1s, "j")
+  Signals.after(2s, :term)
+  _ = main()
+  expect Signals.exit_signal == :term and Log.lines == [old_exports]
+}
+
 test "an export that fails says so" {
   run_as_written()
   Fs.free_bytes = 0

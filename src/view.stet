@@ -57,6 +57,9 @@ fn title_line(state: App) {
     ui.label("{mm.text(blank.width)} × {mm.text(blank.height)} mm, {blank.hp()} HP")
     ui.label("step {mm.text(state.step.tenths)} mm")
     ui.label("zoom {1 << state.zoom}×")
+    if state.has_old_exports {
+      ui.label("exports are old", style: Style { color: :yellow, bold: true })
+    }
   })
 }
 

@@ -1,6 +1,7 @@
 // Types into the built program, PROGRAM, on a terminal of its own, and checks what it draws and
 // writes.
 import exec
+import file_details
 import io
 import net
 import settings
@@ -45,6 +46,14 @@ fn draft_and_export() {
   if not drilling.contains("RV2,Small knob,20.1,20.2,90.0,7.0") { panic("it exported {drilling}") }
 }
 
+// Nothing ever writes to this pipe, so a program that read it would never draw.
+fn open_beside_a_pipe() {
+  io.remove("module/drill.csv")
+  file_details.make_pipe("module/drill.csv", 0o600)
+  drive([("", "exports are old")])
+  io.remove("module/drill.csv")
+}
+
 // A panel of 1,000 sockets in 8 rows, which is several times what the widest rack holds.
 fn write_huge_panel() {
   sockets = List<Text>.filled_by(1000, at => {
@@ -59,8 +68,10 @@ fn write_huge_panel() {
 
 fn main() {
   draft_and_export()
+  open_beside_a_pipe()
   write_huge_panel()
   drive([("", "0 problems"), ("jf", "bodies collide"), ("ue", "Wrote drill.csv")])
+  drive([("", "0 problems"), ("j", "exports are old"), ("u", "0 problems")])
   rows = io.read_text("module/board.csv").lines().size
   if rows != 1001 { panic("board.csv has {rows} rows") }
 
