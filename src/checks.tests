@@ -262,6 +262,53 @@ test "a soldered body can't lie beside the board, even if its hole is over it" {
   expect report(layout) == ["SW1: has no board under it"]
 }
 
+fn header_near_the_board_edge(x: Position) -> Design {
+  var layout = design_with([(power_header, x, 600)])
+  layout.set_panel(Panel { board_side_margin: 50 })
+  layout
+}
+
+test "a soldered body may reach the board's edge, but not hang off it" {
+  layout = header_near_the_board_edge(each(50, 94, 309, 353))
+  expect report(layout) == ["P1: hangs off the board"] and find_problems(layout)[0].side() == :rear
+  expect report(header_near_the_board_edge(each(95, 308))).is_empty()
+  expect report(header_near_the_board_edge(49)) == ["P1: has no board under it"]
+}
+
+test "a body hangs off the board as it's turned" {
+  var layout = header_near_the_board_edge(151)
+  layout.turn(0)
+  expect report(layout) == ["P1: hangs off the board"]
+  layout.move_to(0, 152, 600)
+  expect report(layout).is_empty()
+}
+
+test "a socket hangs off the usual board, unless it overhangs the panel or isn't soldered" {
+  expect report_for([(socket, 55, 600), (socket, 200, 1107)]).is_empty()
+  (x, y) = each((54, 600), (45, 600), (200, 1108))
+  expect report_for([(socket, x, y)]) == ["J1: hangs off the board"]
+  expect report_for([(socket, 44, 600)]) == ["J1: body overhangs the edge"]
+  wired = PartType { ..part.starter_types[2], is_on_board: false }
+  expect report(design_around(wired, x, y)).is_empty()
+}
+
+test "a shaft may be beside the board, but no part of a round body may" {
+  // The hole reaches 1 mm past the board's edge at 5 mm, and the body just reaches it.
+  body = Body { width: 40, height: 40, is_round: true, near: 20, far: 100 }
+  var layout = design_around(PartType { name: "Pot", prefix: "RV", hole: 60, body }, 70, 600)
+  layout.set_panel(Panel { board_side_margin: 50 })
+  expect report(layout).is_empty()
+  layout.move_to(0, 69, 600)
+  expect report(layout) == ["RV1: hangs off the board"]
+}
+
+test "hanging off the board is listed where having no board would be" {
+  var layout = design_with([(socket, 200, 137)])
+  layout.set_panel(Panel { board_depth: 101 })
+  expect report(layout)
+    == ["J1: body hits a rail", "J1: hangs off the board", "J1: doesn't reach the board"]
+}
+
 test "a label that's only an accent is as wide as a letter" {
   letter: Kind = :label(Label { text: "I" })
   expect report_for([(letter, 200, 500), (letter, 219, 500)]) == ["T1, T2: labels overlap"]
