@@ -287,11 +287,14 @@ pub spec fn is_real(problem: Problem, layout: Design) -> Bool {
 // The rest is what the maker needs of a panel that looks fine. It names no problem, so it doesn't
 // depend on which one is reported in place of which.
 
-// Whether a part's body lies flat against the board's front or back.
+// Whether a part's whole body lies flat against the board's front or back.
 spec fn rests_on_board(layout: Design, item: Item) -> Bool {
   body = type_of(layout, item)?.body else return false
   (body.far == layout.panel.board_depth or body.near == board_back(layout.panel))
     and is_over_board(layout, item)
+    and every point: Point {
+      if body_covers(layout, item, point) { board_covers(layout.panel, point) }
+    }
 }
 
 spec fn shows_at(layout: Design, item: Item, point: Point) -> Bool {
