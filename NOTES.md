@@ -27,6 +27,7 @@ None.
     export or reopen the design.
 15. A paint allowance of 0 changes no problem and no exported byte.
 16. I never quit without being told that an exported file in the folder doesn't match my design.
+17. On a panel with no problems, every soldered part's whole body is over the board.
 
 ## Other rules
 - A new panel is Eurorack: 128.5 mm tall and 8 HP wide. Its size, rails and board can all be changed.
@@ -52,9 +53,10 @@ None.
   has none of those. If only its body is, it overhangs. A plug may overhang.
 - A problem isn't repeated in a milder form. Parts that collide in front aren't also cramped, a label
   that a plug hides isn't also covered, and a stranded part doesn't also overhang or lack a board.
+  A part that's stranded, overhangs or lacks a board doesn't also hang off the board.
 - There's one board, which is centered and follows the panel's size. If its margins leave nothing,
-  there's no board. A part that's soldered to it needs its center and some of its body over the
-  board, and its body has to meet the board's front or back exactly.
+  there's no board. A part that's soldered to it "has no board under it" unless its center and some
+  of its body are over the board. Its body also has to meet the board's front or back exactly.
 - A panel has two 3.2 mm screw holes, or four from 50 mm wide, unless they're turned off. They aren't
   parts, so they move with the panel's size. They're in the drilling list with no name. If one
   would break an edge or run into another as it's cut, they don't fit, which is a problem. With no

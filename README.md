@@ -38,6 +38,10 @@ Red marks a problem on the side that's in view, and yellow one on the other side
 plugs and finger room, and a `+` is the center of a part that has only finger room. The rear has a
 view from the side next to it, which shows depths.
 
+Nothing says where a part's pins are, so a soldered part's whole body has to be over the board, with
+its turn, offset and shape. Otherwise it "hangs off the board". It may reach exactly to the board's
+edge, and its shaft doesn't count. Smaller board margins, under `p`, give a bigger board.
+
 ## Ordering a panel
 1. Ask the shop how much metal it needs around a hole, and type that as "Least metal" under `p`. It
    starts at 1.0 mm. Screw holes aren't held to it, so check those yourself on a narrow panel.
@@ -107,7 +111,7 @@ is only tested.
   If it has no finger room either, it's never cramped.
 - If there are no problems, no two items overlap on either side, fingers have their room, no knob,
   nut, hole, plug or label overlaps a screw's head, no part hits a rail or the board, only a plug can
-  be off the panel, and every soldered body lies against the board.
+  be off the panel, and every soldered body lies against the board and is wholly over it.
 - If there are no problems, everywhere within the least metal of a part's hole is on the panel, and
   is in no other part's hole and no screw's.
 - `e` exports without asking only if those two rules hold of the panel.

@@ -9,17 +9,18 @@ import ./points
 import ./rules
 
 // What can be wrong with one item, and the side on which it shows.
-pub table Fault  | side: Side | message: Str {
-  stranded       | :front     | "stranded off the panel"
-  under_screw    | :front     | "in the way of a screw"
-  near_edge      | :front     | "hole too near the edge"
-  near_screw     | :front     | "hole too near a screw"
-  needs_font     | :front     | "needs a font"
-  overhangs      | :rear      | "body overhangs the edge"
-  hits_rail      | :rear      | "body hits a rail"
-  hits_board     | :rear      | "body runs into the board"
-  off_board      | :rear      | "has no board under it"
-  short_of_board | :rear      | "doesn't reach the board"
+pub table Fault   | side: Side | message: Str {
+  stranded        | :front     | "stranded off the panel"
+  under_screw     | :front     | "in the way of a screw"
+  near_edge       | :front     | "hole too near the edge"
+  near_screw      | :front     | "hole too near a screw"
+  needs_font      | :front     | "needs a font"
+  overhangs       | :rear      | "body overhangs the edge"
+  hits_rail       | :rear      | "body hits a rail"
+  hits_board      | :rear      | "body runs into the board"
+  off_board       | :rear      | "has no board under it"
+  hangs_off_board | :rear      | "hangs off the board"
+  short_of_board  | :rear      | "doesn't reach the board"
 }
 
 // What can be wrong between two items.
@@ -64,6 +65,10 @@ fn is_under_screw(item: Footprint, blank: Panel) -> Bool {
   meets_a_screw(item.label else item.patched_face, blank, panel.screw_head)
 }
 
+fn overhangs(item: Footprint, blank: Panel) -> Bool {
+  item.solids.any(solid => not solid.outline.is_within(blank.outline()))
+}
+
 // A body that's offset can be beside the board, even though the part's center is over it.
 fn is_over_board(item: Footprint, blank: Panel) -> Bool {
   blank.board() is some(board)
@@ -72,8 +77,16 @@ fn is_over_board(item: Footprint, blank: Panel) -> Bool {
     and body.outline.overlaps(board.outline)
 }
 
+// Nothing says where the pins are, so all of the body counts. A shaft doesn't.
+fn is_wholly_over_board(item: Footprint, blank: Panel) -> Bool {
+  blank.board() is some(board)
+    and item.solids.first() is some(body)
+    and body.outline.is_within(board.outline)
+}
+
 // A stranded item isn't also reported for being near the edge, overhanging it or missing the board.
-// One that's in a screw's way isn't also near a screw.
+// One that's in a screw's way isn't also near a screw. Hanging off the board is left out for one
+// that's stranded, overhangs or has no board under it.
 pub fn has_fault(fault: Fault, item: Footprint, blank: Panel) -> Bool {
   claim every layout: Design {
     every placed: Item {
@@ -95,12 +108,16 @@ pub fn has_fault(fault: Fault, item: Footprint, blank: Panel) -> Bool {
     :near_screw => meets_a_screw(item.metal, blank, blank.cut_diameter(panel.screw_hole))
       and not is_under_screw(item, blank)
     :needs_font => item.needs_font
-    :overhangs => not is_stranded(item, blank)
-      and item.solids.any(solid => not solid.outline.is_within(blank.outline()))
+    :overhangs => not is_stranded(item, blank) and overhangs(item, blank)
     :hits_rail => blank.rails().any(rail => item.solids.any(solid => solid.collides(rail)))
     :hits_board => blank.board() is some(board) and item.solids.any(solid => solid.collides(board))
     :off_board =>
       item.is_on_board and not is_stranded(item, blank) and not is_over_board(item, blank)
+    :hangs_off_board => item.is_on_board
+      and not is_stranded(item, blank)
+      and not overhangs(item, blank)
+      and is_over_board(item, blank)
+      and not is_wholly_over_board(item, blank)
     :short_of_board => item.is_on_board
       and blank.board() is some(board)
       and item.solids.all(solid => solid.far < board.near or board.far < solid.near)

@@ -142,9 +142,10 @@ test "a label can be where fingers go, but not under a knob or another label" {
 }
 
 test "the rails, the screws and the edges are in the way" {
-  expect report_for([(socket, 200, 138)]).is_empty()
-  expect report_for([(socket, 200, 137)]) == ["J1: body hits a rail"]
-  expect report_for([(socket, 200, 1118)]) == ["J1: body hits a rail"]
+  // The board ends 1 mm short of each rail.
+  expect report_for([(socket, 200, 138)]) == ["J1: hangs off the board"]
+  expect report_for([(socket, 200, each(137, 1118))])
+    == ["J1: body hits a rail", "J1: hangs off the board"]
   expect report_for([(out_label, 132, 30)]) == ["T1: in the way of a screw"]
   expect report_for([(socket, 44, 500)]) == ["J1: body overhangs the edge"]
   expect report_for([(socket, 39, 500)]) == ["J1: stranded off the panel"]
@@ -161,7 +162,9 @@ test "a plug is clear if there are no screws, or it's too small to reach one" {
   var layout = design_around(big_socket, 75, 140)
   layout.set_panel(Panel { has_screws: false })
   expect report(layout).is_empty()
-  expect report_for([(socket, 75, 140)]).is_empty()
+  layout = design_with([(socket, 75, 140)])
+  layout.set_panel(Panel { board_end_margin: 90 })
+  expect report(layout).is_empty()
 }
 
 test "a part is reported once, however much of it is on however many screws" {
@@ -257,7 +260,7 @@ test "a soldered body can't lie beside the board, even if its hole is over it" {
   var layout = Design.new()
   layout.set_panel(Panel { board_side_margin: 150 })
   add_custom(edit layout, PartType { name: "Lever", prefix: "SW", hole: 30, body }, 226, 500)
-  expect report(layout).is_empty()
+  expect report(layout) == ["SW1: hangs off the board"]
   layout.move_to(0, 225, 500)
   expect report(layout) == ["SW1: has no board under it"]
 }
@@ -456,7 +459,7 @@ test "paint widens no shaft, covers no label, and gives no hole to a part that h
   var layout = design_around(pad, 15, 1000, [(led, 200, 200), (label, 200, 225)])
   add_wired(edit layout, 0, 0, 40, 500)
   add_wired(edit layout, 60, 40, 80, 680)
-  layout.set_panel(Panel { least_metal: 20, paint_allowance: 10 })
+  layout.set_panel(Panel { board_side_margin: 0, least_metal: 20, paint_allowance: 10 })
   expect report(layout).is_empty()
 }
 

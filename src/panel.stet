@@ -102,6 +102,7 @@ pub fn Panel.board(self) -> Solid? {
   claim (result is not none) == rules.has_board(self)
   claim if result is some(board) {
     has_area(board.outline)
+      and board.outline.radius == 0
       and board.near == @board_depth
       and board.far == rules.board_back(self)
       and every point: Point {

@@ -252,6 +252,10 @@ pub spec fn has_fault(fault: Fault, layout: Design, item: Item) -> Bool {
 
   blank = layout.panel
   blocks_a_screw = any screw in blank.screws() { is_under_screw(layout, item, screw.0, screw.1) }
+  overhangs = any place: Place {
+    fills(layout, item, place) and not is_on_panel(blank, place.point)
+  }
+
   match fault {
     :stranded => is_stranded(layout, item)
     :under_screw => blocks_a_screw
@@ -260,14 +264,19 @@ pub spec fn has_fault(fault: Fault, layout: Design, item: Item) -> Bool {
       is_near_hole(layout, item, screw.0, screw.1, screw_cut_diameter(blank))
     }
     :needs_font => needs_font(item)
-    :overhangs => not is_stranded(layout, item) and any place: Place {
-      fills(layout, item, place) and not is_on_panel(blank, place.point)
-    }
+    :overhangs => not is_stranded(layout, item) and overhangs
     :hits_rail => any place: Place { fills(layout, item, place) and rail_fills(blank, place) }
     :hits_board => any place: Place { fills(layout, item, place) and board_fills(blank, place) }
     :off_board => is_soldered(layout, item)
       and not is_stranded(layout, item)
       and not is_over_board(layout, item)
+    :hangs_off_board => is_soldered(layout, item)
+      and not is_stranded(layout, item)
+      and not overhangs
+      and is_over_board(layout, item)
+      and any point: Point {
+        body_covers(layout, item, point) and not board_covers(blank, point)
+      }
     :short_of_board =>
       is_soldered(layout, item) and has_board(blank) and is_clear_of_board(layout, item)
   }

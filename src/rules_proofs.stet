@@ -161,6 +161,7 @@ proof fn a_faultless_item_fits(layout: Design, item: Item) {
     and not has_fault(:hits_rail, layout, item)
     and not has_fault(:hits_board, layout, item)
     and not has_fault(:off_board, layout, item)
+    and not has_fault(:hangs_off_board, layout, item)
     and not has_fault(:short_of_board, layout, item)
 
   a_faultless_hole_has_metal(layout, item)
