@@ -8,6 +8,7 @@ import server/scenarios {
 import ./design { Design }
 import ./folder
 import ./main
+import ./sample
 
 fn screen(process: HostProcess) -> Text {
   var pane = tui.Pane.new(80, 24, 0)
@@ -121,5 +122,73 @@ test "a save or an export that fails says why, however long the path is" with sc
     main_host().edit_disk(disk => disk.free_bytes = 0)
     press(drafter, keys, complaint)
     expect screen(drafter).contains("the disk is full")
+  })
+}
+
+// The keys that lead to each place where a key can be typed, and words that show only there.
+table Place     | keys: Str | shows: Str      | is_form: Bool {
+  drawing       | " j"      | "1 marked"      | false
+  help          | "?"       | "undo, redo"    | false
+  question      | "e"       | "Export anyway" | false
+  library       | "a\x1b[B" | "like this one" | false
+  new_label     | "tgain"   | "New label"     | true
+  item          | "\r"      | "X from the"    | true
+  setup         | "p"       | "Panel width"   | true
+  checkbox      | "p\x1b[Z" | "Panel width"   | true
+  new_part_type | "an"      | "New part type" | true
+  part_type     | "ae"      | "Part type"     | true
+}
+
+// What a terminal sends for each key, alone or with Shift or Ctrl.
+fn every_key() -> List<Text> {
+  sequences = ["[A", "[B", "[C", "[D", "[H", "[F", "[Z", "[2~", "[3~", "[5~", "[6~", "OP"]
+  List<Text>.filled_by(128, code => "{Char(u8(code))}")
+    + ["é", "漢"]
+    + sequences.map(sequence => "\x1b{sequence}")
+}
+
+// Types one key, and waits for longer than a terminal could take to send the rest of it.
+fn press_alone(drafter: HostProcess, key: Str) {
+  drafter.type_text(key)
+  _ = tasks.sleep(100ms)
+}
+
+test "Alt with any key does nothing, wherever it's typed" with scenarios {
+  set_time_limit(120s)
+  place = each(Place.all)
+
+  // Most terminals put Esc before the key, and some add a number to its sequence.
+  numbered: List<Text> = [
+    "\x1b[1;3A", "\x1b[1;3B", "\x1b[1;3C", "\x1b[1;3D", "\x1b[3;3~", "\x1b[27;3;13~",
+  ]
+  scenarios.run(main.main, autostart: false, () => {
+    drafter = start_command("vco --sample", has_terminal: true)
+    press(drafter, place.keys, place.shows)
+    before = screen(drafter)
+    for key in every_key().map(key => "\x1b{key}") + numbered {
+      press_alone(drafter, key)
+      expect (key, screen(drafter)) == (key, before)
+    }
+  })
+}
+
+test "nothing that's typed in a form runs as a command" with scenarios {
+  set_time_limit(120s)
+  place = each(Place.all.filter(place => place.is_form))
+  scenarios.run(main.main, autostart: false, () => {
+    drafter = start_command("vco --sample", has_terminal: true)
+    press(drafter, place.keys, place.shows)
+
+    // Enter and Esc are meant to close it, Ctrl-C quits and Ctrl-Z suspends.
+    for key in every_key().filter(key => key is not "\r" | "\x1b" | "\x03" | "\x1a") {
+      press_alone(drafter, key)
+      press_alone(drafter, "\x1b{key}")
+      expect (key, screen(drafter).contains(place.shows)) == (key, true)
+    }
+
+    press_alone(drafter, "\x1b[200~xq\r\x1bxq\x1b[201~")
+    expect screen(drafter).contains(place.shows)
+    press_alone(drafter, "\x03")
+    expect read_file("vco/panel.json") == folder.to_json(sample.oscillator())
   })
 }
