@@ -28,6 +28,7 @@ None.
 15. A paint allowance of 0 changes no problem and no exported byte.
 16. I never quit without being told that an exported file in the folder doesn't match my design.
 17. On a panel with no problems, every soldered part's whole body is over the board.
+18. What I type in a form never runs as a command.
 
 ## Other rules
 - A new panel is Eurorack: 128.5 mm tall and 8 HP wide. Its size, rails and board can all be changed.
@@ -83,6 +84,7 @@ None.
 - A panel's HP is the fewest that it fits in, at 5.08 mm each. `[` and `]` give a standard width,
   which is 0.3 mm under that. If the panel is narrower than its own HP's, `]` goes there first.
 - Nothing is refused for causing a problem, but exporting a panel that has one asks first.
+- Two Escs that arrive together are Alt-Esc, and do nothing. Ctrl-C with Alt doesn't quit.
 - From the rear, the arrows and a typed x go by what's on the screen.
 - Spacing and centering round to a whole tenth. A run of moves is undone as one, and undo lasts until
   the program ends.

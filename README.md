@@ -34,6 +34,10 @@ The tools act on the current item and any that are marked. `?` shows this list.
 | `u`, `U` | Undo, redo |
 | `e`, `q` | Export, quit |
 
+Alt with a key never closes a dialog or runs a command. In a field it may edit the text, as
+Alt-Backspace erases a word. A terminal sends Alt as Esc and the key together, so a key that arrives
+within 50 ms of Esc may be taken for Alt, and then neither runs. A script has to pause after Esc.
+
 Red marks a problem on the side that's in view, and yellow one on the other side. Dotted rings are
 plugs and finger room, and a `+` is the center of a part that has only finger room. The rear has a
 view from the side next to it, which shows depths.

@@ -7,6 +7,7 @@ import json
 import screen_io { ScreenIo }
 import terminal
 import extra/term_ui as ui
+import ./alt_escape
 import ./app { App }
 import ./design { Design }
 import ./folder { Saved }
@@ -22,8 +23,7 @@ data Options {
 
 Options is cli.Cli { folder as "FOLDER" }
 
-// Every command is one key, so Esc and a quick second key are two commands.
-const screen_options = ui.Options { uses_mouse: false, uses_alt: false }
+const screen_options = ui.Options { uses_mouse: false }
 
 // How long the program has to finish after a signal such as SIGTERM.
 const time_to_stop = 5s
@@ -119,19 +119,23 @@ fn save_at_exit(path: Path, edit state: State) {
   }
 }
 
+fn run_screen(path: Path, edit state: State) -> ui.Ending {
+  ui.run(edit state, screen_options, (edit draft, edit provider) => with ui.View = edit provider {
+    compare_exports(path, edit draft)
+    view.show(edit draft.app)
+    autosave(path, edit draft)
+    if draft.app.wants_export {
+      export_design(path, edit draft.app)
+      draft.compared = none
+    }
+  })
+}
+
 // Returns the exit code.
 fn run(path: Path, wants_sample: Bool) -> u8 {
   var state = open(path, wants_sample)
   (ending, received) = terminal.full_screen(time_to_stop, screen => with ScreenIo = screen.io() {
-    ui.run(edit state, screen_options, (edit draft, edit provider) => with ui.View = edit provider {
-      compare_exports(path, edit draft)
-      view.show(edit draft.app)
-      autosave(path, edit draft)
-      if draft.app.wants_export {
-        export_design(path, edit draft.app)
-        draft.compared = none
-      }
-    })
+    with ScreenIo = alt_escape.Filter {} { run_screen(path, edit state) }
   }) catch e {
     fail Failure { message: "drafter: can't use the terminal: {e}" }
   }

@@ -203,9 +203,10 @@ fn sample_after(bursts: [Str]) -> Design {
 
 test "Alt-Backspace or Alt-b in a form leaves it open" {
   run_as_written()
-  items = sample_after(["t", "gain", each("\x1b\x7f", "\x1bb"), "mix", "\r"]).items
+  (key, text) = each(("\x1b\x7f", "mix"), ("\x1bb", "mixgain"))
+  items = sample_after(["t", "gain", key, "mix", "\r"]).items
   expect items.size == 16 and items[..15] == sample.oscillator().items
-  expect items[15].kind is :label(label) and label.text == "gainmix"
+  expect items[15].kind is :label(label) and label.text == text
 }
 
 test "Alt-x deletes nothing" {
@@ -243,7 +244,8 @@ test "a key that comes with the e isn't in the export" {
 test "a panel with problems is exported only after y" {
   run_as_written()
   answer = each("y", "n", "\x1b")
-  Stdin.after(1s, "a\rde\r{answer}q")
+  Stdin.after(1s, "a\rde\r{answer}")
+  Stdin.after(2s, "q")
   expect main() == 0 and io.exists("vco/drill.csv") == (answer == "y")
   expect io.exists("vco/shop.svg") == (answer == "y")
 }

@@ -153,7 +153,7 @@ fn press_alone(drafter: HostProcess, key: Str) {
   _ = tasks.sleep(100ms)
 }
 
-test "Alt with any key does nothing, wherever it's typed" with scenarios {
+test "Alt with a key does nothing but edit a field, wherever it's typed" with scenarios {
   set_time_limit(120s)
   place = each(Place.all)
 
@@ -166,6 +166,9 @@ test "Alt with any key does nothing, wherever it's typed" with scenarios {
     press(drafter, place.keys, place.shows)
     before = screen(drafter)
     for key in every_key().map(key => "\x1b{key}") + numbered {
+      // These erase a word. The next test sees that they leave the form open.
+      if place.is_form and key is "\x1b\x7f" | "\x1bd" { continue }
+
       press_alone(drafter, key)
       expect (key, screen(drafter)) == (key, before)
     }

@@ -7,7 +7,13 @@ import ./sample
 
 const right = "\x1b[C"
 const back_tab = "\x1b[Z"
-const escape = "\x1b"
+
+// The | is a pause, without which Esc and the next key would be Alt and that key.
+const escape = "\x1b|"
+
+fn type_keys(edit session: ui.Session, typed: Str) {
+  for burst in typed.split('|') { session.send_keys(burst) }
+}
 
 fn render(edit session: ui.Session, edit state: App) -> Text {
   session.render((edit provider) => with ui.View = edit provider { show(edit state) }).text()
@@ -16,7 +22,7 @@ fn render(edit session: ui.Session, edit state: App) -> Text {
 // Returns the text on the screen after these keys are typed.
 fn screen_after(layout: Design, typed: Str) -> Text {
   var state = App.new(layout), session = ui.Session.new((80, 24))
-  session.send_keys(typed, uses_alt: false)
+  type_keys(edit session, typed)
   render(edit session, edit state)
 }
 
@@ -61,7 +67,7 @@ test "narrowing flags a part, and leaves it where it was" {
 
 fn design_after(layout: Design, typed: Str) -> Design {
   var state = App.new(layout), session = ui.Session.new((80, 24))
-  session.send_keys(typed, uses_alt: false)
+  type_keys(edit session, typed)
   _ = render(edit session, edit state)
   state.editor.layout.value
 }
@@ -73,17 +79,17 @@ fn placed_after(typed: Str) -> List<(Int, Int)> {
 }
 
 test placed_after {
-  "h"         => [(90, 200), (150, 300), (320, 900)]
-  "k"         => [(100, 190), (150, 300), (320, 900)]
-  "fh"        => [(110, 200), (150, 300), (320, 900)]
-  "huU"       => [(90, 200), (150, 300), (320, 900)]
-  " \tc"      => [(150, 200), (150, 300), (320, 900)]
-  " \tr"      => [(100, 300), (150, 300), (320, 900)]
-  " \t \tC"   => [(100, 200), (150, 550), (320, 900)]
-  " \t \tR"   => [(100, 200), (210, 300), (320, 900)]
-  " \tm"      => [(176, 200), (226, 300), (320, 900)]
-  " \t\x1bm"  => [(100, 200), (201, 300), (320, 900)]
-  "p\x1520\r" => [(100, 200), (150, 300), (320, 900)]
+  "h"            => [(90, 200), (150, 300), (320, 900)]
+  "k"            => [(100, 190), (150, 300), (320, 900)]
+  "fh"           => [(110, 200), (150, 300), (320, 900)]
+  "huU"          => [(90, 200), (150, 300), (320, 900)]
+  " \tc"         => [(150, 200), (150, 300), (320, 900)]
+  " \tr"         => [(100, 300), (150, 300), (320, 900)]
+  " \t \tC"      => [(100, 200), (150, 550), (320, 900)]
+  " \t \tR"      => [(100, 200), (210, 300), (320, 900)]
+  " \tm"         => [(176, 200), (226, 300), (320, 900)]
+  " \t{escape}m" => [(100, 200), (201, 300), (320, 900)]
+  "p\x1520\r"    => [(100, 200), (150, 300), (320, 900)]
 }
 
 test "the panel's own problem is listed, and isn't called clear" {
@@ -280,7 +286,7 @@ test "whatever is typed, undo leads back to the start" (
   set_time_limit(480s)
   var state = App.new(sample.oscillator()), session = ui.Session.new((columns / 2, rows / 4))
   for press in presses {
-    session.send_keys(press.keys, uses_alt: false)
+    session.send_keys(press.keys)
     _ = render(edit session, edit state)
   }
 
