@@ -1,5 +1,7 @@
 // A Session runs the view with no terminal.
 import ./design { Design, Kind, Part }
+import ./footprint { footprint_of }
+import ./forms
 import ./helpers { add_custom, big_socket, design_with, light_pipes, positions, socket }
 import ./panel { Panel }
 import ./part { starter_types }
@@ -216,6 +218,28 @@ test "editing a type checks its parts again, and can be undone" {
   smaller_knobs = "ae\t\t\t{clear}11\r{escape}"
   expect sample_after(smaller_knobs).contains("2 problems")
   expect sample_after("{smaller_knobs}u").contains("3 problems")
+}
+
+test "a type's form says that offsets are from the front, and fits on 80 by 24 with a complaint" {
+  opening = "a\rfa{each("e", "n")}"
+  expect blank_after(opening).contains("Offsets are as seen from the front")
+  shown = blank_after("{opening}{"\t".repeat(6)}{clear}0\r")
+  expect shown.contains("Offsets are as seen from the front")
+  expect shown.contains("Body width has to be from 0.1 to 10000.0.")
+  expect shown.contains("↑↓ field  Ctrl-U clear  Space tick  Enter accept  Esc cancel")
+  expect shown.lines()[0].contains(" REAR ")
+  for entry in forms.for_part_type(starter_types[0]).entries {
+    expect shown.contains("│ {entry.field.title}  ")
+  }
+}
+
+test "an offset that's typed in the rear view is saved as typed, and goes to the left there" {
+  layout = design_after(Design.new(), "a\rfae{"\t".repeat(9)}{clear}10.0\r")
+  expect layout.part_types[0].body.offset_x == 100
+
+  // From the rear, it's where a body with no offset would be if it were moved 10 mm to the left.
+  moved = design_after(Design.new(), "a\rf{"h".repeat(10)}")
+  expect footprint_of(layout, layout.items[0]).solids == footprint_of(moved, moved.items[0]).solids
 }
 
 test "only a type that's unused can be deleted, and an empty library can be refilled" {
