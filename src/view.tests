@@ -242,6 +242,31 @@ test "an offset that's typed in the rear view is saved as typed, and goes to the
   expect footprint_of(layout, layout.items[0]).solids == footprint_of(moved, moved.items[0]).solids
 }
 
+// Grows as the middle of the last item's body or label goes right, as seen from the front.
+fn across_after(typed: Str) -> Int {
+  layout = design_after(Design.new(), typed)
+  shape = footprint_of(layout, layout.items[layout.items.size - 1])
+  outline = shape.solids.first()?.outline else shape.center
+  outline.left + outline.right
+}
+
+test "if a number moves something sideways, its form names the side from which it goes right" {
+  set_time_limit(120s)
+  opening = "a\r{each("", "f")}{each("\r", "tA", "tA\r\r", "tA\rf\r", "p", "ae", "an")}"
+
+  // The second Enter places a part, if the form was a type's.
+  usual = across_after("{opening}\r\r")
+  for field in 0..14 {
+    // This is more than any x or offset starts at.
+    moved = across_after("{opening}{"\t".repeat(field)}{clear}30\r\r") - usual
+    if moved == 0 { continue }
+
+    (right_side, wrong_side) = if moved > 0 { ("front", "rear") } else { ("rear", "front") }
+    shown = blank_after(opening)
+    expect shown.contains("from the {right_side}") and not shown.contains("from the {wrong_side}")
+  }
+}
+
 test "only a type that's unused can be deleted, and an empty library can be refilled" {
   expect sample_after("ax").contains("RV2 has this type")
   expect blank_after("axxxxxxxe\rn\r\r").contains("RV1   Small knob 2")
