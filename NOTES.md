@@ -85,7 +85,7 @@ None.
   which is 0.3 mm under that. If the panel is narrower than its own HP's, `]` goes there first.
 - Nothing is refused for causing a problem, but exporting a panel that has one asks first.
 - Two Escs that arrive together are Alt-Esc, and do nothing. Ctrl-C with Alt doesn't quit.
-- From the rear, the arrows and a typed x go by what's on the screen.
+- From the rear, the arrows and a typed x go by what's on the screen. A type's offsets don't.
 - Spacing and centering round to a whole tenth. A run of moves is undone as one, and undo lasts until
   the program ends.
 - Editing a part type changes every part that has it. A type that's in use can't be deleted.

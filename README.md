@@ -42,6 +42,9 @@ Red marks a problem on the side that's in view, and yellow one on the other side
 plugs and finger room, and a `+` is the center of a part that has only finger room. The rear has a
 view from the side next to it, which shows depths.
 
+A part type's body offsets are as seen from the front, in both views. If you read "Body offset right"
+from a drawing of the rear, **change its sign**.
+
 Nothing says where a part's pins are, so a soldered part's whole body has to be over the board, with
 its turn, offset and shape. Otherwise it "hangs off the board". It may reach exactly to the board's
 edge, and its shaft doesn't count. Smaller board margins, under `p`, give a bigger board.

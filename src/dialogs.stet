@@ -130,6 +130,10 @@ fn form_fields(edit editing: Editing) -> Bool {
     })
   }
 
+  if editing.subject is :new_part_type | :part_type(_) {
+    ui.label("Offsets are as seen from the front, in both views.")
+  }
+
   ui.text(editing.complaint, style: ui.theme().error)
   is_submitted
 }
