@@ -125,6 +125,24 @@ test "a save or an export that fails says why, however long the path is" with sc
   })
 }
 
+fn exported_files() -> List<Text?> {
+  ["drill.csv", "board.csv", "shop.svg"].map(name => read_file("vco/{name}"))
+}
+
+test "a folder whose name ends in /. gets the same exports" with scenarios {
+  spelling = each("vco/.", "/here/vco/.", "vco/./.")
+  scenarios.run(main.main, autostart: false, () => {
+    dotted = start_command("{spelling} --sample", has_terminal: true)
+    press(dotted, "nlnjjnke", "Wrote drill.csv, board.csv and shop.svg.")
+    dotted.type_text("q")
+    expect dotted.wait_for_exit(1s) == 0
+    written = exported_files()
+
+    press(start_command("vco", has_terminal: true), "e", "Wrote drill.csv, board.csv and shop.svg.")
+    expect exported_files() == written
+  })
+}
+
 // The keys that lead to each place where a key can be typed, and words that show only there.
 table Place     | keys: Str | shows: Str      | is_form: Bool {
   drawing       | " j"      | "1 marked"      | false
