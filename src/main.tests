@@ -1,5 +1,6 @@
 // These tests run the real main on a fake terminal. Time is simulated, so waiting takes no time.
 import codec
+import file_details
 import sha256
 import sockets { FakeSignals }
 import system { FakeDisk, FakeEnv, FakeLog, FakeStdin, FakeStdout }
@@ -342,6 +343,49 @@ test "one undo takes the paint allowance out of the files and the message" {
   after_first = Stdout.out.cut_bytes("for paint.").1 else panic("the first export should say so")
   expect after_first.contains("Wrote drill.csv, board.csv and shop.svg.")
   expect not after_first.contains("Holes are")
+}
+
+// Pieces that go before or after a folder's name, and leave it the same folder.
+table Start     | text: Str {
+  bare          | ""
+  dot           | "./"
+  full          | "/here/"
+  full_with_dot | "/here/./"
+  in_and_out    | "vco/../"
+}
+
+table End    | text: Str {
+  slash      | "/"
+  dot        | "/."
+  in_and_out | "/order/.."
+}
+
+type Ends = List<End> where it.size <= 4
+
+test "however the folder is spelled, it's saved and exported alike, through any links" (
+  start: Start,
+  ends: Ends,
+  is_linked: Bool,
+) {
+  set_time_limit(120s)
+  run_as_written()
+  io.make_folders("vco/order")
+  if is_linked {
+    for name in ["panel.json", "drill.csv", "board.csv", "shop.svg"] {
+      file_details.make_symlink("order/{name}", "vco/{name}")
+    }
+  }
+
+  spelling = "{start.text}vco{ends.map(end => end.text).join("")}"
+  with Env = FakeEnv { vars: Map(), arguments: [spelling] } {
+    written = export_after("a\r")
+    expect saved_names() == ["RV1"] and written[0].contains("RV1,") and Log.lines.is_empty()
+    expect not folder.has_old_exports("vco", open("vco", false).app.editor.layout.value)
+    expect io.exists("vco/order/drill.csv") == is_linked
+
+    Stdin.after(1s, "jq")
+    expect main() == 0 and Log.lines == [old_exports]
+  }
 }
 
 fn fingerprint(file: Str) -> Text { codec.hex(sha256.sha256(file)[..8]) }
