@@ -5,6 +5,7 @@ import cli
 import io
 import json
 import screen_io { ScreenIo }
+import system { Setting }
 import terminal
 import extra/term_ui as ui
 import ./alt_escape
@@ -156,7 +157,16 @@ fn run(path: Path, wants_sample: Bool) -> u8 {
   exit_code
 }
 
+// In a Path, /./ marks what follows as untrusted. So a folder that ends in /. couldn't be locked,
+// and no link in it could be saved to. With a slash after it, the dot is dropped as it's converted.
+fn folder_path(named: cli.File) -> Path {
+  if not named.text().ends_with("/.") { return named.path() }
+
+  with_slash: Setting = "{named.setting()}/"
+  "{with_slash}"
+}
+
 fn main() -> u8 {
   options = cli.read<Options>("drafter") catch e { return cli.report(e) }
-  run(options.folder.path(), options.sample) catch e { io.report(1, e.message) }
+  run(folder_path(options.folder), options.sample) catch e { io.report(1, e.message) }
 }

@@ -371,9 +371,10 @@ test "however the folder is spelled, it's saved and exported alike, through any 
   run_as_written()
   io.make_folders("vco/order")
   if is_linked {
-    for name in ["panel.json", "drill.csv", "board.csv", "shop.svg"] {
-      file_details.make_symlink("order/{name}", "vco/{name}")
-    }
+    file_details.make_symlink("order/panel.json", "vco/panel.json")
+    file_details.make_symlink("order/drill.csv", "vco/drill.csv")
+    file_details.make_symlink("order/board.csv", "vco/board.csv")
+    file_details.make_symlink("order/shop.svg", "vco/shop.svg")
   }
 
   spelling = "{start.text}vco{ends.map(end => end.text).join("")}"
