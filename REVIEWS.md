@@ -1,4 +1,6 @@
 # Reviews
+Each says what was found at the time. The second one's bug, and gaps 3, 4, 8 and 10, have since been
+mended. The owner chose to leave the other gaps as they are.
 
 ## 2027-01-08, after the paint allowance (a3dac62)
 **No bug found.** All of this was tried in the built program, on a terminal:
