@@ -85,6 +85,17 @@ test "the exports are old just when a file that's there would differ" with scena
   })
 }
 
+test "a file that's edited by hand is noticed at the next change, even one that's undone"
+    with scenarios {
+  scenarios.run(main.main, autostart: false, () => {
+    drafter = exported_sample()
+    write_file("vco/drill.csv", "{read_file("vco/drill.csv") else ""}by hand\n")
+    expect is_flagged_after(drafter, "\tju")
+    expect not is_flagged_after(drafter, "e")
+    expect leave(drafter, "q") == (0, "")
+  })
+}
+
 test "an export that fails just before quitting isn't passed over" with scenarios {
   scenarios.run(main.main, autostart: false, () => {
     drafter = exported_sample()

@@ -2,7 +2,7 @@
 import ./design { Design, Kind, Part }
 import ./footprint { footprint_of }
 import ./forms
-import ./helpers { add_custom, big_socket, design_with, light_pipes, positions, socket }
+import ./helpers { add_custom, big_socket, design_with, light_pipes, positions, small_knob, socket }
 import ./panel { Panel }
 import ./part { starter_types }
 import ./sample
@@ -35,6 +35,27 @@ test "the width steps by HP" {
   expect screen_after(Design.new(), "[[[]").contains("30.1 × 128.5 mm, 6 HP")
 }
 
+test "there's no width under 1 HP" {
+  narrowest = blank_after("[".repeat(7))
+  expect narrowest.contains("4.7 × 128.5 mm, 1 HP") and not narrowest.contains("no standard width")
+  refused = blank_after("[".repeat(8))
+  expect refused.contains("4.7 × 128.5 mm, 1 HP")
+  expect refused.contains("There's no standard width beyond this one.")
+}
+
+test "the zoom goes from 1 to 16 times, and = is the same as +" {
+  expect sample_after("+++++").lines()[0].contains("zoom 16×")
+  expect sample_after("+++++-----").lines()[0].contains("zoom 1×")
+  expect sample_after("=") == sample_after("+") and sample_after("=").contains("zoom 2×")
+}
+
+test "the view from the side needs 70 columns" {
+  columns = each(69, 70)
+  var state = App.new(sample.oscillator()), session = ui.Session.new((columns, 24))
+  type_keys(edit session, "f")
+  expect render(edit session, edit state).contains("side") == (columns == 70)
+}
+
 test "a width that's typed is given the HP that it fits in" {
   expect blank_after("p{clear}30.2\r").contains("30.2 × 128.5 mm, 6 HP")
   expect blank_after("p{clear}30.2\r[").contains("25.1 × 128.5 mm, 5 HP")
@@ -55,6 +76,40 @@ test "the list gives positions from the side that's in view" {
 }
 
 test "the sample can be mended" { expect sample_after("nlnjjnk").contains("0 problems") }
+
+// The last line of the sample's screen.
+fn notice_after(typed: Str) -> Text { sample_after(typed).lines()[23] }
+
+test "n and N go on from a problem that has been mended" {
+  expect notice_after("nn") == "J3, J4: bodies collide"
+  expect not sample_after("nnjj").contains("bodies collide")
+  expect notice_after("nnjjN") == "RV2, RV3: cramped for fingers"
+  expect sample_after("nnjj").contains(" REAR ") and sample_after("nnjjN").contains(" FRONT ")
+  expect notice_after("nnjjn") == "J3, T6: plug hides label"
+  expect notice_after("nnjjnn") == "RV2, RV3: cramped for fingers"
+  expect notice_after("nlnjjnkn") == "There are no problems."
+}
+
+test "a tool that has too few items says so, and leaves nothing to undo or redo" {
+  (typed, notice) = each(
+    ("c", "Mark items with Space, then Tab to the one to line them up with."),
+    ("c \tC", "Mark three or more items with Space to space them evenly."),
+    ("c \tCu", "There's nothing to undo."),
+    ("c \tCuU", "There's nothing to redo."),
+  )
+  expect notice_after(typed) == notice
+  expect design_after(sample.oscillator(), typed) == sample.oscillator()
+}
+
+test "the Delete key is the same as x" {
+  expect design_after(sample.oscillator(), each("x", "\x1b[3~")).items
+    == sample.oscillator().items[1..]
+}
+
+test "turning a label changes nothing" {
+  expect design_after(sample.oscillator(), "{back_tab}o") == sample.oscillator()
+  expect notice_after("{back_tab}ou") == "There's nothing to undo."
+}
 
 test "the list scrolls to the current item" {
   expect not sample_after("").contains(`T6    "OUT"`)
@@ -120,6 +175,18 @@ test "a new part goes below the last, and a new label above its part" {
   expect shown.contains("RV1   Small knob       20.1   64.2")
   expect shown.contains("J1    Socket           20.1   84.2")
   expect shown.contains(`T1    "OUT"            20.1   77.4`) and shown.contains("0 problems")
+}
+
+test "a new part goes in the middle if below the last is off the panel" {
+  layout = design_after(design_with([(small_knob, 100, 1085)]), "a\ra\r")
+  expect layout.items.map(item => item.name) == ["RV1", "RV2", "RV3"]
+  expect positions(layout) == [(100, 1085), (100, 1285), (201, 642)]
+}
+
+test "a first label goes in the middle, and the next goes above it and turns to the front" {
+  shown = blank_after("tA\rftB\r")
+  expect shown.contains(`T1    "A"              20.1   64.2`)
+  expect shown.contains(`T2    "B"              20.1   61.2`) and shown.contains(" FRONT ")
 }
 
 test "a position is typed from the side that's in view" {
