@@ -1,4 +1,4 @@
-import ./helpers { design_with, positions, socket }
+import ./pieces { design_with, positions, socket }
 import ./sample
 
 fn after(layout: Design, commands: [Command]) -> App {

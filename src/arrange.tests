@@ -1,4 +1,4 @@
-import ./helpers { design_with, positions, socket }
+import ./pieces { design_with, positions, socket }
 
 fn sockets_at(places: [(Position, Position)]) -> Design {
   design_with(places.map(((x, y)) => (socket, x, y)))

@@ -1,7 +1,7 @@
-import ./design { Kind, Label, Part }
-import ./helpers {
-  add_custom, alphabet, big_socket, design_with, large_knob, led, light_pipe, light_pipes,
-  out_label, pad, positions, power_header, small_knob, socket,
+import ./design { Label }
+import ./pieces {
+  Piece, add_piece, alphabet, big_socket, design_with, large_knob, led, light_pipe, out_label, pad,
+  positions, power_header, small_knob, socket,
 }
 import ./mm { Length, Position }
 import ./part { Body, Turns }
@@ -10,7 +10,9 @@ fn report(layout: Design) -> List<Text> {
   find_problems(layout).map(problem => problem.describe(layout))
 }
 
-fn report_for(items: [(Kind, Position, Position)]) -> List<Text> { report(design_with(items)) }
+fn report_for(pieces: [(Piece, Position, Position)], panel: Panel = Panel {}) -> List<Text> {
+  report(design_with(pieces, panel))
+}
 
 test "sockets that look fine in front collide behind" {
   expect report_for([(socket, 200, 500), (socket, 200, 624)]) == ["J1, J2: bodies collide"]
@@ -30,17 +32,23 @@ test "bodies at different depths can share an outline" {
     == ["P1, P2: bodies collide"]
 }
 
-// Adds a part that's wired by hand, with a body that's 30 mm square.
-fn add_wired(edit layout: Design, hole: Length, near: Length, far: Length, y: Position) {
-  body = Body { width: 300, height: 300, near, far }
-  layout.add_type(PartType { name: "Wired", prefix: "W", hole, body, is_on_board: false })
-  layout.add(:part(Part { part_type: layout.part_types.size - 1 }), 200, y)
+// Two parts that are wired by hand. The deep one's body starts where the shallow one's ends.
+const shallow = PartType {
+  name: "Shallow",
+  prefix: "W",
+  body: Body { width: 300, height: 300, far: 40 },
+  is_on_board: false,
+}
+
+const deep = PartType {
+  ..shallow,
+  name: "Deep",
+  hole: 60,
+  body: Body { ..shallow.body, near: 40, far: 80 },
 }
 
 test "a deep body clears a shallow one, but its shaft may not" {
-  var layout = Design.new()
-  add_wired(edit layout, 0, 0, 40, 500)
-  add_wired(edit layout, 60, 40, 80, 680)
+  var layout = design_with([(:part(shallow), 200, 500), (:part(deep), 200, 680)])
   expect report(layout).is_empty()
   layout.move_to(1, 200, 679)
   expect report(layout) == ["W1, W2: bodies collide"]
@@ -63,45 +71,30 @@ test "a plug cramps a knob that its socket's nut wouldn't" {
     == ["RV1, J1: cramped for fingers"]
 }
 
-// A part of this type at (x, y), and then these items.
-fn design_around(
-  part_type: PartType,
-  x: Position,
-  y: Position,
-  items: [(Kind, Position, Position)] = [],
-) -> Design {
-  var layout = Design.new()
-  add_custom(edit layout, part_type, x, y)
-  for item in items { layout.add(item.0, item.1, item.2) }
-  layout
-}
-
 test "a pad's finger room is measured from its center, even under a knob" {
-  layout = design_around(pad, 200, 500, [(large_knob, 200, each(605, 610, 709))])
+  layout = design_with([(:part(pad), 200, 500), (large_knob, 200, each(605, 610, 709))])
   expect report(layout) == ["TP1, RV1: cramped for fingers"]
   expect find_problems(layout)[0].side() == :front
-  expect report(design_around(pad, 200, 500, [(large_knob, 200, 710)])).is_empty()
+  expect report_for([(:part(pad), 200, 500), (large_knob, 200, 710)]).is_empty()
 }
 
 test "a pad and a knob need the larger of their finger rooms" {
   small_pad = PartType { ..pad, finger_room: 10 }
-  expect report(design_around(small_pad, 200, 500, [(large_knob, 200, 669)]))
+  expect report_for([(:part(small_pad), 200, 500), (large_knob, 200, 669)])
     == ["TP1, RV1: cramped for fingers"]
-  expect report(design_around(small_pad, 200, 500, [(large_knob, 200, 670)])).is_empty()
+  expect report_for([(:part(small_pad), 200, 500), (large_knob, 200, 670)]).is_empty()
 }
 
 test "a plug or a bare hole cramps a pad that's placed after it" {
-  (kind, name, radius) = each((socket, "J1", 50), (led, "D1", 15))
-  var layout = design_with([(kind, 100, 500)])
-  add_custom(edit layout, pad, 200 + radius, 500)
+  (piece, name, radius) = each((socket, "J1", 50), (led, "D1", 15))
+  var layout = design_with([(piece, 100, 500), (:part(pad), 200 + radius, 500)])
   expect report(layout).is_empty()
   layout.move_to(1, 199 + radius, 500)
   expect report(layout) == ["{name}, TP1: cramped for fingers"]
 }
 
 test "two pads are measured from center to center" {
-  var layout = design_around(pad, 200, 500)
-  add_custom(edit layout, pad, 200, 599)
+  var layout = design_with([(:part(pad), 200, 500), (:part(pad), 200, 599)])
   expect report(layout) == ["TP1, TP2: cramped for fingers"]
   layout.move_to(1, 200, 600)
   expect report(layout).is_empty()
@@ -110,14 +103,14 @@ test "two pads are measured from center to center" {
 }
 
 test "a part with nothing in front and no finger room is never cramped" {
-  expect report(design_around(pad, 200, 500, [(power_header, 200, 500)])).is_empty()
+  expect report_for([(:part(pad), 200, 500), (power_header, 200, 500)]).is_empty()
   expect report_for([(power_header, 200, 500), (large_knob, 200, 500)]).is_empty()
 }
 
 test "a pad covers no label, and is in no screw's way" {
-  touch: Kind = :label(Label { text: "TOUCH" })
-  expect report(design_around(pad, 200, 500, [(touch, 200, 500)])).is_empty()
-  expect report(design_around(pad, 75, 30))
+  touch: Piece = :label(Label { text: "TOUCH" })
+  expect report_for([(:part(pad), 200, 500), (touch, 200, 500)]).is_empty()
+  expect report_for([(:part(pad), 75, 30)])
     == ["TP1: body hits a rail", "TP1: has no board under it"]
 }
 
@@ -152,30 +145,26 @@ test "the rails, the screws and the edges are in the way" {
 }
 
 test "a plug may touch a screw's head and overhang the edge, but not sit on the head" {
-  layout = design_around(big_socket, 75, each(140, 157))
+  layout = design_with([(:part(big_socket), 75, each(140, 157))])
   expect report(layout) == ["J1: in the way of a screw"]
   expect find_problems(layout)[0].side() == :front
-  expect report(design_around(big_socket, 75, 158)).is_empty()
+  expect report_for([(:part(big_socket), 75, 158)]).is_empty()
 }
 
 test "a plug is clear if there are no screws, or it's too small to reach one" {
-  var layout = design_around(big_socket, 75, 140)
-  layout.set_panel(Panel { has_screws: false })
-  expect report(layout).is_empty()
-  layout = design_with([(socket, 75, 140)])
-  layout.set_panel(Panel { board_end_margin: 90 })
-  expect report(layout).is_empty()
+  expect report_for([(:part(big_socket), 75, 140)], Panel { has_screws: false }).is_empty()
+  expect report_for([(socket, 75, 140)], Panel { board_end_margin: 90 }).is_empty()
 }
 
 test "a part is reported once, however much of it is on however many screws" {
   // This plug covers both screws, and the nut is on the top one.
-  layout = design_around(PartType { ..big_socket, plug: 3000 }, 75, 30)
+  layout = design_with([(:part(PartType { ..big_socket, plug: 3000 }), 75, 30)])
   expect report(layout).count(line => line == "J1: in the way of a screw") == 1
 }
 
 test "a screw doesn't cramp fingers" {
-  expect report(design_around(PartType { ..big_socket, finger_room: 100 }, 75, 158)).is_empty()
-  expect report(design_around(pad, 75, 140)).is_empty()
+  expect report_for([(:part(PartType { ..big_socket, finger_room: 100 }), 75, 158)]).is_empty()
+  expect report_for([(:part(pad), 75, 140)]).is_empty()
 }
 
 test "a part on the board has to meet it" {
@@ -219,17 +208,14 @@ test "a socket that's turned sideways collides with the one beside it" {
 test "square bodies collide at their corners, where round ones don't" {
   is_round = each(false, true)
   body = Body { width: 100, height: 100, is_round, far: 100 }
-  var layout = Design.new()
-  add_custom(edit layout, PartType { name: "Trimmer", prefix: "R", body }, 100, 500)
-  add_custom(edit layout, PartType { name: "Trimmer", prefix: "R", body }, 199, 599)
-  expect report(layout).is_empty() == is_round
+  trimmer = PartType { name: "Trimmer", prefix: "R", body }
+  expect report_for([(:part(trimmer), 100, 500), (:part(trimmer), 199, 599)]).is_empty() == is_round
 }
 
 test "a shaft can't pass through the board or a rail to reach a body behind it" {
   body = Body { width: 100, height: 100, near: 200, far: 300 }
   long_pot = PartType { name: "Long pot", prefix: "RV", hole: 60, body, is_on_board: false }
-  var layout = Design.new()
-  add_custom(edit layout, long_pot, 200, 500)
+  var layout = design_with([(:part(long_pot), 200, 500)])
   expect report(layout) == ["RV1: body runs into the board"]
   layout.move_to(0, 200, 70)
   expect report(layout) == ["RV1: body hits a rail"]
@@ -245,9 +231,9 @@ test "a part on the back of the board has to meet it too" {
 }
 
 test "narrowing flags a knob, a bare hole or a label as soon as its edge is off the panel" {
-  (kind, right_edge, name) =
+  (piece, right_edge, name) =
     each((small_knob, 260, "RV1"), (led, 215, "D1"), (out_label, 230, "T1"))
-  var layout = design_with([(kind, 200, 500)])
+  var layout = design_with([(piece, 200, 500)])
   layout.set_panel(Panel { width: right_edge })
   expect not report(layout).has("{name}: stranded off the panel")
   layout.set_panel(Panel { width: right_edge - 1 })
@@ -257,18 +243,15 @@ test "narrowing flags a knob, a bare hole or a label as soon as its edge is off 
 test "a soldered body can't lie beside the board, even if its hole is over it" {
   // The board starts 15 mm from the left, and the body ends 7.5 mm left of its hole.
   body = Body { width: 50, height: 50, offset_x: -100, far: 100 }
-  var layout = Design.new()
-  layout.set_panel(Panel { board_side_margin: 150 })
-  add_custom(edit layout, PartType { name: "Lever", prefix: "SW", hole: 30, body }, 226, 500)
+  lever = PartType { name: "Lever", prefix: "SW", hole: 30, body }
+  var layout = design_with([(:part(lever), 226, 500)], Panel { board_side_margin: 150 })
   expect report(layout) == ["SW1: hangs off the board"]
   layout.move_to(0, 225, 500)
   expect report(layout) == ["SW1: has no board under it"]
 }
 
 fn header_near_the_board_edge(x: Position) -> Design {
-  var layout = design_with([(power_header, x, 600)])
-  layout.set_panel(Panel { board_side_margin: 50 })
-  layout
+  design_with([(power_header, x, 600)], Panel { board_side_margin: 50 })
 }
 
 test "a soldered body may reach the board's edge, but not hang off it" {
@@ -292,32 +275,31 @@ test "a socket hangs off the usual board, unless it overhangs the panel or isn't
   expect report_for([(socket, x, y)]) == ["J1: hangs off the board"]
   expect report_for([(socket, 44, 600)]) == ["J1: body overhangs the edge"]
   wired = PartType { ..part.starter_types[2], is_on_board: false }
-  expect report(design_around(wired, x, y)).is_empty()
+  expect report_for([(:part(wired), x, y)]).is_empty()
 }
 
 test "a shaft may be beside the board, but no part of a round body may" {
   // The hole reaches 1 mm past the board's edge at 5 mm, and the body just reaches it.
   body = Body { width: 40, height: 40, is_round: true, near: 20, far: 100 }
-  var layout = design_around(PartType { name: "Pot", prefix: "RV", hole: 60, body }, 70, 600)
-  layout.set_panel(Panel { board_side_margin: 50 })
+  pot = PartType { name: "Pot", prefix: "RV", hole: 60, body }
+  var layout = design_with([(:part(pot), 70, 600)], Panel { board_side_margin: 50 })
   expect report(layout).is_empty()
   layout.move_to(0, 69, 600)
   expect report(layout) == ["RV1: hangs off the board"]
 }
 
 test "hanging off the board is listed where having no board would be" {
-  var layout = design_with([(socket, 200, 137)])
-  layout.set_panel(Panel { board_depth: 101 })
+  var layout = design_with([(socket, 200, 137)], Panel { board_depth: 101 })
   expect report(layout)
     == ["J1: body hits a rail", "J1: hangs off the board", "J1: doesn't reach the board"]
 }
 
 test "a label that's only an accent is as wide as a letter" {
-  letter: Kind = :label(Label { text: "I" })
+  letter: Piece = :label(Label { text: "I" })
   expect report_for([(letter, 200, 500), (letter, 219, 500)]) == ["T1, T2: labels overlap"]
   expect report_for([(letter, 200, 500), (letter, 220, 500)]).is_empty()
 
-  mark: Kind = :label(Label { text: "\u{301}" })
+  mark: Piece = :label(Label { text: "\u{301}" })
   expect report_for([(mark, 200, 500), (mark, 219, 500)])
     == ["T1: needs a font", "T1, T2: labels overlap", "T2: needs a font"]
   expect report_for([(mark, 200, 500), (mark, 220, 500)])
@@ -333,22 +315,16 @@ test "a label needs a font if any of its characters has no lettering" {
   expect report_for([(:label(Label { text: alphabet, height: 4 }), 200, 500)]).is_empty()
 }
 
-fn report_for_panel(blank: Panel) -> List<Text> {
-  var layout = Design.new()
-  layout.set_panel(blank)
-  report(layout)
-}
-
 test "screw holes can't break the panel's edge, or run into each other" {
   blank =
     each(Panel { width: 31 }, Panel { height: 45 }, Panel { height: 60 }, Panel { height: 91 })
-  expect report_for_panel(blank) == ["The screw holes don't fit"]
-  expect report_for_panel(Panel { ..blank, has_screws: false }).is_empty()
-  expect report_for_panel(Panel { width: 32, height: 92 }).is_empty()
+  expect report_for([], blank) == ["The screw holes don't fit"]
+  expect report_for([], Panel { ..blank, has_screws: false }).is_empty()
+  expect report_for([], Panel { width: 32, height: 92 }).is_empty()
 }
 
 fn beside_a_light_pipe(x: Position, y: Position, blank: Panel = Panel {}) -> List<Text> {
-  report(light_pipes([(200, 500), (x, y)], blank))
+  report_for([(:part(light_pipe), 200, 500), (:part(light_pipe), x, y)], blank)
 }
 
 test "two holes need the least metal between them" {
@@ -365,34 +341,42 @@ test "parts that collide in front aren't also too close" {
 test "a hole needs the least metal at every edge, unless it's stranded" {
   blank = Panel { rail_height: 0 }
   (x, y) = each((15, 500), (24, 500), (379, 500), (200, 24), (200, 1261), (379, 24))
-  expect report(light_pipes([(x, y)], blank)) == ["LP1: hole too near the edge"]
-  expect report(light_pipes([(25, 500), (378, 500), (200, 25), (200, 1260)], blank)).is_empty()
-  expect report(light_pipes([(14, 500)])) == ["LP1: stranded off the panel"]
+  expect report_for([(:part(light_pipe), x, y)], blank) == ["LP1: hole too near the edge"]
+  expect report_for(
+    [
+      (:part(light_pipe), 25, 500),
+      (:part(light_pipe), 378, 500),
+      (:part(light_pipe), 200, 25),
+      (:part(light_pipe), 200, 1260),
+    ],
+    blank,
+  ).is_empty()
+  expect report_for([(:part(light_pipe), 14, 500)]) == ["LP1: stranded off the panel"]
 }
 
 test "screw holes aren't measured against the edge or each other" {
-  expect report_for_panel(Panel { width: 98 }).is_empty()
-  expect report_for_panel(Panel { width: 32, height: 92, least_metal: 50 }).is_empty()
+  expect report_for([], Panel { width: 98 }).is_empty()
+  expect report_for([], Panel { width: 32, height: 92, least_metal: 50 }).is_empty()
 }
 
 test "a hole needs the least metal beside a screw's, unless it's in the screw's way" {
   blank = Panel { rail_height: 0, least_metal: 20 }
-  expect report(light_pipes([(75, each(73, 80))], blank)) == ["LP1: hole too near a screw"]
-  expect report(light_pipes([(75, 81)], blank)).is_empty()
-  expect report(light_pipes([(75, 72)], blank)) == ["LP1: in the way of a screw"]
-  expect report(light_pipes([(75, 73)], Panel { ..blank, has_screws: false })).is_empty()
+  expect report_for([(:part(light_pipe), 75, each(73, 80))], blank)
+    == ["LP1: hole too near a screw"]
+  expect report_for([(:part(light_pipe), 75, 81)], blank).is_empty()
+  expect report_for([(:part(light_pipe), 75, 72)], blank) == ["LP1: in the way of a screw"]
+  expect report_for([(:part(light_pipe), 75, 73)], Panel { ..blank, has_screws: false }).is_empty()
 }
 
 test "a hole between two screws is reported once" {
   blank = Panel { height: 150, rail_height: 0, least_metal: 20 }
-  expect report(light_pipes([(75, 75)], blank)) == ["LP1: hole too near a screw"]
+  expect report_for([(:part(light_pipe), 75, 75)], blank) == ["LP1: hole too near a screw"]
 }
 
 test "metal is measured from a hole's rim, and not from a knob or a part with no hole" {
   // These knobs touch each other and the edge.
   part_type = PartType { ..light_pipe, hole: each(0, 30), knob: 50 }
-  var layout = design_around(part_type, 25, 500)
-  add_custom(edit layout, part_type, 75, 500)
+  var layout = design_with([(:part(part_type), 25, 500), (:part(part_type), 75, 500)])
   expect report(layout).is_empty()
   layout.set_panel(Panel { least_metal: 21 })
   expect report(layout)
@@ -412,20 +396,29 @@ test "the metal between two holes is measured as both are cut" {
 test "the metal at an edge is measured as the hole is cut, to half a tenth" {
   blank = Panel { rail_height: 0, paint_allowance: each(1, 2) }
   (x, y) = each((25, 500), (378, 500), (200, 25), (200, 1260))
-  expect report(light_pipes([(x, y)], blank)) == ["LP1: hole too near the edge"]
-  expect report(light_pipes([(26, 500), (377, 500), (200, 26), (200, 1259)], blank)).is_empty()
+  expect report_for([(:part(light_pipe), x, y)], blank) == ["LP1: hole too near the edge"]
+  expect report_for(
+    [
+      (:part(light_pipe), 26, 500),
+      (:part(light_pipe), 377, 500),
+      (:part(light_pipe), 200, 26),
+      (:part(light_pipe), 200, 1259),
+    ],
+    blank,
+  ).is_empty()
 }
 
 test "the metal beside a screw is measured as both holes are cut" {
   blank = Panel { rail_height: 0, least_metal: 20, paint_allowance: 4 }
-  expect report(light_pipes([(75, each(73, 81, 84))], blank)) == ["LP1: hole too near a screw"]
-  expect report(light_pipes([(75, 85)], blank)).is_empty()
+  expect report_for([(:part(light_pipe), 75, each(73, 81, 84))], blank)
+    == ["LP1: hole too near a screw"]
+  expect report_for([(:part(light_pipe), 75, 85)], blank).is_empty()
 }
 
 test "a hole that breaks into another or the edge only as it's cut is short of metal" {
   blank = Panel { least_metal: 0, paint_allowance: 1 }
   expect beside_a_light_pipe(230, 500, blank) == ["LP1, LP2: holes too close"]
-  expect report(light_pipes([(15, 500)], blank)) == ["LP1: hole too near the edge"]
+  expect report_for([(:part(light_pipe), 15, 500)], blank) == ["LP1: hole too near the edge"]
 }
 
 test "screw holes have to fit as they're cut" {
@@ -436,18 +429,18 @@ test "screw holes have to fit as they're cut" {
     (Panel { ..blank, width: 91 }, Panel { ..blank, width: 92 }),
     (Panel { ..blank, height: 93 }, Panel { ..blank, height: 94 }),
   )
-  expect report_for_panel(tight) == ["The screw holes don't fit"]
-  expect report_for_panel(Panel { ..tight, paint_allowance: 0 }).is_empty()
-  expect report_for_panel(roomy).is_empty()
+  expect report_for([], tight) == ["The screw holes don't fit"]
+  expect report_for([], Panel { ..tight, paint_allowance: 0 }).is_empty()
+  expect report_for([], roomy).is_empty()
 }
 
 test "the screws of a 1 or 2 HP panel fit with the most paint allowance" {
-  expect report_for_panel(Panel { width: each(47, 98), paint_allowance: 10 }).is_empty()
+  expect report_for([], Panel { width: each(47, 98), paint_allowance: 10 }).is_empty()
 }
 
 test "fingers need no more room for paint" {
-  var layout = design_with([(small_knob, 120, 500), (led, 245, 500)])
-  layout.set_panel(Panel { paint_allowance: each(0, 4) })
+  var layout =
+    design_with([(small_knob, 120, 500), (led, 245, 500)], Panel { paint_allowance: each(0, 4) })
   expect report(layout).is_empty()
   layout.move_to(1, 244, 500)
   expect report(layout) == ["RV1, D1: cramped for fingers"]
@@ -455,11 +448,17 @@ test "fingers need no more room for paint" {
 
 test "paint widens no shaft, covers no label, and gives no hole to a part that has none" {
   // The label and the shaft just touch their neighbors, and the pad's body touches the edge.
-  label: Kind = :label(Label { text: "ON", height: 20 })
-  var layout = design_around(pad, 15, 1000, [(led, 200, 200), (label, 200, 225)])
-  add_wired(edit layout, 0, 0, 40, 500)
-  add_wired(edit layout, 60, 40, 80, 680)
-  layout.set_panel(Panel { board_side_margin: 0, least_metal: 20, paint_allowance: 10 })
+  label: Piece = :label(Label { text: "ON", height: 20 })
+  var layout = design_with(
+    [
+      (:part(pad), 15, 1000),
+      (led, 200, 200),
+      (label, 200, 225),
+      (:part(shallow), 200, 500),
+      (:part(deep), 200, 680),
+    ],
+    Panel { board_side_margin: 0, least_metal: 20, paint_allowance: 10 },
+  )
   expect report(layout).is_empty()
 }
 
@@ -469,11 +468,10 @@ test "any design can be checked" (
   parts: List<(PartType, Position, Position, Turns)>,
   labels: List<(Label, Position, Position)>,
 ) {
-  var layout = design_with(labels.first_items(5).map(((label, x, y)) => (Kind.label(label), x, y)))
-  layout.set_panel(blank)
+  var layout =
+    design_with(labels.first_items(5).map(((label, x, y)) => (Piece.label(label), x, y)), blank)
   for (part_type, x, y, turns) in parts.first_items(5) {
-    add_custom(edit layout, part_type, x, y)
-    for _ in 0..turns { layout.turn(layout.items.size - 1) }
+    add_piece(edit layout, :part(part_type), x, y, turns)
   }
 
   problems = find_problems(layout)
@@ -502,10 +500,11 @@ test "the largest parts and labels can be checked at the furthest corners" {
     body,
   }
 
-  var layout =
-    design_with([(:label(Label { text: "W".repeat(100_000), height: most }), -most, most)])
-  add_custom(edit layout, giant, most, most)
-  add_custom(edit layout, giant, -most, -most)
+  var layout = design_with([
+    (:label(Label { text: "W".repeat(100_000), height: most }), -most, most),
+    (:part(giant), most, most),
+    (:part(giant), -most, -most),
+  ])
   layout.turn(2)
   layout.turn(2)
   expect report(layout).has("T1, G1: plug hides label")

@@ -1,5 +1,5 @@
 import ./design { Design, Label }
-import ./helpers { add_custom, design_with, pad, socket }
+import ./pieces { add_piece, design_with, pad, socket }
 import ./mm { Position }
 import ./part { PartType }
 import ./sample
@@ -48,9 +48,7 @@ test "a part at the front's left is drawn at the rear's right" {
 }
 
 fn front_with(part_type: PartType) -> Text {
-  var layout = design_with([])
-  add_custom(edit layout, part_type, 200, 500)
-  picture(Editor.new(layout), :front)
+  picture(Editor.new(design_with([(:part(part_type), 200, 500)])), :front)
 }
 
 test "a pad's finger room is a dotted ring around its center" {
@@ -63,7 +61,7 @@ test "a pad's finger room is a dotted ring around its center" {
 // A socket that's the current item, and then a pad at each (x, y).
 fn with_pads(places: [(Position, Position)]) -> Design {
   var layout = design_with([(socket, 200, 1000)])
-  for (x, y) in places { add_custom(edit layout, pad, x, y) }
+  for (x, y) in places { add_piece(edit layout, :part(pad), x, y) }
   layout
 }
 

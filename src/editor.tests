@@ -1,5 +1,5 @@
 import ./arrange
-import ./helpers { design_with, led, positions, socket }
+import ./pieces { design_with, positions, socket }
 
 fn three_sockets() -> Editor {
   Editor.new(design_with([(socket, 100, 300), (socket, 100, 500), (socket, 100, 700)]))
@@ -54,7 +54,7 @@ test "undo and redo walk a plain list of versions" (steps: List<Step>) {
   for step in steps {
     chosen = state.chosen()
     match step {
-      :add => state.add(led, 200, 500)
+      :add => state.add(:part(design.Part { part_type: 4 }), 200, 500)
       :duplicate => state.duplicate()
       :remove => state.remove()
       :nudge => state.change((edit draft) => arrange.shift(edit draft, chosen, :down, 50))

@@ -1,5 +1,4 @@
-import ./design { Part }
-import ./helpers { design_with, led, out_label, power_header, small_knob, socket }
+import ./pieces { add_piece, design_with, led, out_label, power_header, small_knob, socket }
 import ./mm { Position }
 import ./part { PartType, Turns }
 
@@ -11,10 +10,13 @@ test "the two lists for a small panel" {
     (out_label, 100, 800),
     (power_header, 300, 600),
     (socket, -5, 700),
+    (
+      :part(PartType { ..part.starter_types[3], name: "Toggle, wired", is_on_board: false }),
+      300,
+      1000,
+    ),
   ])
   layout.turn(1)
-  layout.add_type(PartType { ..layout.part_types[3], name: "Toggle, wired", is_on_board: false })
-  layout.add(:part(Part { part_type: 6 }), 300, 1000)
   expect drilling_list(layout) == """
     name,type,front_x_mm,rear_x_mm,y_mm,diameter_mm
     ,Mounting screw,7.5,32.8,3.0,3.2
@@ -43,9 +45,8 @@ test "a name that looks like a formula gets a quote, and there's no byte-order m
 }
 
 test "the largest hole that can be typed gets its whole paint allowance" {
-  var layout = design_with([(led, 200, 500)])
-  layout.replace_type(4, PartType { ..layout.part_types[4], hole: mm.limit })
-  layout.set_panel(Panel { paint_allowance: 10 })
+  widest = PartType { ..part.starter_types[4], hole: mm.limit }
+  layout = design_with([(:part(widest), 200, 500)], Panel { paint_allowance: 10 })
   expect drilling_list(layout).ends_with("D1,LED,20.0,20.3,50.0,10001.0\n")
 }
 
@@ -58,8 +59,7 @@ test "a board that's made from one list fits a panel that's drilled from the oth
   blank: Panel,
   places: List<(Position, Position)>,
 ) {
-  var layout = design_with(places.first_items(20).map(((x, y)) => (led, x, y)))
-  layout.set_panel(blank)
+  var layout = design_with(places.first_items(20).map(((x, y)) => (led, x, y)), blank)
   (drilling, board) = (drilling_list(layout), board_positions(layout))
   (side, end) = (blank.board_side_margin, blank.board_end_margin)
   for item in layout.items {
@@ -80,20 +80,15 @@ test "each list has just its own parts, whatever they're called" (
   blank: Panel,
   items: List<Placed>,
 ) {
-  var layout = Design.new(), drilled = List<List<Text>>(), soldered = List<List<Text>>()
-  layout.set_panel(Panel { ..blank, has_screws: false })
+  var layout = design_with([], Panel { ..blank, has_screws: false })
+  var drilled = List<List<Text>>(), soldered = List<List<Text>>()
   for item in items.first_items(20) {
     part_type = item.part_type else {
-      layout.add(out_label, item.x, item.y)
+      add_piece(edit layout, out_label, item.x, item.y)
       continue
     }
 
-    layout.add_type(part_type)
-    layout.add(
-      :part(Part { part_type: layout.part_types.size - 1, turns: item.turns }),
-      item.x,
-      item.y,
-    )
+    add_piece(edit layout, :part(part_type), item.x, item.y, item.turns)
     names: List<Text> = [layout.items[layout.items.size - 1].name, part_type.name]
     if part_type.hole > 0 {
       diameter = part_type.hole + blank.paint_allowance

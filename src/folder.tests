@@ -1,8 +1,8 @@
 import file_details
 import system { FakeDisk }
 import tasks
-import ./design { Label, Part }
-import ./helpers { design_with, led, socket }
+import ./design { Label }
+import ./pieces { add_piece, design_with, led, socket }
 import ./mm { Position }
 import ./panel { Panel }
 import ./part { PartType, Turns }
@@ -25,10 +25,8 @@ test "a saved design loads as it was" (
   y: Position,
   turns: Turns,
 ) {
-  var layout = design_with([(:label(label), y, x)])
-  layout.set_panel(blank)
-  layout.add_type(part_type)
-  layout.add(:part(Part { part_type: layout.part_types.size - 1, turns }), x, y)
+  var layout = design_with([(:label(label), y, x)], blank)
+  add_piece(edit layout, :part(part_type), x, y, turns)
   save_over("vco", layout)
   expect on_disk() == layout
 }

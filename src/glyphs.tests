@@ -1,5 +1,5 @@
 import unicode
-import ./helpers { alphabet }
+import ./pieces { alphabet }
 
 test "just the alphabet has glyphs, and each is one character of a label's box" {
   expect by_character.keys().sorted() == alphabet.char_list().sorted()

@@ -1,5 +1,5 @@
 import ./footprint { footprint_of }
-import ./helpers { alphabet, design_with }
+import ./pieces { alphabet, design_with }
 import ./mm { Extent }
 
 data Edges { left: Int, top: Int, right: Int, bottom: Int }

@@ -6,7 +6,7 @@ import sockets { FakeSignals }
 import system { FakeDisk, FakeEnv, FakeLog, FakeStdin, FakeStdout }
 import tasks
 import unix { FakeTerminal }
-import ./helpers
+import ./pieces
 import ./panel
 
 with Env = FakeEnv { vars: Map(), arguments: ["vco"] },
@@ -65,7 +65,7 @@ test "an older design opens with 1 mm of least metal, and keeps what it's given"
   expect main() == 0 and Stdout.out.contains("LP1, LP2: holes too close")
   reopened = open("vco", false).app.editor
   expect reopened.layout.panel == panel.Panel { least_metal: 9 } and reopened.problems.is_empty()
-  expect helpers.positions(reopened.layout.value) == [(200, 500), (239, 500)]
+  expect pieces.positions(reopened.layout.value) == [(200, 500), (239, 500)]
 }
 
 // Opens the panel's setup, and types this as the paint allowance.

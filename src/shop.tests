@@ -1,7 +1,6 @@
 import csv
-import ./design { Kind, Part }
 import ./glyphs
-import ./helpers { add_custom, design_with, led, pad }
+import ./pieces { Piece, design_with, led, pad, small_knob }
 import ./mm { Position }
 import ./panel { Panel }
 import ./part { Name, PartType }
@@ -113,8 +112,8 @@ fn Element.is_within(self, left: Str, right: Str, top: Str, bottom: Str) -> Bool
 fn with_label(text: Name) -> Design { design_with([(:label(Label { text }), 200, 500)]) }
 
 test "the whole drawing of a small panel" {
-  var layout = design_with([(led, 201, 300), (:label(Label { text: "LT" }), 201, 250)])
-  add_custom(edit layout, pad, 200, 800)
+  var layout =
+    design_with([(led, 201, 300), (:label(Label { text: "LT" }), 201, 250), (:part(pad), 200, 800)])
   expect drawing(layout) == `
     <?xml version="1.0" encoding="UTF-8"?>
     <svg xmlns="http://www.w3.org/2000/svg" width="40.3mm" height="128.5mm"
@@ -179,12 +178,10 @@ test "the circles are the drilling list's rows, in order, even off the panel" (
   blank: Panel,
   parts: List<(PartType, Position, Position)>,
 ) {
-  var layout = Design.new()
-  layout.set_panel(blank)
-  for (part_type, x, y) in parts.first_items(20) {
-    add_custom(edit layout, PartType { ..part_type, prefix: "X" }, x, y)
-  }
+  pieces = parts.first_items(20)
+    .map(((part_type, x, y)) => { (Piece.part(PartType { ..part_type, prefix: "X" }), x, y) })
 
+  layout = design_with(pieces, blank)
   rows = csv.rows(export.drilling_list(layout), ',')[1..]
   expect tagged(layout, "circle").map(circle => {
     [x, y, radius] =
@@ -209,8 +206,8 @@ test "a label that needs a font goes in whole, as text that's centered at its pl
 }
 
 // The tag and title of an item that's given this name.
-fn drawn_as(name: Name, kind: Kind) -> (Text, Text?) {
-  var layout = design_with([(kind, 200, 500)])
+fn drawn_as(name: Name, piece: Piece) -> (Text, Text?) {
+  var layout = design_with([(piece, 200, 500)])
   layout.replace_item(0, Item { ..layout.items[0], name })
   [element] = elements_of(layout).filter(element => element.title is not none)
     else panic("one element should have a title")
@@ -226,7 +223,7 @@ test "a title is the name as it was typed, less what XML forbids" {
 }
 
 test "the file is valid whatever is typed" (name: Name, label: Label) {
-  expect drawn_as(name, :part(Part { part_type: 0 })).0 == "circle"
+  expect drawn_as(name, small_knob).0 == "circle"
   expect drawn_as(name, :label(label)).0
     == if glyphs.has_glyphs(label.text) { "path" } else { "text" }
 }

@@ -2,7 +2,7 @@
 import ./design { Design, Kind, Part }
 import ./footprint { footprint_of }
 import ./forms
-import ./helpers { add_custom, big_socket, design_with, light_pipes, positions, small_knob, socket }
+import ./pieces { big_socket, design_with, light_pipe, positions, small_knob, socket }
 import ./panel { Panel }
 import ./part { starter_types }
 import ./sample
@@ -150,9 +150,7 @@ test placed_after {
 }
 
 test "the panel's own problem is listed, and isn't called clear" {
-  var layout = Design.new()
-  layout.set_panel(Panel { board_end_margin: 89 })
-  shown = screen_after(layout, "")
+  shown = screen_after(design_with([], Panel { board_end_margin: 89 }), "")
   expect shown.contains("rear  The board hits a rail") and not shown.contains("clear")
 }
 
@@ -217,7 +215,7 @@ test "the least metal starts at 1 mm, may be 0, and is undone like any size" {
 }
 
 test "holes that are too close are a problem in front, until the least metal allows them" {
-  layout = light_pipes([(200, 500), (230, 500)])
+  layout = design_with([(:part(light_pipe), 200, 500), (:part(light_pipe), 230, 500)])
   expect screen_after(layout, "").contains("front LP1, LP2: holes too close")
   expect screen_after(layout, "fn").contains(" FRONT ")
   expect screen_after(layout, "e").contains("Export anyway?")
@@ -226,7 +224,7 @@ test "holes that are too close are a problem in front, until the least metal all
 }
 
 test "narrowing flags a hole that's left too near the edge, and doesn't move it" {
-  layout = light_pipes([(280, 500)])
+  layout = design_with([(:part(light_pipe), 280, 500)])
   expect screen_after(layout, each("", "[")).contains("0 problems")
   shown = screen_after(layout, "[[")
   expect shown.contains("30.1 × 128.5 mm") and shown.contains("LP1  front x 28.0")
@@ -234,7 +232,7 @@ test "narrowing flags a hole that's left too near the edge, and doesn't move it"
 }
 
 test "a hole that's too near a screw is listed in front" {
-  layout = light_pipes([(75, 73)], Panel { rail_height: 0, least_metal: 20 })
+  layout = design_with([(:part(light_pipe), 75, 73)], Panel { rail_height: 0, least_metal: 20 })
   expect screen_after(layout, "").contains("front LP1: hole too near a screw")
 }
 
@@ -270,7 +268,7 @@ test "a bad paint allowance is refused, and the whole setup fits on 80 by 24 wit
 }
 
 test "a paint allowance that leaves too little metal is a problem, and exporting asks first" {
-  layout = light_pipes([(200, 500), (240, 500)])
+  layout = design_with([(:part(light_pipe), 200, 500), (:part(light_pipe), 240, 500)])
   expect screen_after(layout, paint_allowance("0.2")).contains("front LP1, LP2: holes too close")
   expect screen_after(layout, "{paint_allowance("0.2")}e").contains("Export anyway?")
   expect screen_after(layout, "{paint_allowance("0.2")}u").contains("0 problems")
@@ -364,8 +362,7 @@ test "screws that don't fit are listed as a problem in front" {
 }
 
 test "a plug on a screw is listed in front, and exporting asks first" {
-  var layout = Design.new()
-  add_custom(edit layout, big_socket, 75, each(140, 157))
+  layout = design_with([(:part(big_socket), 75, each(140, 157))])
   expect screen_after(layout, "").contains("front J1: in the way of a screw")
   expect screen_after(layout, "e").contains("Export anyway?")
 }
