@@ -52,9 +52,11 @@ pub fn checkbox(field: Field, is_checked: Bool) -> Entry {
   Entry { field, value: :checked(is_checked) }
 }
 
-fn Form.value(self, field: Field) -> Value {
-  @entries.first_where(entry => entry.field == field)?.value else panic("the form has no {field}")
+pub fn Form.row_of(self, field: Field) -> Size {
+  @entries.find_where(entry => entry.field == field) else panic("the form has no {field}")
 }
+
+fn Form.value(self, field: Field) -> Value { @entries[@row_of(field)].value }
 
 fn Form.typed(self, field: Field) -> Text {
   :typed(text) = @value(field) else panic("{field} is a checkbox")

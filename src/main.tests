@@ -8,6 +8,7 @@ import tasks
 import unix { FakeTerminal }
 import ./pieces
 import ./panel
+import ./typing { least_metal, mend_sample, paint_allowance }
 
 with Env = FakeEnv { vars: Map(), arguments: ["vco"] },
   Fs, Disk, FileInfo, FileControl = FakeDisk.new(),
@@ -61,15 +62,12 @@ test "an older design opens with 1 mm of least metal, and keeps what it's given"
   io.save("vco/panel.json", older_design)
   expect open("vco", false).app.editor.layout.panel == panel.Panel { least_metal: 10 }
 
-  Stdin.after(1s, "p{"\t".repeat(8)}\x150.9\rq")
+  Stdin.after(1s, "{least_metal("0.9")}q")
   expect main() == 0 and Stdout.out.contains("LP1, LP2: holes too close")
   reopened = open("vco", false).app.editor
   expect reopened.layout.panel == panel.Panel { least_metal: 9 } and reopened.problems.is_empty()
   expect pieces.positions(reopened.layout.value) == [(200, 500), (239, 500)]
 }
-
-// Opens the panel's setup, and types this as the paint allowance.
-fn paint_allowance(typed: Str) -> Text { "p{"\t".repeat(9)}\x15{typed}\r" }
 
 test "an older design opens with no paint allowance, and keeps the one that it's given" {
   run_as_written()
@@ -262,7 +260,7 @@ test "a label that needs a font is exported as text, after y" {
 fn export_mended_sample() {
   io.make_folders("vco")
   io.save("vco/panel.json", folder.to_json(sample.oscillator()))
-  Stdin.after(1s, "nlnjjnkeq")
+  Stdin.after(1s, "{mend_sample}eq")
   expect main() == 0
 }
 

@@ -3,6 +3,7 @@ import tasks
 import extra/tui
 import server/scenarios { HostProcess, main_host, read_file, start_command, write_file }
 import ./main
+import ./typing { edit_panel, edit_type, mend_sample, paint_allowance }
 
 const warning = "drafter: the exports are old, so export again before you order"
 
@@ -29,7 +30,7 @@ fn leave(drafter: HostProcess, keys: Str) -> (Int?, Text) {
 
 fn mended_sample() -> HostProcess {
   drafter = start_command("vco --sample", has_terminal: true)
-  expect not is_flagged_after(drafter, "nlnjjnk")
+  expect not is_flagged_after(drafter, mend_sample)
   drafter
 }
 
@@ -72,7 +73,7 @@ test "the exports are old just when a file that's there would differ" with scena
 
     // T6 is a label, so it's only in shop.svg. Finger room is in no file.
     expect is_flagged_after(first, "k")
-    expect not is_flagged_after(first, "uae\t\t\t\t\t\x154.0\r\x1b")
+    expect not is_flagged_after(first, "u{edit_type([(:finger_room, "4.0")])}\x1b")
     remove_file("board.csv")
     expect leave(first, "q") == (0, "")
     expect (read_file("vco/panel.json") else "").contains(`"finger_room": 40`)
@@ -113,7 +114,8 @@ test "a design that was never exported has no old exports" with scenarios {
 
 test "the top line has room to say it on the largest panel" with scenarios {
   scenarios.run(main.main, autostart: false, () => {
-    expect is_flagged_after(exported_sample(), "p\x1510000\t\x1510000\r++++")
+    largest = edit_panel([(:width, "10000"), (:height, "10000")])
+    expect is_flagged_after(exported_sample(), "{largest}++++")
   })
 }
 
@@ -125,14 +127,14 @@ table Export | file: Str {
 
 // Some of these change every file, some change one, and some change none. The y answers the
 // question about problems, and does nothing if there's none.
-table Press     | keys: Str {
+table Press     | keys: Text {
   export        | "ey"
   move_part     | "\tj"
   move_current  | "k"
   turn          | "o"
   delete        | "x"
-  paint         | "p\x1b[Z\x1b[Z\x150.2\r"
-  rail_depth    | "p\t\t\t\x1519\r"
+  paint         | paint_allowance("0.2")
+  rail_depth    | edit_panel([(:rail_depth, "19")])
   flip_and_zoom | "f+"
   undo          | "u"
   redo          | "U"

@@ -9,6 +9,7 @@ import ./design { Design }
 import ./folder
 import ./main
 import ./sample
+import ./typing { mend_sample, panel_form, tab_to }
 
 fn screen(process: HostProcess) -> Text {
   var pane = tui.Pane.new(80, 24, 0)
@@ -133,7 +134,7 @@ test "a folder whose name ends in /. gets the same exports" with scenarios {
   spelling = each("vco/.", "/here/vco/.", "vco/./.")
   scenarios.run(main.main, autostart: false, () => {
     dotted = start_command("{spelling} --sample", has_terminal: true)
-    press(dotted, "nlnjjnke", "Wrote drill.csv, board.csv and shop.svg.")
+    press(dotted, "{mend_sample}e", "Wrote drill.csv, board.csv and shop.svg.")
     dotted.type_text("q")
     expect dotted.wait_for_exit(1s) == 0
     written = exported_files()
@@ -143,18 +144,20 @@ test "a folder whose name ends in /. gets the same exports" with scenarios {
   })
 }
 
+const to_checkbox: Text = "p{tab_to(panel_form, :has_screws)}"
+
 // The keys that lead to each place where a key can be typed, and words that show only there.
-table Place     | keys: Str | shows: Str      | is_form: Bool {
-  drawing       | " j"      | "1 marked"      | false
-  help          | "?"       | "undo, redo"    | false
-  question      | "e"       | "Export anyway" | false
-  library       | "a\x1b[B" | "like this one" | false
-  new_label     | "tgain"   | "New label"     | true
-  item          | "\r"      | "X from the"    | true
-  setup         | "p"       | "Panel width"   | true
-  checkbox      | "p\x1b[Z" | "Panel width"   | true
-  new_part_type | "an"      | "New part type" | true
-  part_type     | "ae"      | "Part type"     | true
+table Place     | keys: Text  | shows: Str      | is_form: Bool {
+  drawing       | " j"        | "1 marked"      | false
+  help          | "?"         | "undo, redo"    | false
+  question      | "e"         | "Export anyway" | false
+  library       | "a\x1b[B"   | "like this one" | false
+  new_label     | "tgain"     | "New label"     | true
+  item          | "\r"        | "X from the"    | true
+  setup         | "p"         | "Panel width"   | true
+  checkbox      | to_checkbox | "Panel width"   | true
+  new_part_type | "an"        | "New part type" | true
+  part_type     | "ae"        | "Part type"     | true
 }
 
 // What a terminal sends for each key, alone or with Shift or Ctrl.

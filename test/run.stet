@@ -7,6 +7,8 @@ import net
 import settings
 import tasks
 import extra/tui
+import /src/forms
+import /src/panel { Panel }
 
 // Types the keys, and plays the program's output on `screen` until that shows `text`.
 fn press(terminal: net.Conn, edit screen: tui.Pane, keys: Str, text: Str) {
@@ -79,7 +81,8 @@ fn main() {
   circles = io.read_text("module/shop.svg").count("<circle")
   if circles != 1004 { panic("shop.svg has {circles} circles") }
 
-  drive([("", "0 problems"), ("p{"\t".repeat(9)}\x150.2\re", "Holes are 0.2 mm wider for paint.")])
+  tabs = "\t".repeat(forms.for_panel(Panel {}).row_of(:paint_allowance))
+  drive([("", "0 problems"), ("p{tabs}\x150.2\re", "Holes are 0.2 mm wider for paint.")])
   widened = io.read_text("module/drill.csv").count(",6.2\n")
   if widened != 1000 { panic("drill.csv has {widened} wider sockets") }
 }
