@@ -1,66 +1,37 @@
 // Whole runs on a simulated machine, in which the exported files fall behind the design.
 import tasks
-import extra/tui
-import server/scenarios { HostProcess, main_host, read_file, start_command, write_file }
-import ./main
-import ./typing { edit_panel, edit_type, mend_sample, paint_allowance }
-
-const warning = "drafter: the exports are old, so export again before you order"
-
-fn screen(drafter: HostProcess) -> Text {
-  var pane = tui.Pane.new(80, 24, 0)
-  _ = pane.push(drafter.terminal_output().bytes)
-  pane.frame(0).text()
+import server/scenarios { HostProcess, read_file, remove_file, write_file }
+import ./runs {
+  export_names, exported_files, exported_sample, leave, old_exports_warning, press, scene, screen,
+  start_drafter,
 }
+import ./typing { ctrl_c, edit_panel, edit_type, escape, mend_sample, paint_allowance }
 
 // Types the keys, and returns whether the top line then says that the exports are old.
 fn is_flagged_after(drafter: HostProcess, keys: Str) -> Bool {
-  drafter.type_text(keys)
-  _ = tasks.sleep(100ms)
+  press(drafter, typing.bursts(keys))
   top = screen(drafter).lines()[0]
   expect top.contains(" HP")
   top.contains("exports are old")
 }
 
-// Types keys that end the program. Returns its exit code, and what it printed after the screen.
-fn leave(drafter: HostProcess, keys: Str) -> (Int?, Text) {
-  drafter.type_text(keys)
-  (drafter.wait_for_exit(1s), screen(drafter).trim())
-}
-
-fn mended_sample() -> HostProcess {
-  drafter = start_command("vco --sample", has_terminal: true)
-  expect not is_flagged_after(drafter, mend_sample)
-  drafter
-}
-
-fn exported_sample() -> HostProcess {
-  drafter = mended_sample()
-  expect not is_flagged_after(drafter, "e") and screen(drafter).contains("Wrote drill.csv")
-  drafter
-}
-
 fn is_drilled(row: Str) -> Bool { (read_file("vco/drill.csv") else "").contains(row) }
 
-fn remove_file(name: Str) {
-  main_host().edit_disk(disk => _ = disk.files.swap_remove("vco/{name}"))
-}
-
 fn put_folder_at(name: Str) {
-  remove_file(name)
+  remove_file("vco/{name}")
   write_file("vco/{name}/notes.txt", "")
 }
 
 test "a move makes the exports old, until it's undone or exported" with scenarios {
-  scenarios.run(main.main, autostart: false, () => {
+  scene(() => {
     first = exported_sample()
     expect is_flagged_after(first, "\tj")
     expect not is_flagged_after(first, "u")
     expect is_flagged_after(first, "U")
-    expect leave(first, "q") == (0, warning)
+    expect leave(first, "q") == (0, old_exports_warning)
     expect is_drilled("RV1,Large knob,25.2,25.3,29.0,7.5")
 
-    second = start_command("vco", has_terminal: true)
+    second = start_drafter()
     expect is_flagged_after(second, "")
     expect not is_flagged_after(second, "e") and is_drilled("RV1,Large knob,25.2,25.3,30.0,7.5")
     expect leave(second, "q") == (0, "")
@@ -68,27 +39,27 @@ test "a move makes the exports old, until it's undone or exported" with scenario
 }
 
 test "the exports are old just when a file that's there would differ" with scenarios {
-  scenarios.run(main.main, autostart: false, () => {
+  scene(() => {
     first = exported_sample()
 
     // T6 is a label, so it's only in shop.svg. Finger room is in no file.
     expect is_flagged_after(first, "k")
-    expect not is_flagged_after(first, "u{edit_type([(:finger_room, "4.0")])}\x1b")
-    remove_file("board.csv")
+    expect not is_flagged_after(first, "u{edit_type([(:finger_room, "4.0")])}{escape}")
+    remove_file("vco/board.csv")
     expect leave(first, "q") == (0, "")
     expect (read_file("vco/panel.json") else "").contains(`"finger_room": 40`)
 
-    second = start_command("vco", has_terminal: true)
+    second = start_drafter()
     expect not is_flagged_after(second, "")
     write_file("vco/drill.csv", "{read_file("vco/drill.csv") else ""}by hand\n")
-    expect leave(second, "\x03") == (130, warning)
+    expect leave(second, ctrl_c) == (130, old_exports_warning)
     expect is_drilled("by hand") and read_file("vco/board.csv") is none
   })
 }
 
 test "a file that's edited by hand is noticed at the next change, even one that's undone"
     with scenarios {
-  scenarios.run(main.main, autostart: false, () => {
+  scene(() => {
     drafter = exported_sample()
     write_file("vco/drill.csv", "{read_file("vco/drill.csv") else ""}by hand\n")
     expect is_flagged_after(drafter, "\tju")
@@ -98,32 +69,31 @@ test "a file that's edited by hand is noticed at the next change, even one that'
 }
 
 test "an export that fails just before quitting isn't passed over" with scenarios {
-  scenarios.run(main.main, autostart: false, () => {
+  scene(() => {
     drafter = exported_sample()
     expect is_flagged_after(drafter, "\tj")
     put_folder_at("shop.svg")
-    expect leave(drafter, "eq") == (0, warning)
+    expect leave(drafter, "eq") == (0, old_exports_warning)
   })
 }
 
 test "a design that was never exported has no old exports" with scenarios {
-  scenarios.run(main.main, autostart: false, () => {
-    expect leave(mended_sample(), "q") == (0, "")
+  scene(() => {
+    drafter = start_drafter("vco --sample")
+    expect not is_flagged_after(drafter, mend_sample)
+    expect leave(drafter, "q") == (0, "")
   })
 }
 
 test "the top line has room to say it on the largest panel" with scenarios {
-  scenarios.run(main.main, autostart: false, () => {
+  scene(() => {
     largest = edit_panel([(:width, "10000"), (:height, "10000")])
     expect is_flagged_after(exported_sample(), "{largest}++++")
   })
 }
 
-table Export | file: Str {
-  drilling   | "drill.csv"
-  board      | "board.csv"
-  drawing    | "shop.svg"
-}
+// A position in `export_names`.
+type Export = Int where 0 <= it < 3
 
 // Some of these change every file, some change one, and some change none. The y answers the
 // question about problems, and does nothing if there's none.
@@ -150,7 +120,7 @@ fn befall(mishap: Mishap, name: Str) {
 
   had = read_file(path) else ""
   match mishap {
-    :removed => remove_file(name)
+    :removed => remove_file(path)
     :emptied => write_file(path, "")
     :longer => write_file(path, "{had}\n")
     :altered => write_file(path, had.replace("5", "6"))
@@ -160,16 +130,14 @@ fn befall(mishap: Mishap, name: Str) {
 
 fn is_folder(path: Str) -> Bool { read_file("{path}/notes.txt") is not none }
 
-fn exported_files() -> List<Text?> { Export.all.map(export => read_file("vco/{export.file}")) }
-
 // Whether the folder has anything other than what `e` writes for its design in an empty folder.
 fn would_mislead() -> Bool {
   _ = tasks.sleep(1s)
   write_file("fresh/panel.json", read_file("vco/panel.json") else panic("it should be saved"))
-  expect leave(start_command("fresh", has_terminal: true), "eyq").0 == 0
-  Export.all.any(export => {
-    fresh = read_file("fresh/{export.file}") else panic("it should be exported")
-    is_folder("vco/{export.file}") or (read_file("vco/{export.file}") is some(had) and had != fresh)
+  expect leave(start_drafter("fresh"), "eyq").0 == 0
+  export_names.any(name => {
+    fresh = read_file("fresh/{name}") else panic("it should be exported")
+    is_folder("vco/{name}") or (read_file("vco/{name}") is some(had) and had != fresh)
   })
 }
 
@@ -178,7 +146,7 @@ test "whatever happens, I'm told of old exports and no others, and only e writes
   uses_ctrl_c: Bool,
 ) with scenarios {
   set_time_limit(240s)
-  scenarios.run(main.main, autostart: false, () => {
+  scene(() => {
     drafter = exported_sample()
 
     // The top line needn't notice another program's changes.
@@ -192,18 +160,18 @@ test "whatever happens, I'm told of old exports and no others, and only e writes
           if not is_tampered { expect is_flagged == would_mislead() }
         }
         :mishap(mishap, export) => {
-          befall(mishap, export.file)
+          befall(mishap, export_names[export])
           is_tampered = true
         }
       }
     }
 
     left = exported_files()
-    (key, code) = if uses_ctrl_c { ("\x03", 130) } else { ("q", 0) }
+    (key, code) = if uses_ctrl_c { (ctrl_c, 130) } else { ("q", 0) }
     ending = leave(drafter, key)
     is_old = would_mislead()
-    expect ending == (code, if is_old { warning } else { "" })
-    expect is_flagged_after(start_command("vco", has_terminal: true), "") == is_old
+    expect ending == (code, if is_old { old_exports_warning } else { "" })
+    expect is_flagged_after(start_drafter(), "") == is_old
     expect exported_files() == left
   })
 }

@@ -1,59 +1,43 @@
 // Whole runs of the program on a simulated machine.
 import json
 import tasks
-import extra/tui
-import server/scenarios {
-  HostProcess, becomes_true, main_host, read_file, start_command, write_file,
-}
+import server/scenarios { HostProcess, becomes_true, read_file, remove_file, write_file }
 import ./design { Design }
 import ./folder
-import ./main
+import ./runs {
+  export_notice, exported_files, exported_sample, fill_disk, leave, press, press_and_see,
+  saved_names, scene, screen, start_drafter,
+}
 import ./sample
-import ./typing { mend_sample, panel_form, tab_to }
-
-fn screen(process: HostProcess) -> Text {
-  var pane = tui.Pane.new(80, 24, 0)
-  _ = pane.push(process.terminal_output().bytes)
-  pane.frame(0).text()
-}
-
-// Types the keys, and waits for the screen to show the text.
-fn press(process: HostProcess, keys: Str, expected: Str) {
-  process.type_text(keys)
-  expect becomes_true(2s, () => screen(process).contains(expected))
-}
-
-fn names_in(path: Str) -> List<Text> {
-  json.decode<Design>(read_file(path) else return []).items.map(item => item.name)
-}
+import ./typing { ctrl_c, panel_form, tab_to }
 
 test "two copies that edit one folder lose neither's work, even if one is killed" with scenarios {
-  scenarios.run(main.main, autostart: false, () => {
-    first = start_command("vco", has_terminal: true)
-    second = start_command("vco", has_terminal: true)
-    press(second, "", "0 items")
-    press(first, "a\r", "RV1")
+  scene(() => {
+    first = start_drafter()
+    second = start_drafter()
+    press_and_see(second, "", "0 items")
+    press_and_see(first, "a\r", "RV1")
     _ = tasks.sleep(1s)
-    press(second, "tOUT\r", "Not saved: something else changed panel.json")
+    press_and_see(second, "tOUT\r", "Not saved: something else changed panel.json")
 
     first.signal(:kill)
     second.type_text("q")
     expect second.wait_for_exit(1s) == 1
-    expect names_in("vco/panel.json") == ["RV1"] and names_in("vco/rescued-1.json") == ["T1"]
+    expect saved_names() == ["RV1"] and saved_names("rescued-1.json") == ["T1"]
   })
 }
 
 test "work that's replaced after its last save is rescued" with scenarios {
-  scenarios.run(main.main, autostart: false, () => {
-    drafter = start_command("vco", has_terminal: true)
-    press(drafter, "a\r", "RV1")
-    expect becomes_true(2s, () => names_in("vco/panel.json") == ["RV1"])
+  scene(() => {
+    drafter = start_drafter()
+    press_and_see(drafter, "a\r", "RV1")
+    expect becomes_true(2s, () => saved_names() == ["RV1"])
     write_file("vco/panel.json", folder.to_json(Design.new()))
 
     drafter.type_text("q")
     exit_code = drafter.wait_for_exit(1s)
-    expect names_in("vco/rescued-1.json") == ["RV1"]
-    expect exit_code == 1 and names_in("vco/panel.json").is_empty()
+    expect saved_names("rescued-1.json") == ["RV1"]
+    expect exit_code == 1 and saved_names().is_empty()
   })
 }
 
@@ -76,8 +60,8 @@ fn play(drafter: HostProcess, events: [Event]) -> Int {
       :pause => _ = tasks.sleep(1s)
       :replace_file => write_file("vco/panel.json", folder.to_json(Design.new()))
       :damage_file => write_file("vco/panel.json", "shopping list")
-      :delete_file => main_host().edit_disk(disk => _ = disk.files.swap_remove("vco/panel.json"))
-      :fill_disk => main_host().edit_disk(disk => disk.free_bytes = 0)
+      :delete_file => remove_file("vco/panel.json")
+      :fill_disk => fill_disk()
     }
 
     _ = tasks.sleep(70ms)
@@ -96,10 +80,10 @@ test "whatever happens to panel.json, the last design is kept where the program 
     with scenarios {
   set_time_limit(120s)
   events: List<Event> = [:add_part, each(Event.all), each(Event.all), each(Event.all)]
-  (last_key, usual_code) = if each(false, true) { ("q", 0) } else { ("\x03", 130) }
-  scenarios.run(main.main, autostart: false, () => {
-    drafter = start_command("vco", has_terminal: true)
-    press(drafter, "", "0 items")
+  (last_key, usual_code) = if each(false, true) { ("q", 0) } else { (ctrl_c, 130) }
+  scene(() => {
+    drafter = start_drafter()
+    press_and_see(drafter, "", "0 items")
     parts = play(drafter, events)
     drafter.type_text(last_key)
     exit_code = drafter.wait_for_exit(1s)
@@ -118,28 +102,21 @@ test "whatever happens to panel.json, the last design is kept where the program 
 test "a save or an export that fails says why, however long the path is" with scenarios {
   path = "{"workshop/".repeat(each(0..12))}vco"
   (keys, complaint) = if each(false, true) { ("e", "Not exported") } else { ("a\r", "Not saved") }
-  scenarios.run(main.main, autostart: false, () => {
-    drafter = start_command(path, has_terminal: true)
-    main_host().edit_disk(disk => disk.free_bytes = 0)
-    press(drafter, keys, complaint)
+  scene(() => {
+    drafter = start_drafter(path)
+    fill_disk()
+    press_and_see(drafter, keys, complaint)
     expect screen(drafter).contains("the disk is full")
   })
 }
 
-fn exported_files() -> List<Text?> {
-  ["drill.csv", "board.csv", "shop.svg"].map(name => read_file("vco/{name}"))
-}
-
 test "a folder whose name ends in /. gets the same exports" with scenarios {
   spelling = each("vco/.", "/here/vco/.", "vco/./.")
-  scenarios.run(main.main, autostart: false, () => {
-    dotted = start_command("{spelling} --sample", has_terminal: true)
-    press(dotted, "{mend_sample}e", "Wrote drill.csv, board.csv and shop.svg.")
-    dotted.type_text("q")
-    expect dotted.wait_for_exit(1s) == 0
+  scene(() => {
+    expect leave(exported_sample(spelling), "q") == (0, "")
     written = exported_files()
 
-    press(start_command("vco", has_terminal: true), "e", "Wrote drill.csv, board.csv and shop.svg.")
+    press_and_see(start_drafter(), "e", export_notice)
     expect exported_files() == written
   })
 }
@@ -168,12 +145,6 @@ fn every_key() -> List<Text> {
     + sequences.map(sequence => "\x1b{sequence}")
 }
 
-// Types one key, and waits for longer than a terminal could take to send the rest of it.
-fn press_alone(drafter: HostProcess, key: Str) {
-  drafter.type_text(key)
-  _ = tasks.sleep(100ms)
-}
-
 test "Alt with a key does nothing but edit a field, wherever it's typed" with scenarios {
   set_time_limit(120s)
   place = each(Place.all)
@@ -182,15 +153,15 @@ test "Alt with a key does nothing but edit a field, wherever it's typed" with sc
   numbered: List<Text> = [
     "\x1b[1;3A", "\x1b[1;3B", "\x1b[1;3C", "\x1b[1;3D", "\x1b[3;3~", "\x1b[27;3;13~",
   ]
-  scenarios.run(main.main, autostart: false, () => {
-    drafter = start_command("vco --sample", has_terminal: true)
-    press(drafter, place.keys, place.shows)
+  scene(() => {
+    drafter = start_drafter("vco --sample")
+    press_and_see(drafter, place.keys, place.shows)
     before = screen(drafter)
     for key in every_key().map(key => "\x1b{key}") + numbered {
       // These erase a word. The next test sees that they leave the form open.
       if place.is_form and key is "\x1b\x7f" | "\x1bd" { continue }
 
-      press_alone(drafter, key)
+      press(drafter, [key])
       expect (key, screen(drafter)) == (key, before)
     }
   })
@@ -199,20 +170,20 @@ test "Alt with a key does nothing but edit a field, wherever it's typed" with sc
 test "nothing that's typed in a form runs as a command" with scenarios {
   set_time_limit(120s)
   place = each(Place.all.filter(place => place.is_form))
-  scenarios.run(main.main, autostart: false, () => {
-    drafter = start_command("vco --sample", has_terminal: true)
-    press(drafter, place.keys, place.shows)
+  scene(() => {
+    drafter = start_drafter("vco --sample")
+    press_and_see(drafter, place.keys, place.shows)
 
     // Enter and Esc are meant to close it, Ctrl-C quits and Ctrl-Z suspends.
     for key in every_key().filter(key => key is not "\r" | "\x1b" | "\x03" | "\x1a") {
-      press_alone(drafter, key)
-      press_alone(drafter, "\x1b{key}")
+      press(drafter, [key])
+      press(drafter, ["\x1b{key}"])
       expect (key, screen(drafter).contains(place.shows)) == (key, true)
     }
 
-    press_alone(drafter, "\x1b[200~xq\r\x1bxq\x1b[201~")
+    press(drafter, ["\x1b[200~xq\r\x1bxq\x1b[201~"])
     expect screen(drafter).contains(place.shows)
-    press_alone(drafter, "\x03")
+    press(drafter, [ctrl_c])
     expect read_file("vco/panel.json") == folder.to_json(sample.oscillator())
   })
 }
