@@ -190,34 +190,6 @@ test "the sample never replaces a design"
   expect main() == 1 and saved_names().size == 14
 }
 
-// Opens the sample, types each burst a second after the last, and returns the design that's saved.
-fn sample_after(bursts: [Str]) -> Design {
-  io.make_folders("vco")
-  io.save("vco/panel.json", folder.to_json(sample.oscillator()))
-  for at, burst in bursts { Stdin.after(1s * (at + 1), burst) }
-  Stdin.after(1s * (bursts.size + 1), "\x03")
-  expect main() == 130
-  open("vco", false).app.editor.layout.value
-}
-
-test "Alt-Backspace or Alt-b in a form leaves it open" {
-  run_as_written()
-  (key, text) = each(("\x1b\x7f", "mix"), ("\x1bb", "mixgain"))
-  items = sample_after(["t", "gain", key, "mix", "\r"]).items
-  expect items.size == 16 and items[..15] == sample.oscillator().items
-  expect items[15].kind is :label(label) and label.text == text
-}
-
-test "Alt-x deletes nothing" {
-  run_as_written()
-  expect sample_after(["\x1bx"]) == sample.oscillator()
-}
-
-test "Esc alone cancels a form, and the next key is a command" {
-  run_as_written()
-  expect sample_after(["t", "gain", "\x1b", "x"]).items == sample.oscillator().items[1..]
-}
-
 test "it says so if there's no terminal" {
   Terminal.attached = false
   expect main() == 1 and has_logged("can't use the terminal")

@@ -93,7 +93,7 @@ test "the top line has room to say it on the largest panel" with scenarios {
 }
 
 // A position in `export_names`.
-type Export = Int where 0 <= it < 3
+type Export = Int where 0 <= it < export_names.size
 
 // Some of these change every file, some change one, and some change none. The y answers the
 // question about problems, and does nothing if there's none.
