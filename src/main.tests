@@ -6,9 +6,8 @@ import sockets { FakeSignals }
 import system { FakeDisk, FakeEnv, FakeLog, FakeStdin, FakeStdout }
 import tasks
 import unix { FakeTerminal }
-import ./pieces
-import ./panel
-import ./typing { least_metal, mend_sample, paint_allowance }
+import ./runs { saved_names }
+import ./typing { mend_sample, paint_allowance }
 
 with Env = FakeEnv { vars: Map(), arguments: ["vco"] },
   Fs, Disk, FileInfo, FileControl = FakeDisk.new(),
@@ -17,11 +16,6 @@ with Env = FakeEnv { vars: Map(), arguments: ["vco"] },
   Stdin = FakeStdin { input: [], stays_open: true },
   Stdout, Console = FakeStdout.new(),
   Terminal = FakeTerminal.new()
-
-fn saved_names() -> List<Text> {
-  layout = folder.load("vco").layout else return []
-  layout.items.map(item => item.name)
-}
 
 fn has_logged(words: Str) -> Bool { Log.lines.any(line => line.contains(words)) }
 
@@ -32,58 +26,6 @@ test "q saves and quits, and the next run carries on" {
   expect main() == 0 and Terminal.mode is :normal and saved_names() == ["RV1"]
   Stdin.after(1s, "dq")
   expect main() == 0 and saved_names() == ["RV1", "RV2"]
-}
-
-// This was saved before there was a least metal or a paint allowance.
-const older_design = `
-  {
-    "panel": {
-      "width": 403, "height": 1285, "rail_height": 90, "rail_depth": 200, "board_side_margin": 10,
-      "board_end_margin": 100, "board_depth": 100, "board_thickness": 16, "has_screws": true
-    },
-    "part_types": [{
-      "name": "Light pipe", "prefix": "LP", "hole": 30, "knob": 0, "plug": 0, "finger_room": 0,
-      "body": {
-        "width": 30, "height": 30, "is_round": true, "offset_x": 0, "offset_y": 0,
-        "near": 0, "far": 50
-      },
-      "is_on_board": false
-    }],
-    "items": [
-      {"name": "LP1", "x": 200, "y": 500, "kind": {"part": {"part_type": 0, "turns": 0}}},
-      {"name": "LP2", "x": 239, "y": 500, "kind": {"part": {"part_type": 0, "turns": 0}}}
-    ]
-  }
-  `
-
-test "an older design opens with 1 mm of least metal, and keeps what it's given" {
-  run_as_written()
-  io.make_folders("vco")
-  io.save("vco/panel.json", older_design)
-  expect open("vco", false).app.editor.layout.panel == panel.Panel { least_metal: 10 }
-
-  Stdin.after(1s, "{least_metal("0.9")}q")
-  expect main() == 0 and Stdout.out.contains("LP1, LP2: holes too close")
-  reopened = open("vco", false).app.editor
-  expect reopened.layout.panel == panel.Panel { least_metal: 9 } and reopened.problems.is_empty()
-  expect pieces.positions(reopened.layout.value) == [(200, 500), (239, 500)]
-}
-
-test "an older design opens with no paint allowance, and keeps the one that it's given" {
-  run_as_written()
-  io.make_folders("vco")
-  io.save("vco/panel.json", older_design)
-  expect open("vco", false).app.editor.layout.panel.paint_allowance == 0
-
-  Stdin.after(1s, "{paint_allowance("1")}q")
-  expect main() == 0
-  expect open("vco", false).app.editor.layout.panel == panel.Panel { paint_allowance: 10 }
-}
-
-test "a blank design leaves nothing behind" {
-  run_as_written()
-  Stdin.after(5s, "q")
-  expect main() == 0 and not io.exists("vco")
 }
 
 test "Ctrl-C saves, but isn't a success" {
@@ -107,87 +49,8 @@ test "the design is saved if the keyboard goes away" {
   expect main() == 130 and saved_names() == ["RV1"]
 }
 
-test "undoing back to a blank design is saved too" {
-  run_as_written()
-  Stdin.after(1s, "a\r")
-  Stdin.after(3s, "uq")
-  expect main() == 0 and io.exists("vco/panel.json") and saved_names().is_empty()
-}
-
-test "a change that's undone after a failed save doesn't stay in the file" {
-  run_as_written()
-  Fs.failing_changes = [each(0..12)]
-  Stdin.after(1s, "a\r")
-  Stdin.after(1700ms, "uq")
-  (exit_code, _) = tasks.all(
-    () => main(),
-    () => {
-      _ = tasks.sleep(1600ms)  // The disk recovers after the first save.
-      Fs.failing_changes = []
-    },
-  )
-  expect exit_code == 0 and saved_names().is_empty()
-}
-
-test "a file that's only reformatted needs no rescue" {
-  run_as_written()
-  Stdin.after(1s, "a\r")
-  Stdin.after(4s, "q")
-  (exit_code, _) = tasks.all(
-    () => main(),
-    () => {
-      _ = tasks.sleep(3s)
-      io.save("vco/panel.json", io.read_text("vco/panel.json").replace("\n", "\r\n"))
-    },
-  )
-  expect exit_code == 0 and io.list_names("vco") == ["panel.json"]
-}
-
-test "a design that can't be read isn't taken for a blank one" {
-  run_as_written()
-  io.make_folders("vco/panel.json")
-  expect main() == 1 and has_logged("can't read the design")
-}
-
 test "a wrong command line is refused" with Env = FakeEnv { vars: Map(), arguments: [] } {
   expect main() == 2
-}
-
-test "a design that can't be saved is printed at the end" {
-  run_as_written()
-  Fs.free_bytes = 0
-  Stdin.after(1s, "a\r")
-  Stdin.after(3s, "q")
-  expect main() == 1 and has_logged("printed above")
-  expect Stdout.out.contains("Not saved") and Stdout.out.contains(`"name": "RV1"`)
-}
-
-test "a file that isn't a valid design is left alone" {
-  run_as_written()
-  valid = folder.to_json(sample.oscillator())
-  damaged = each(
-    "shopping list",
-    valid.replace(`"part_type": 5`, `"part_type": 6`),
-    valid.replace(`"J2"`, `"J1"`),
-    valid.replace(`"x": 420`, `"x": 100001`),
-    valid.replace(`"far": 206`, `"far": 116`),
-    valid.replace(`"has_screws"`, `"has_skrews"`),
-    valid.replace(`"paint_allowance": 0`, `"paint_allowance": 11`),
-    valid.replace(`"paint_allowance": 0`, `"paint_allowance": -1`),
-    valid.replace(`"paint_allowance": 0`, `"paint_allowance": 1.5`),
-  )
-  io.make_folders("vco")
-  io.save("vco/panel.json", damaged)
-  expect main() == 1 and has_logged("isn't a valid design")
-  expect io.read_text("vco/panel.json") == damaged
-}
-
-test "the sample never replaces a design"
-    with Env = FakeEnv { vars: Map(), arguments: ["vco", "--sample"] } {
-  run_as_written()
-  Stdin.after(1s, "xq")
-  expect main() == 0 and saved_names().size == 14
-  expect main() == 1 and saved_names().size == 14
 }
 
 test "it says so if there's no terminal" {
