@@ -6,6 +6,7 @@ import ./pieces { add_piece, design_with, led, socket }
 import ./mm { Position }
 import ./panel { Panel }
 import ./part { PartType, Turns }
+import ./runs { export_names }
 import ./sample
 
 with Fs, Disk, FileInfo, FileControl = FakeDisk.new()
@@ -151,7 +152,7 @@ test "files that are linked to a folder for the workshop still match there" {
 }
 
 test "an exported file that can't be read is old, and so is a link to nothing" {
-  path: Path = "vco/{each("drill.csv", "board.csv", "shop.svg")}"
+  path: Path = "vco/{each(export_names)}"
   write_exports("vco", Design.new())
   expect not has_old_exports("vco", Design.new())
   file_details.chmod(path, 0o200)
@@ -163,7 +164,7 @@ test "an exported file that can't be read is old, and so is a link to nothing" {
 }
 
 test "an exported file keeps its permissions" {
-  path: Path = "vco/{each("drill.csv", "board.csv", "shop.svg")}"
+  path: Path = "vco/{each(export_names)}"
   write_exports("vco", Design.new())
   file_details.chmod(path, 0o640)
   write_exports("vco", sample.oscillator())

@@ -2,8 +2,8 @@
 import tasks
 import server/scenarios { HostProcess, read_file, remove_file, write_file }
 import ./runs {
-  export_names, exported_files, exported_sample, leave, old_exports_warning, press, scene, screen,
-  start_drafter,
+  export_names, exported_files, exported_sample, fill_disk, leave, old_exports_warning, press,
+  put_folder_at, scene, screen, start_drafter,
 }
 import ./typing { ctrl_c, edit_panel, edit_type, escape, mend_sample, paint_allowance }
 
@@ -16,11 +16,6 @@ fn is_flagged_after(drafter: HostProcess, keys: Str) -> Bool {
 }
 
 fn is_drilled(row: Str) -> Bool { (read_file("vco/drill.csv") else "").contains(row) }
-
-fn put_folder_at(name: Str) {
-  remove_file("vco/{name}")
-  write_file("vco/{name}/notes.txt", "")
-}
 
 test "a move makes the exports old, until it's undone or exported" with scenarios {
   scene(() => {
@@ -74,6 +69,28 @@ test "an export that fails just before quitting isn't passed over" with scenario
     expect is_flagged_after(drafter, "\tj")
     put_folder_at("shop.svg")
     expect leave(drafter, "eq") == (0, old_exports_warning)
+  })
+}
+
+test "old exports are reported along with a design that can't be saved" with scenarios {
+  last_key = each("q", ctrl_c)
+  scene(() => {
+    expect leave(exported_sample(), "q") == (0, "")
+    fill_disk()
+    drafter = start_drafter()
+    expect leave(drafter, "j{last_key}").0 == 1 and drafter.stderr().contains("printed above")
+    expect drafter.stderr().lines().last() == old_exports_warning
+  })
+}
+
+test "old exports are reported after a signal too" with scenarios {
+  scene(() => {
+    drafter = exported_sample()
+    press(drafter, ["j"])
+    drafter.signal(:term)
+
+    // This is how a shell reports SIGTERM.
+    expect drafter.wait_for_exit(5s) == 143 and drafter.stderr() == "{old_exports_warning}\n"
   })
 }
 

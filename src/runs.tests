@@ -4,7 +4,9 @@ import io
 import json
 import tasks
 import extra/tui
-import server/scenarios { HostProcess, becomes_true, main_host, read_file, start_command }
+import server/scenarios {
+  HostProcess, becomes_true, main_host, read_file, remove_file, start_command, write_file,
+}
 import ./design { Design }
 import ./main
 import ./typing { mend_sample }
@@ -24,6 +26,9 @@ pub fn screen(drafter: HostProcess) -> Text {
   _ = pane.push(drafter.terminal_output().bytes)
   pane.frame(0).text()
 }
+
+// The last line of the screen.
+pub fn notice(drafter: HostProcess) -> Text { screen(drafter).lines()[23] }
 
 // After each burst of keys, this waits for longer than a terminal could take to send a whole key.
 pub fn press(drafter: HostProcess, bursts: [Str]) {
@@ -57,6 +62,17 @@ pub fn exported_sample(folder: Str = "vco") -> HostProcess {
   drafter
 }
 
+// Opens the folder, types the keys, exports and quits. Returns what the export said.
+pub fn export_after(typed: Str, folder: Str = "vco") -> Text {
+  drafter = start_drafter(folder)
+  drafter.type_text("{typed}e")
+  _ = tasks.sleep(1s)  // The simulated disk takes some time for each call.
+  said = notice(drafter)
+  expect leave(drafter, "q")
+    == (0, if said.starts_with(export_notice) { "" } else { old_exports_warning })
+  said
+}
+
 // What's in each of `export_names`, or none if it's missing.
 pub fn exported_files() -> List<Text?> { export_names.map(name => read_file("vco/{name}")) }
 
@@ -70,3 +86,8 @@ pub fn saved_names(name: Str = "panel.json") -> List<Text> {
 }
 
 pub fn fill_disk() { main_host().edit_disk(disk => disk.free_bytes = 0) }
+
+pub fn put_folder_at(name: Str) {
+  remove_file("vco/{name}")
+  write_file("vco/{name}/notes.txt", "")
+}
