@@ -3,7 +3,7 @@
 import ./design { Design, Item }
 import ./footprint { Footprint, footprint_of }
 import ./geometry { Outline }
-import ./panel { Panel, Side }
+import ./panel { Panel, Side, screw_head, screw_hole }
 import ./part { PartType }
 import ./points
 import ./rules
@@ -45,41 +45,41 @@ fn overlap(first: Outline?, second: Outline?) -> Bool {
   first is some(a) and second is some(b) and a.overlaps(b)
 }
 
-fn is_stranded(item: Footprint, blank: Panel) -> Bool {
+fn is_stranded(item: Footprint, panel: Panel) -> Bool {
   claim every layout: Design {
     every placed: Item {
-      if layout.panel == blank and item.matches(layout, placed) {
+      if layout.panel == panel and item.matches(layout, placed) {
         result == rules.is_stranded(layout, placed)
       }
     }
   }
 
-  not (item.label else item.face else item.center).is_within(blank.outline())
+  not (item.label else item.face else item.center).is_within(panel.outline())
 }
 
-fn meets_a_screw(outline: Outline?, blank: Panel, diameter: Size) -> Bool {
-  blank.screws().any(((x, y)) => overlap(outline, geometry.circle(x, y, diameter)))
+fn meets_a_screw(outline: Outline?, panel: Panel, diameter: Size) -> Bool {
+  panel.screws().any(((x, y)) => overlap(outline, geometry.circle(x, y, diameter)))
 }
 
-fn is_under_screw(item: Footprint, blank: Panel) -> Bool {
-  meets_a_screw(item.label else item.patched_face, blank, panel.screw_head)
+fn is_under_screw(item: Footprint, panel: Panel) -> Bool {
+  meets_a_screw(item.label else item.patched_face, panel, screw_head)
 }
 
-fn overhangs(item: Footprint, blank: Panel) -> Bool {
-  item.solids.any(solid => not solid.outline.is_within(blank.outline()))
+fn overhangs(item: Footprint, panel: Panel) -> Bool {
+  item.solids.any(solid => not solid.outline.is_within(panel.outline()))
 }
 
 // A body that's offset can be beside the board, even though the part's center is over it.
-fn is_over_board(item: Footprint, blank: Panel) -> Bool {
-  blank.board() is some(board)
+fn is_over_board(item: Footprint, panel: Panel) -> Bool {
+  panel.board() is some(board)
     and item.center.is_within(board.outline)
     and item.solids.first() is some(body)
     and body.outline.overlaps(board.outline)
 }
 
 // Nothing says where the pins are, so all of the body counts. A shaft doesn't.
-fn is_wholly_over_board(item: Footprint, blank: Panel) -> Bool {
-  blank.board() is some(board)
+fn is_wholly_over_board(item: Footprint, panel: Panel) -> Bool {
+  panel.board() is some(board)
     and item.solids.first() is some(body)
     and body.outline.is_within(board.outline)
 }
@@ -87,10 +87,10 @@ fn is_wholly_over_board(item: Footprint, blank: Panel) -> Bool {
 // A stranded item isn't also reported for being near the edge, overhanging it or missing the board.
 // One that's in a screw's way isn't also near a screw. Hanging off the board is left out for one
 // that's stranded, overhangs or has no board under it.
-pub fn has_fault(fault: Fault, item: Footprint, blank: Panel) -> Bool {
+pub fn has_fault(fault: Fault, item: Footprint, panel: Panel) -> Bool {
   claim every layout: Design {
     every placed: Item {
-      if layout.panel == blank and item.matches(layout, placed) {
+      if layout.panel == panel and item.matches(layout, placed) {
         result == rules.has_fault(fault, layout, placed)
       }
     }
@@ -100,26 +100,26 @@ pub fn has_fault(fault: Fault, item: Footprint, blank: Panel) -> Bool {
   }
 
   match fault {
-    :stranded => is_stranded(item, blank)
-    :under_screw => is_under_screw(item, blank)
+    :stranded => is_stranded(item, panel)
+    :under_screw => is_under_screw(item, panel)
     :near_edge => item.metal is some(metal)
-      and not metal.is_within(blank.outline())
-      and not is_stranded(item, blank)
-    :near_screw => meets_a_screw(item.metal, blank, blank.cut_diameter(panel.screw_hole))
-      and not is_under_screw(item, blank)
+      and not metal.is_within(panel.outline())
+      and not is_stranded(item, panel)
+    :near_screw => meets_a_screw(item.metal, panel, panel.cut_diameter(screw_hole))
+      and not is_under_screw(item, panel)
     :needs_font => item.needs_font
-    :overhangs => not is_stranded(item, blank) and overhangs(item, blank)
-    :hits_rail => blank.rails().any(rail => item.solids.any(solid => solid.collides(rail)))
-    :hits_board => blank.board() is some(board) and item.solids.any(solid => solid.collides(board))
+    :overhangs => not is_stranded(item, panel) and overhangs(item, panel)
+    :hits_rail => panel.rails().any(rail => item.solids.any(solid => solid.collides(rail)))
+    :hits_board => panel.board() is some(board) and item.solids.any(solid => solid.collides(board))
     :off_board =>
-      item.is_on_board and not is_stranded(item, blank) and not is_over_board(item, blank)
+      item.is_on_board and not is_stranded(item, panel) and not is_over_board(item, panel)
     :hangs_off_board => item.is_on_board
-      and not is_stranded(item, blank)
-      and not overhangs(item, blank)
-      and is_over_board(item, blank)
-      and not is_wholly_over_board(item, blank)
+      and not is_stranded(item, panel)
+      and not overhangs(item, panel)
+      and is_over_board(item, panel)
+      and not is_wholly_over_board(item, panel)
     :short_of_board => item.is_on_board
-      and blank.board() is some(board)
+      and panel.board() is some(board)
       and item.solids.all(solid => solid.far < board.near or board.far < solid.near)
   }
 }
@@ -181,23 +181,23 @@ pub fn has_clash(clash: Clash, first: Footprint, second: Footprint) -> Bool {
   }
 }
 
-fn has_room_for_screws(blank: Panel) -> Bool {
-  claim result == rules.screws_fit(blank)
+fn has_room_for_screws(panel: Panel) -> Bool {
+  claim result == rules.screws_fit(panel)
 
-  if not blank.has_screws { return true }
+  if not panel.has_screws { return true }
 
-  diameter = blank.cut_diameter(panel.screw_hole)
-  blank.height >= blank.least_height_for_screws()
-    and blank.screws().all(((x, _)) => 2 * min(x, blank.width - x) >= diameter)
+  diameter = panel.cut_diameter(screw_hole)
+  panel.height >= panel.least_height_for_screws()
+    and panel.screws().all(((x, _)) => 2 * min(x, panel.width - x) >= diameter)
 }
 
-fn board_hits_rail(blank: Panel) -> Bool {
-  claim result == rules.board_hits_rail(blank) by {
+fn board_hits_rail(panel: Panel) -> Bool {
+  claim result == rules.board_hits_rail(panel) by {
     // The rule's rails have no ends, and these do.
-    rules.board_is_within_rail_reach(blank)
+    rules.board_is_within_rail_reach(panel)
   }
 
-  blank.board() is some(board) and blank.rails().any(rail => rail.collides(board))
+  panel.board() is some(board) and panel.rails().any(rail => rail.collides(board))
 }
 
 // Whether the search has passed this problem, once it has reached the pair (at, later).
@@ -219,17 +219,17 @@ pub fn find_problems(layout: Design) -> List<Problem> {
     rules.a_panel_with_no_problems_can_be_built(layout)
   }
 
-  blank = layout.panel
+  panel = layout.panel
   footprints = layout.items.map(item => footprint_of(layout, item))
   var problems = List<Problem>()
-  if not has_room_for_screws(blank) { problems.push(:no_room_for_screws) }
-  if board_hits_rail(blank) { problems.push(:board_hits_rail) }
+  if not has_room_for_screws(panel) { problems.push(:no_room_for_screws) }
+  if board_hits_rail(panel) { problems.push(:board_hits_rail) }
   for at in 0..footprints.size {
     invariant every problem: Problem {
       problems.has(problem) == (is_passed(problem, at, at) and rules.is_real(problem, layout))
     }
 
-    faults = Fault.all.filter(fault => has_fault(fault, footprints[at], blank))
+    faults = Fault.all.filter(fault => has_fault(fault, footprints[at], panel))
     found = faults.map(fault => Problem.fault(fault, at))
     prove every fault: Fault {
       faults.has(fault) == rules.has_fault(fault, layout, layout.items[at])

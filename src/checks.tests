@@ -316,15 +316,15 @@ test "a label needs a font if any of its characters has no lettering" {
 }
 
 test "screw holes can't break the panel's edge, or run into each other" {
-  blank =
+  panel =
     each(Panel { width: 31 }, Panel { height: 45 }, Panel { height: 60 }, Panel { height: 91 })
-  expect report_for([], blank) == ["The screw holes don't fit"]
-  expect report_for([], Panel { ..blank, has_screws: false }).is_empty()
+  expect report_for([], panel) == ["The screw holes don't fit"]
+  expect report_for([], Panel { ..panel, has_screws: false }).is_empty()
   expect report_for([], Panel { width: 32, height: 92 }).is_empty()
 }
 
-fn beside_a_light_pipe(x: Position, y: Position, blank: Panel = Panel {}) -> List<Text> {
-  report_for([(:part(light_pipe), 200, 500), (:part(light_pipe), x, y)], blank)
+fn beside_a_light_pipe(x: Position, y: Position, panel: Panel = Panel {}) -> List<Text> {
+  report_for([(:part(light_pipe), 200, 500), (:part(light_pipe), x, y)], panel)
 }
 
 test "two holes need the least metal between them" {
@@ -339,9 +339,9 @@ test "parts that collide in front aren't also too close" {
 }
 
 test "a hole needs the least metal at every edge, unless it's stranded" {
-  blank = Panel { rail_height: 0 }
+  panel = Panel { rail_height: 0 }
   (x, y) = each((15, 500), (24, 500), (379, 500), (200, 24), (200, 1261), (379, 24))
-  expect report_for([(:part(light_pipe), x, y)], blank) == ["LP1: hole too near the edge"]
+  expect report_for([(:part(light_pipe), x, y)], panel) == ["LP1: hole too near the edge"]
   expect report_for(
     [
       (:part(light_pipe), 25, 500),
@@ -349,7 +349,7 @@ test "a hole needs the least metal at every edge, unless it's stranded" {
       (:part(light_pipe), 200, 25),
       (:part(light_pipe), 200, 1260),
     ],
-    blank,
+    panel,
   ).is_empty()
   expect report_for([(:part(light_pipe), 14, 500)]) == ["LP1: stranded off the panel"]
 }
@@ -360,17 +360,17 @@ test "screw holes aren't measured against the edge or each other" {
 }
 
 test "a hole needs the least metal beside a screw's, unless it's in the screw's way" {
-  blank = Panel { rail_height: 0, least_metal: 20 }
-  expect report_for([(:part(light_pipe), 75, each(73, 80))], blank)
+  panel = Panel { rail_height: 0, least_metal: 20 }
+  expect report_for([(:part(light_pipe), 75, each(73, 80))], panel)
     == ["LP1: hole too near a screw"]
-  expect report_for([(:part(light_pipe), 75, 81)], blank).is_empty()
-  expect report_for([(:part(light_pipe), 75, 72)], blank) == ["LP1: in the way of a screw"]
-  expect report_for([(:part(light_pipe), 75, 73)], Panel { ..blank, has_screws: false }).is_empty()
+  expect report_for([(:part(light_pipe), 75, 81)], panel).is_empty()
+  expect report_for([(:part(light_pipe), 75, 72)], panel) == ["LP1: in the way of a screw"]
+  expect report_for([(:part(light_pipe), 75, 73)], Panel { ..panel, has_screws: false }).is_empty()
 }
 
 test "a hole between two screws is reported once" {
-  blank = Panel { height: 150, rail_height: 0, least_metal: 20 }
-  expect report_for([(:part(light_pipe), 75, 75)], blank) == ["LP1: hole too near a screw"]
+  panel = Panel { height: 150, rail_height: 0, least_metal: 20 }
+  expect report_for([(:part(light_pipe), 75, 75)], panel) == ["LP1: hole too near a screw"]
 }
 
 test "metal is measured from a hole's rim, and not from a knob or a part with no hole" {
@@ -388,15 +388,15 @@ test "metal is measured from a hole's rim, and not from a knob or a part with no
 }
 
 test "the metal between two holes is measured as both are cut" {
-  blank = Panel { paint_allowance: 2 }
-  expect beside_a_light_pipe(each(240, 241), 500, blank) == ["LP1, LP2: holes too close"]
-  expect beside_a_light_pipe(242, 500, blank).is_empty()
+  panel = Panel { paint_allowance: 2 }
+  expect beside_a_light_pipe(each(240, 241), 500, panel) == ["LP1, LP2: holes too close"]
+  expect beside_a_light_pipe(242, 500, panel).is_empty()
 }
 
 test "the metal at an edge is measured as the hole is cut, to half a tenth" {
-  blank = Panel { rail_height: 0, paint_allowance: each(1, 2) }
+  panel = Panel { rail_height: 0, paint_allowance: each(1, 2) }
   (x, y) = each((25, 500), (378, 500), (200, 25), (200, 1260))
-  expect report_for([(:part(light_pipe), x, y)], blank) == ["LP1: hole too near the edge"]
+  expect report_for([(:part(light_pipe), x, y)], panel) == ["LP1: hole too near the edge"]
   expect report_for(
     [
       (:part(light_pipe), 26, 500),
@@ -404,30 +404,30 @@ test "the metal at an edge is measured as the hole is cut, to half a tenth" {
       (:part(light_pipe), 200, 26),
       (:part(light_pipe), 200, 1259),
     ],
-    blank,
+    panel,
   ).is_empty()
 }
 
 test "the metal beside a screw is measured as both holes are cut" {
-  blank = Panel { rail_height: 0, least_metal: 20, paint_allowance: 4 }
-  expect report_for([(:part(light_pipe), 75, each(73, 81, 84))], blank)
+  panel = Panel { rail_height: 0, least_metal: 20, paint_allowance: 4 }
+  expect report_for([(:part(light_pipe), 75, each(73, 81, 84))], panel)
     == ["LP1: hole too near a screw"]
-  expect report_for([(:part(light_pipe), 75, 85)], blank).is_empty()
+  expect report_for([(:part(light_pipe), 75, 85)], panel).is_empty()
 }
 
 test "a hole that breaks into another or the edge only as it's cut is short of metal" {
-  blank = Panel { least_metal: 0, paint_allowance: 1 }
-  expect beside_a_light_pipe(230, 500, blank) == ["LP1, LP2: holes too close"]
-  expect report_for([(:part(light_pipe), 15, 500)], blank) == ["LP1: hole too near the edge"]
+  panel = Panel { least_metal: 0, paint_allowance: 1 }
+  expect beside_a_light_pipe(230, 500, panel) == ["LP1, LP2: holes too close"]
+  expect report_for([(:part(light_pipe), 15, 500)], panel) == ["LP1: hole too near the edge"]
 }
 
 test "screw holes have to fit as they're cut" {
   // At 9.1 mm wide, the screws move from the middle to 1.6 mm from the right edge.
-  blank = Panel { paint_allowance: 2 }
+  panel = Panel { paint_allowance: 2 }
   (tight, roomy) = each(
-    (Panel { ..blank, width: 33 }, Panel { ..blank, width: 34 }),
-    (Panel { ..blank, width: 91 }, Panel { ..blank, width: 92 }),
-    (Panel { ..blank, height: 93 }, Panel { ..blank, height: 94 }),
+    (Panel { ..panel, width: 33 }, Panel { ..panel, width: 34 }),
+    (Panel { ..panel, width: 91 }, Panel { ..panel, width: 92 }),
+    (Panel { ..panel, height: 93 }, Panel { ..panel, height: 94 }),
   )
   expect report_for([], tight) == ["The screw holes don't fit"]
   expect report_for([], Panel { ..tight, paint_allowance: 0 }).is_empty()
@@ -464,12 +464,12 @@ test "paint widens no shaft, covers no label, and gives no hole to a part that h
 
 // The proofs are about checks that return, so these two tests look for one that overflows.
 test "any design can be checked" (
-  blank: Panel,
+  panel: Panel,
   parts: List<(PartType, Position, Position, Turns)>,
   labels: List<(Label, Position, Position)>,
 ) {
   var layout =
-    design_with(labels.first_items(5).map(((label, x, y)) => (Piece.label(label), x, y)), blank)
+    design_with(labels.first_items(5).map(((label, x, y)) => (Piece.label(label), x, y)), panel)
   for (part_type, x, y, turns) in parts.first_items(5) {
     add_piece(edit layout, :part(part_type), x, y, turns)
   }

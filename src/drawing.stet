@@ -4,7 +4,7 @@ import extra/tui { Frame, Style }
 import ./editor { Editor }
 import ./footprint { Footprint, footprint_of }
 import ./geometry { Outline, Solid, twentieths_per_tenth }
-import ./panel { Panel, Side }
+import ./panel { Panel, Side, screw_hole }
 import ./sketch { Sketch, Viewport, dots_across, dots_down }
 
 // At 0 the whole panel fits, and each step doubles its size.
@@ -40,8 +40,8 @@ fn figures(state: Editor, side: Side) -> List<Figure> {
     .sorted_by(figure => figure.style.bold)
 }
 
-fn seen_from(side: Side, blank: Panel, outline: Outline) -> Outline {
-  if side is :front { outline } else { outline.mirrored(blank.width) }
+fn seen_from(side: Side, panel: Panel, outline: Outline) -> Outline {
+  if side is :front { outline } else { outline.mirrored(panel.width) }
 }
 
 fn twentieths(tenths: Int) -> F64 { F64(tenths * twentieths_per_tenth) }
@@ -60,23 +60,23 @@ fn view_start(view_length: F64, panel_length: F64, focus: F64, margin: F64) -> F
 }
 
 // The size of a dot at which the panel fits, with a cell to spare for the pointers.
-fn fitting_dot_size(blank: Panel, columns: Size, rows: Size) -> F64 {
+fn fitting_dot_size(panel: Panel, columns: Size, rows: Size) -> F64 {
   max(
-    twentieths(blank.width) / F64(max(columns - 2, 1) * dots_across),
-    twentieths(blank.height) / F64(max(rows - 1, 1) * dots_down),
+    twentieths(panel.width) / F64(max(columns - 2, 1) * dots_across),
+    twentieths(panel.height) / F64(max(rows - 1, 1) * dots_down),
   )
 }
 
 // The view follows the current item.
 fn viewport_for(state: Editor, side: Side, zoom: Zoom, columns: Size, rows: Size) -> Viewport {
-  blank = state.layout.panel
+  panel = state.layout.panel
   (x, y) = if state.current() is some(at) {
-    (blank.x_from(side, state.layout.items[at].x), Int(state.layout.items[at].y))
+    (panel.x_from(side, state.layout.items[at].x), Int(state.layout.items[at].y))
   } else {
-    (blank.width / 2, blank.height / 2)
+    (panel.width / 2, panel.height / 2)
   }
 
-  dot_size = fitting_dot_size(blank, columns, rows) / F64(1 << zoom)
+  dot_size = fitting_dot_size(panel, columns, rows) / F64(1 << zoom)
   width = F64(columns * dots_across) * dot_size
   height = F64(rows * dots_down) * dot_size
   margin = dot_size * 2.0
@@ -84,13 +84,13 @@ fn viewport_for(state: Editor, side: Side, zoom: Zoom, columns: Size, rows: Size
     columns,
     rows,
     dot_size,
-    left: view_start(width, twentieths(blank.width), twentieths(x), margin),
-    top: view_start(height, twentieths(blank.height), twentieths(y), margin),
+    left: view_start(width, twentieths(panel.width), twentieths(x), margin),
+    top: view_start(height, twentieths(panel.height), twentieths(y), margin),
   }
 }
 
-fn draw_front(edit paper: Sketch, blank: Panel, shown: [Figure]) {
-  for (x, y) in blank.screws() { paper.draw(geometry.circle(x, y, panel.screw_hole), faint) }
+fn draw_front(edit paper: Sketch, panel: Panel, shown: [Figure]) {
+  for (x, y) in panel.screws() { paper.draw(geometry.circle(x, y, screw_hole), faint) }
   for figure in shown {
     shape = figure.shape
     if shape.plug is some(plug) { paper.draw(plug, figure.style, :dotted) }
@@ -102,15 +102,15 @@ fn draw_front(edit paper: Sketch, blank: Panel, shown: [Figure]) {
   }
 }
 
-fn draw_rear(edit paper: Sketch, blank: Panel, shown: [Figure]) {
-  for rail in blank.rails() { paper.draw(rail.outline, rail_style) }
-  if blank.board() is some(board) {
-    paper.draw(board.outline.mirrored(blank.width), board_style, :dotted)
+fn draw_rear(edit paper: Sketch, panel: Panel, shown: [Figure]) {
+  for rail in panel.rails() { paper.draw(rail.outline, rail_style) }
+  if panel.board() is some(board) {
+    paper.draw(board.outline.mirrored(panel.width), board_style, :dotted)
   }
 
   for figure in shown {
     for solid in figure.shape.solids {
-      paper.draw(solid.outline.mirrored(blank.width), figure.style)
+      paper.draw(solid.outline.mirrored(panel.width), figure.style)
     }
   }
 }
@@ -189,12 +189,12 @@ fn center_marks(
 }
 
 fn face_view(state: Editor, side: Side, view: Viewport, shown: [Figure]) -> Frame {
-  blank = state.layout.panel
+  panel = state.layout.panel
   var paper = Sketch.new(view)
-  paper.draw(blank.outline(), Style {})
+  paper.draw(panel.outline(), Style {})
   match side {
-    :front => draw_front(edit paper, blank, shown)
-    :rear => draw_rear(edit paper, blank, shown)
+    :front => draw_front(edit paper, panel, shown)
+    :rear => draw_rear(edit paper, panel, shown)
   }
 
   var frame = paper.frame()
@@ -204,7 +204,7 @@ fn face_view(state: Editor, side: Side, view: Viewport, shown: [Figure]) -> Fram
   // These point at the current item, even if it has nothing on this side or there are no colors.
   if state.current() is some(at) {
     item = state.layout.items[at]
-    if view.cell_of(geometry.circle(blank.x_from(side, item.x), item.y, 0)) is some((column, row)) {
+    if view.cell_of(geometry.circle(panel.x_from(side, item.x), item.y, 0)) is some((column, row)) {
       frame.put(column, 0, "▼", pointer_style)
       frame.put(0, row, "▶", pointer_style)
     }
@@ -232,9 +232,9 @@ fn profile(solid: Solid, scale: F64) -> Outline {
 }
 
 // This is level with the face that's drawn in `beside`. Depths are squeezed if they wouldn't fit.
-fn side_view(blank: Panel, beside: Viewport, columns: Size, shown: [Figure]) -> Frame {
-  var solids = blank.rails().map(rail => (rail, rail_style))
-  if blank.board() is some(board) { solids.push((board, board_style)) }
+fn side_view(panel: Panel, beside: Viewport, columns: Size, shown: [Figure]) -> Frame {
+  var solids = panel.rails().map(rail => (rail, rail_style))
+  if panel.board() is some(board) { solids.push((board, board_style)) }
   for figure in shown {
     solids.extend(figure.shape.solids.map(solid => (solid, figure.style)))
   }
@@ -243,7 +243,7 @@ fn side_view(blank: Panel, beside: Viewport, columns: Size, shown: [Figure]) -> 
   room = F64((columns - 2) * dots_across) * beside.dot_size
   scale = min(twentieths(1), room / F64(deepest))
   var paper = Sketch.new(Viewport { ..beside, columns, left: -2.0 * beside.dot_size })
-  paper.draw(geometry.between(0, 0, 0, blank.height), Style {})
+  paper.draw(geometry.between(0, 0, 0, panel.height), Style {})
   for (solid, style) in solids { paper.draw(profile(solid, scale), style) }
 
   var frame = paper.frame()

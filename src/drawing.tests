@@ -127,14 +127,14 @@ test "the current item is in view, wherever it is" (
 }
 
 test "any panel can be drawn in any room" (
-  blank: Panel,
+  panel: Panel,
   side: Side,
   zoom: Zoom,
   columns: u8,
   rows: u8,
 ) {
   var layout = sample.oscillator()
-  layout.set_panel(blank)
+  layout.set_panel(panel)
   expect picture(Editor.new(layout), side, zoom, (columns, rows)).lines().size <= rows
 }
 

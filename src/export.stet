@@ -4,7 +4,7 @@ import csv
 import ./checks
 import ./design { Design, Item }
 import ./mm
-import ./panel { Panel }
+import ./panel { Panel, screw_hole }
 import ./points { is_shorter }
 import ./rules
 
@@ -15,15 +15,15 @@ pub data Spot { front_x: Int, rear_x: Int, y: Int }
 pub data Hole { name: Text, part_type: Text, diameter: Size, spot: Spot }
 data BoardPart { name: Text, part_type: Text, is_on_back: Bool, degrees: Int, spot: Spot }
 
-fn on_panel(blank: Panel, x: Int, y: Int) -> Spot {
-  Spot { front_x: x, rear_x: blank.x_from(:rear, x), y }
+fn on_panel(panel: Panel, x: Int, y: Int) -> Spot {
+  Spot { front_x: x, rear_x: panel.x_from(:rear, x), y }
 }
 
-fn on_board(blank: Panel, x: Int, y: Int) -> Spot {
+fn on_board(panel: Panel, x: Int, y: Int) -> Spot {
   Spot {
-    front_x: x - blank.board_side_margin,
-    rear_x: blank.x_from(:rear, x) - blank.board_side_margin,
-    y: y - blank.board_end_margin,
+    front_x: x - panel.board_side_margin,
+    rear_x: panel.x_from(:rear, x) - panel.board_side_margin,
+    y: y - panel.board_end_margin,
   }
 }
 
@@ -71,8 +71,8 @@ pub proof fn rows_match(layout: Design, item: Item) {
 }
 
 // Whether the spot is (x, y) on the panel, measured from a corner that's inset by these margins.
-spec fn Spot.is_at(self, blank: Panel, x: Int, y: Int, side_margin: Int, end_margin: Int) -> Bool {
-  @front_x + side_margin == x and @rear_x + side_margin == blank.width - x and @y + end_margin == y
+spec fn Spot.is_at(self, panel: Panel, x: Int, y: Int, side_margin: Int, end_margin: Int) -> Bool {
+  @front_x + side_margin == x and @rear_x + side_margin == panel.width - x and @y + end_margin == y
 }
 
 spec fn is_drilled(layout: Design, item: Item) -> Bool {
@@ -87,10 +87,10 @@ spec fn Hole.is_for_part(self, layout: Design, item: Item) -> Bool {
     and @spot.is_at(layout.panel, item.x, item.y, 0, 0)
 }
 
-spec fn Hole.is_for_screw(self, blank: Panel, center: (Int, Int)) -> Bool {
+spec fn Hole.is_for_screw(self, panel: Panel, center: (Int, Int)) -> Bool {
   @name.is_empty()
-    and @diameter == 32 + blank.paint_allowance
-    and @spot.is_at(blank, center.0, center.1, 0, 0)
+    and @diameter == 32 + panel.paint_allowance
+    and @spot.is_at(panel, center.0, center.1, 0, 0)
 }
 
 // Holes of one size are together, so that each drill bit is fitted once.
@@ -119,7 +119,7 @@ pub fn holes(layout: Design) -> List<Hole> {
   screws = layout.panel.screws().map(((x, y)) => Hole {
     name: "",
     part_type: "Mounting screw",
-    diameter: layout.panel.cut_diameter(panel.screw_hole),
+    diameter: layout.panel.cut_diameter(screw_hole),
     spot: on_panel(layout.panel, x, y),
   })
 
@@ -127,8 +127,8 @@ pub fn holes(layout: Design) -> List<Hole> {
   all.sorted_by(hole => (hole.diameter, hole.spot.y, hole.spot.front_x))
 }
 
-spec fn Hole.is_clear_of_edges(self, blank: Panel, metal: Int) -> Bool {
-  nearest = min(min(@spot.front_x, @spot.rear_x), min(@spot.y, blank.height - @spot.y))
+spec fn Hole.is_clear_of_edges(self, panel: Panel, metal: Int) -> Bool {
+  nearest = min(min(@spot.front_x, @spot.rear_x), min(@spot.y, panel.height - @spot.y))
   2 * nearest >= @diameter + 2 * metal
 }
 
@@ -169,13 +169,13 @@ pub proof fn listed_holes_have_their_metal(layout: Design, hole: Hole, other: Ho
 spec fn BoardPart.is_for(self, layout: Design, item: Item) -> Bool {
   :part(placed) = item.kind else return false
   part_type = rules.type_of(layout, item) else return false
-  blank = layout.panel
+  panel = layout.panel
   @name == item.name
     and @part_type == part_type.name
     and @degrees == 90 * placed.turns
-    and @spot.is_at(blank, item.x, item.y, blank.board_side_margin, blank.board_end_margin)
-    and (if part_type.body.far <= blank.board_depth { not @is_on_back })
-    and if part_type.body.near >= rules.board_back(blank) { @is_on_back }
+    and @spot.is_at(panel, item.x, item.y, panel.board_side_margin, panel.board_end_margin)
+    and (if part_type.body.far <= panel.board_depth { not @is_on_back })
+    and if part_type.body.near >= rules.board_back(panel) { @is_on_back }
 }
 
 fn board_parts(layout: Design) -> List<BoardPart> {

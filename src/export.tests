@@ -56,15 +56,15 @@ fn spot_in(list: Str, name: Str) -> List<Int> {
 }
 
 test "a board that's made from one list fits a panel that's drilled from the other" (
-  blank: Panel,
+  panel: Panel,
   places: List<(Position, Position)>,
 ) {
-  var layout = design_with(places.first_items(20).map(((x, y)) => (led, x, y)), blank)
+  var layout = design_with(places.first_items(20).map(((x, y)) => (led, x, y)), panel)
   (drilling, board) = (drilling_list(layout), board_positions(layout))
-  (side, end) = (blank.board_side_margin, blank.board_end_margin)
+  (side, end) = (panel.board_side_margin, panel.board_end_margin)
   for item in layout.items {
-    expect spot_in(drilling, item.name) == [item.x, blank.width - item.x, item.y]
-    expect spot_in(board, item.name) == [item.x - side, blank.width - item.x - side, item.y - end]
+    expect spot_in(drilling, item.name) == [item.x, panel.width - item.x, item.y]
+    expect spot_in(board, item.name) == [item.x - side, panel.width - item.x - side, item.y - end]
   }
 }
 
@@ -77,10 +77,10 @@ fn rows_of(list: Str) -> List<List<Text>> {
 }
 
 test "each list has just its own parts, whatever they're called" (
-  blank: Panel,
+  panel: Panel,
   items: List<Placed>,
 ) {
-  var layout = design_with([], Panel { ..blank, has_screws: false })
+  var layout = design_with([], Panel { ..panel, has_screws: false })
   var drilled = List<List<Text>>(), soldered = List<List<Text>>()
   for item in items.first_items(20) {
     part_type = item.part_type else {
@@ -91,15 +91,15 @@ test "each list has just its own parts, whatever they're called" (
     add_piece(edit layout, :part(part_type), item.x, item.y, item.turns)
     names: List<Text> = [layout.items[layout.items.size - 1].name, part_type.name]
     if part_type.hole > 0 {
-      diameter = part_type.hole + blank.paint_allowance
-      lengths: List<Int> = [item.x, blank.width - item.x, item.y, diameter]
+      diameter = part_type.hole + panel.paint_allowance
+      lengths: List<Int> = [item.x, panel.width - item.x, item.y, diameter]
       drilled.push(names + lengths.map(tenths => mm.text(tenths)))
     }
 
     if part_type.is_on_board {
-      (side, end) = (blank.board_side_margin, blank.board_end_margin)
-      lengths: List<Int> = [item.x - side, blank.width - item.x - side, item.y - end]
-      board_side = if part_type.body.near > blank.board_depth { "back" } else { "front" }
+      (side, end) = (panel.board_side_margin, panel.board_end_margin)
+      lengths: List<Int> = [item.x - side, panel.width - item.x - side, item.y - end]
+      board_side = if part_type.body.near > panel.board_depth { "back" } else { "front" }
       soldered.push(
         names + lengths.map(tenths => mm.text(tenths)) + [board_side, "{90 * item.turns}"]
       )

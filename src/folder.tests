@@ -19,14 +19,14 @@ fn save_over(path: Path, layout: Design) {
 fn on_disk() -> Design? { load("vco").layout.map(layout => layout.value) }
 
 test "a saved design loads as it was" (
-  blank: Panel,
+  panel: Panel,
   part_type: PartType,
   label: Label,
   x: Position,
   y: Position,
   turns: Turns,
 ) {
-  var layout = design_with([(:label(label), y, x)], blank)
+  var layout = design_with([(:label(label), y, x)], panel)
   add_piece(edit layout, :part(part_type), x, y, turns)
   save_over("vco", layout)
   expect on_disk() == layout

@@ -1,7 +1,7 @@
 // A form holds what's been typed into a dialog's fields, and reads it as checked values.
 import unicode
 import ./mm { Extent, Length, Position }
-import ./panel { PaintAllowance, Panel, Side }
+import ./panel { PaintAllowance, Panel, Side, most_paint_allowance }
 import ./part { Name }
 
 pub table Field     | title: Str {
@@ -83,10 +83,10 @@ pub fn Form.position(self, field: Field) -> Position {
 }
 
 // Reads an x that's measured from `side`, and returns it as seen from the front.
-pub fn Form.front_x(self, field: Field, blank: Panel, side: Side) -> Position {
+pub fn Form.front_x(self, field: Field, panel: Panel, side: Side) -> Position {
   tenths = @tenths(field)
   if -2 * mm.limit <= tenths <= 2 * mm.limit
-      and Position.of(blank.x_from(side, tenths)) is some(x) {
+      and Position.of(panel.x_from(side, tenths)) is some(x) {
     return x
   }
 
@@ -102,5 +102,5 @@ pub fn Form.extent(self, field: Field) -> Extent {
 }
 
 pub fn Form.paint_allowance(self, field: Field) -> PaintAllowance {
-  PaintAllowance.of(@tenths(field)) else fail out_of_range(field, 0, panel.most_paint_allowance)
+  PaintAllowance.of(@tenths(field)) else fail out_of_range(field, 0, most_paint_allowance)
 }

@@ -5,20 +5,20 @@ import ./mm
 import ./panel { Panel, Side }
 import ./part { Body, PartType }
 
-pub fn for_panel(blank: Panel) -> Form {
+pub fn for_panel(panel: Panel) -> Form {
   Form {
     entries: [
-      number(:width, blank.width),
-      number(:height, blank.height),
-      number(:rail_height, blank.rail_height),
-      number(:rail_depth, blank.rail_depth),
-      number(:board_side_margin, blank.board_side_margin),
-      number(:board_end_margin, blank.board_end_margin),
-      number(:board_depth, blank.board_depth),
-      number(:board_thickness, blank.board_thickness),
-      number(:least_metal, blank.least_metal),
-      number(:paint_allowance, blank.paint_allowance),
-      checkbox(:has_screws, blank.has_screws),
+      number(:width, panel.width),
+      number(:height, panel.height),
+      number(:rail_height, panel.rail_height),
+      number(:rail_depth, panel.rail_depth),
+      number(:board_side_margin, panel.board_side_margin),
+      number(:board_end_margin, panel.board_end_margin),
+      number(:board_depth, panel.board_depth),
+      number(:board_thickness, panel.board_thickness),
+      number(:least_metal, panel.least_metal),
+      number(:paint_allowance, panel.paint_allowance),
+      checkbox(:has_screws, panel.has_screws),
     ],
   }
 }
@@ -101,19 +101,19 @@ pub fn read_label(filled: Form) -> Label {
 }
 
 // The x in an item's form is measured from the side that's in view.
-pub fn for_item(item: Item, blank: Panel, side: Side) -> Form {
+pub fn for_item(item: Item, panel: Panel, side: Side) -> Form {
   var entries = List<Entry>()
   if item.kind is :label(label) { entries = for_label(label.text, label.height).entries }
   entries.extend([
-    number(:x, blank.x_from(side, item.x)),
+    number(:x, panel.x_from(side, item.x)),
     number(:y, item.y),
     words(:name, item.name),
   ])
   Form { entries }
 }
 
-pub fn read_item(filled: Form, original: Item, blank: Panel, side: Side) -> Item {
+pub fn read_item(filled: Form, original: Item, panel: Panel, side: Side) -> Item {
   kind: Kind = if original.kind is :label(_) { :label(read_label(filled)) } else { original.kind }
-  x = filled.front_x(:x, blank, side)
+  x = filled.front_x(:x, panel, side)
   Item { name: filled.name(:name), x, y: filled.position(:y), kind }
 }

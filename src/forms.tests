@@ -10,8 +10,8 @@ fn with_typed(take filled: Form, field: Field, text: Str) -> Form {
   filled
 }
 
-test "a panel's form changes nothing if it's left alone" (blank: Panel) {
-  expect read_panel(for_panel(blank)) == blank
+test "a panel's form changes nothing if it's left alone" (panel: Panel) {
+  expect read_panel(for_panel(panel)) == panel
 }
 
 test "a part type's form changes nothing if it's left alone" (drawn: PartType) {
@@ -22,7 +22,7 @@ test "a part type's form changes nothing if it's left alone" (drawn: PartType) {
 test "an item's form changes nothing if it's left alone" (
   x: Position,
   y: Position,
-  blank: Panel,
+  panel: Panel,
   side: Side,
   is_label: Bool,
 ) {
@@ -33,7 +33,7 @@ test "an item's form changes nothing if it's left alone" (
   }
 
   item = Item { name: "A1", x, y, kind }
-  expect read_item(for_item(item, blank, side), item, blank, side) == item
+  expect read_item(for_item(item, panel, side), item, panel, side) == item
 }
 
 test "an x that's typed from the rear is mirrored, or refused if it's out of range" {

@@ -60,7 +60,7 @@ fn open(path: Path, wants_sample: Bool) -> State {
   State { app: App.new(if wants_sample { sample.oscillator() } else { Design.new() }), saved }
 }
 
-// A blank design isn't worth a folder, so a mistyped name leaves nothing behind. After a save has
+// An empty design isn't worth a folder, so a mistyped name leaves nothing behind. After a save has
 // failed, the file may hold either version.
 fn State.needs_saving(self) -> Bool {
   layout = @app.editor.layout

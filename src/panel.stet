@@ -1,4 +1,4 @@
-// The blank panel, and the rails and circuit board behind it.
+// The panel itself, and the rails and circuit board behind it.
 //
 // Positions are kept as seen from the front: x runs right from the left edge, y runs down from the
 // top edge, and depth runs back from the panel's rear face.

@@ -8,14 +8,14 @@ const part_spacing = 200
 const label_gap = 5
 
 fn spot(state: Editor, distance_down: Int) -> (Position, Position) {
-  blank = state.layout.panel
+  panel = state.layout.panel
   if state.current() is some(at) {
     item = state.layout.items[at]
     y = item.y + distance_down
-    if 0 <= item.x <= blank.width and 0 <= y <= blank.height { return (item.x, y) }
+    if 0 <= item.x <= panel.width and 0 <= y <= panel.height { return (item.x, y) }
   }
 
-  (blank.width / 2, blank.height / 2)
+  (panel.width / 2, panel.height / 2)
 }
 
 pub fn for_part(state: Editor) -> (Position, Position) { spot(state, part_spacing) }

@@ -7,7 +7,7 @@ import ./checks { Clash, Fault, Problem }
 import ./design { Design, Item }
 import ./geometry
 import ./mm
-import ./panel { Panel, is_within_rail_reach }
+import ./panel { Panel, is_within_rail_reach, screw_head, screw_hole }
 import ./part { PartType }
 import ./points { Place, Point, is_shorter }
 
@@ -60,7 +60,7 @@ pub spec fn finger_room(layout: Design, item: Item) -> Int {
   type_of(layout, item)?.finger_room else 0
 }
 
-pub spec fn screw_cut_diameter(blank: Panel) -> Int { panel.screw_hole + blank.paint_allowance }
+pub spec fn screw_cut_diameter(panel: Panel) -> Int { screw_hole + panel.paint_allowance }
 
 // What an item can have in front of the panel.
 pub type Layer = face | plug | patched_face | label
@@ -135,83 +135,83 @@ pub spec fn has_clash(clash: Clash, layout: Design, first: Item, second: Item) -
   }
 }
 
-pub spec fn is_on_panel(blank: Panel, point: Point) -> Bool {
-  point.is_between(0, 0, blank.width, blank.height)
+pub spec fn is_on_panel(panel: Panel, point: Point) -> Bool {
+  point.is_between(0, 0, panel.width, panel.height)
 }
 
 // Whether any of an item's knob, nut, hole or label is off the panel, or its center if it has none.
 pub spec fn is_stranded(layout: Design, item: Item) -> Bool {
   opaque
 
-  blank = layout.panel
+  panel = layout.panel
   if item.kind is :part(_) and face_diameter(layout, item) == 0 {
-    return not (0 <= item.x <= blank.width and 0 <= item.y <= blank.height)
+    return not (0 <= item.x <= panel.width and 0 <= item.y <= panel.height)
   }
 
   any point: Point {
     (covers(layout, item, :face, point) or covers(layout, item, :label, point))
-      and not is_on_panel(blank, point)
+      and not is_on_panel(panel, point)
   }
 }
 
 // Whether less than the least metal lies between a part's cut hole and an edge.
 pub spec fn is_near_edge(layout: Design, item: Item) -> Bool {
-  (blank, hole) = (layout.panel, cut_diameter(layout, item))
-  nearest = min(min(item.x, blank.width - item.x), min(item.y, blank.height - item.y))
-  hole > 0 and 2 * nearest - hole < 2 * blank.least_metal
+  (panel, hole) = (layout.panel, cut_diameter(layout, item))
+  nearest = min(min(item.x, panel.width - item.x), min(item.y, panel.height - item.y))
+  hole > 0 and 2 * nearest - hole < 2 * panel.least_metal
 }
 
 // A rail has no ends, since it runs on behind the panel's neighbors.
-pub spec fn rail_fills(blank: Panel, place: Place) -> Bool {
+pub spec fn rail_fills(panel: Panel, place: Place) -> Bool {
   point = place.point
-  (thickness, bottom) = (2 * blank.rail_height * point.scale, 2 * blank.height * point.scale)
+  (thickness, bottom) = (2 * panel.rail_height * point.scale, 2 * panel.height * point.scale)
   point.scale > 0
-    and 0 <= place.depth < blank.rail_depth
+    and 0 <= place.depth < panel.rail_depth
     and (0 < point.y < thickness or bottom - thickness < point.y < bottom)
 }
 
-pub spec fn has_board(blank: Panel) -> Bool {
-  2 * blank.board_side_margin < blank.width and 2 * blank.board_end_margin < blank.height
+pub spec fn has_board(panel: Panel) -> Bool {
+  2 * panel.board_side_margin < panel.width and 2 * panel.board_end_margin < panel.height
 }
 
-pub spec fn board_covers(blank: Panel, point: Point) -> Bool {
-  (side, end) = (blank.board_side_margin, blank.board_end_margin)
-  has_board(blank) and point.is_between(side, end, blank.width - side, blank.height - end)
+pub spec fn board_covers(panel: Panel, point: Point) -> Bool {
+  (side, end) = (panel.board_side_margin, panel.board_end_margin)
+  has_board(panel) and point.is_between(side, end, panel.width - side, panel.height - end)
 }
 
-pub spec fn board_back(blank: Panel) -> Int { blank.board_depth + blank.board_thickness }
+pub spec fn board_back(panel: Panel) -> Int { panel.board_depth + panel.board_thickness }
 
-pub spec fn board_fills(blank: Panel, place: Place) -> Bool {
-  blank.board_depth <= place.depth < board_back(blank) and board_covers(blank, place.point)
+pub spec fn board_fills(panel: Panel, place: Place) -> Bool {
+  panel.board_depth <= place.depth < board_back(panel) and board_covers(panel, place.point)
 }
 
-pub spec fn board_hits_rail(blank: Panel) -> Bool {
+pub spec fn board_hits_rail(panel: Panel) -> Bool {
   opaque
 
-  any place: Place { board_fills(blank, place) and rail_fills(blank, place) }
+  any place: Place { board_fills(panel, place) and rail_fills(panel, place) }
 }
 
 // Whether each screw's cut hole is wholly on the panel, and clear of the others.
-pub spec fn screws_fit(blank: Panel) -> Bool {
+pub spec fn screws_fit(panel: Panel) -> Bool {
   opaque
 
-  screws = blank.screws()
+  screws = panel.screws()
   every at in 0..screws.size {
     (x, y) = screws[at]
-    2 * min(min(x, blank.width - x), min(y, blank.height - y)) >= screw_cut_diameter(blank)
+    2 * min(min(x, panel.width - x), min(y, panel.height - y)) >= screw_cut_diameter(panel)
       and every earlier in 0..at {
-        not is_shorter(x - screws[earlier].0, y - screws[earlier].1, screw_cut_diameter(blank))
+        not is_shorter(x - screws[earlier].0, y - screws[earlier].1, screw_cut_diameter(panel))
       }
   }
 }
 
 // Whether a part's center is over the board, and so is some of its body.
 pub spec fn is_over_board(layout: Design, item: Item) -> Bool {
-  blank = layout.panel
-  blank.board_side_margin <= item.x <= blank.width - blank.board_side_margin
-    and blank.board_end_margin <= item.y <= blank.height - blank.board_end_margin
+  panel = layout.panel
+  panel.board_side_margin <= item.x <= panel.width - panel.board_side_margin
+    and panel.board_end_margin <= item.y <= panel.height - panel.board_end_margin
     and any point: Point {
-      body_covers(layout, item, point) and board_covers(blank, point)
+      body_covers(layout, item, point) and board_covers(panel, point)
     }
 }
 
@@ -230,7 +230,7 @@ pub spec fn is_soldered(layout: Design, item: Item) -> Bool {
 pub spec fn is_under_screw(layout: Design, item: Item, x: Int, y: Int) -> Bool {
   any point: Point {
     (covers(layout, item, :patched_face, point) or covers(layout, item, :label, point))
-      and point.from(x, y).is_in_disc(panel.screw_head)
+      and point.from(x, y).is_in_disc(screw_head)
   }
 }
 
@@ -250,23 +250,23 @@ pub spec fn needs_font(item: Item) -> Bool {
 pub spec fn has_fault(fault: Fault, layout: Design, item: Item) -> Bool {
   opaque
 
-  blank = layout.panel
-  blocks_a_screw = any screw in blank.screws() { is_under_screw(layout, item, screw.0, screw.1) }
+  panel = layout.panel
+  blocks_a_screw = any screw in panel.screws() { is_under_screw(layout, item, screw.0, screw.1) }
   overhangs = any place: Place {
-    fills(layout, item, place) and not is_on_panel(blank, place.point)
+    fills(layout, item, place) and not is_on_panel(panel, place.point)
   }
 
   match fault {
     :stranded => is_stranded(layout, item)
     :under_screw => blocks_a_screw
     :near_edge => is_near_edge(layout, item) and not is_stranded(layout, item)
-    :near_screw => not blocks_a_screw and any screw in blank.screws() {
-      is_near_hole(layout, item, screw.0, screw.1, screw_cut_diameter(blank))
+    :near_screw => not blocks_a_screw and any screw in panel.screws() {
+      is_near_hole(layout, item, screw.0, screw.1, screw_cut_diameter(panel))
     }
     :needs_font => needs_font(item)
     :overhangs => not is_stranded(layout, item) and overhangs
-    :hits_rail => any place: Place { fills(layout, item, place) and rail_fills(blank, place) }
-    :hits_board => any place: Place { fills(layout, item, place) and board_fills(blank, place) }
+    :hits_rail => any place: Place { fills(layout, item, place) and rail_fills(panel, place) }
+    :hits_board => any place: Place { fills(layout, item, place) and board_fills(panel, place) }
     :off_board => is_soldered(layout, item)
       and not is_stranded(layout, item)
       and not is_over_board(layout, item)
@@ -275,10 +275,10 @@ pub spec fn has_fault(fault: Fault, layout: Design, item: Item) -> Bool {
       and not overhangs
       and is_over_board(layout, item)
       and any point: Point {
-        body_covers(layout, item, point) and not board_covers(blank, point)
+        body_covers(layout, item, point) and not board_covers(panel, point)
       }
     :short_of_board =>
-      is_soldered(layout, item) and has_board(blank) and is_clear_of_board(layout, item)
+      is_soldered(layout, item) and has_board(panel) and is_clear_of_board(layout, item)
   }
 }
 
@@ -316,8 +316,7 @@ spec fn shows_at(layout: Design, item: Item, point: Point) -> Bool {
 spec fn clears_screws(layout: Design, item: Item) -> Bool {
   every screw in layout.panel.screws() {
     every point: Point {
-      not (shows_at(layout, item, point)
-        and point.from(screw.0, screw.1).is_in_disc(panel.screw_head))
+      not (shows_at(layout, item, point) and point.from(screw.0, screw.1).is_in_disc(screw_head))
     }
   }
 }
@@ -354,7 +353,7 @@ pub spec fn keeps_metal(layout: Design, item: Item, other: Item) -> Bool {
 pub spec fn fits_panel(layout: Design, item: Item) -> Bool {
   opaque
 
-  blank = layout.panel
+  panel = layout.panel
   not is_stranded(layout, item)
     and clears_screws(layout, item)
     and has_metal(layout, item)
@@ -362,9 +361,9 @@ pub spec fn fits_panel(layout: Design, item: Item) -> Bool {
     and (not is_soldered(layout, item) or rests_on_board(layout, item))
     and every place: Place {
       if fills(layout, item, place) {
-        is_on_panel(blank, place.point)
-          and not rail_fills(blank, place)
-          and not board_fills(blank, place)
+        is_on_panel(panel, place.point)
+          and not rail_fills(panel, place)
+          and not board_fills(panel, place)
       }
     }
 }

@@ -72,9 +72,9 @@ pub proof fn parts_are_within_rail_reach(layout: Design, item: Item) {
   }
 }
 
-pub proof fn board_is_within_rail_reach(blank: Panel) {
+pub proof fn board_is_within_rail_reach(panel: Panel) {
   claim every point: Point {
-    if board_covers(blank, point) { is_within_rail_reach(point) }
+    if board_covers(panel, point) { is_within_rail_reach(point) }
   }
 }
 

@@ -175,13 +175,13 @@ test "a paint allowance goes on each circle's diameter, and changes nothing else
 }
 
 test "the circles are the drilling list's rows, in order, even off the panel" (
-  blank: Panel,
+  panel: Panel,
   parts: List<(PartType, Position, Position)>,
 ) {
   pieces = parts.first_items(20)
     .map(((part_type, x, y)) => { (Piece.part(PartType { ..part_type, prefix: "X" }), x, y) })
 
-  layout = design_with(pieces, blank)
+  layout = design_with(pieces, panel)
   rows = csv.rows(export.drilling_list(layout), ',')[1..]
   expect tagged(layout, "circle").map(circle => {
     [x, y, radius] =

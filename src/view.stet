@@ -51,10 +51,10 @@ fn handle_key(edit state: App, event: tui.Event) -> Bool {
 }
 
 fn title_line(state: App) {
-  blank = state.editor.layout.panel
+  panel = state.editor.layout.panel
   ui.row(gap: 2, () => {
     ui.label(" {state.side.name.upper_ascii()} ", style: Style { reverse: true, bold: true })
-    ui.label("{mm.text(blank.width)} × {mm.text(blank.height)} mm, {blank.hp()} HP")
+    ui.label("{mm.text(panel.width)} × {mm.text(panel.height)} mm, {panel.hp()} HP")
     ui.label("step {mm.text(state.step.tenths)} mm")
     ui.label("zoom {1 << state.zoom}×")
     if state.has_old_exports {
