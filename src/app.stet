@@ -55,11 +55,11 @@ pub data App {
 pub fn App.new(layout: Design) -> App { App { editor: Editor.new(layout) } }
 
 // How far a move goes, as seen from the front.
-spec fn front_distance(state: App, axis: Axis, direction: Int) -> Int {
-  if state.side is :rear and axis is :across {
-    -direction * state.step.tenths
+spec fn front_distance(app: App, axis: Axis, direction: Int) -> Int {
+  if app.side is :rear and axis is :across {
+    -direction * app.step.tenths
   } else {
-    direction * state.step.tenths
+    direction * app.step.tenths
   }
 }
 

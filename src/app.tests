@@ -2,9 +2,9 @@ import ./pieces { design_with, positions, socket }
 import ./sample
 
 fn after(layout: Design, commands: [Command]) -> App {
-  var state = App.new(layout)
-  for command in commands { state.run(command) }
-  state
+  var app = App.new(layout)
+  for command in commands { app.run(command) }
+  app
 }
 
 fn placed_after(commands: [Command]) -> List<(Int, Int)> {
@@ -30,8 +30,8 @@ test "a run of moves is undone as one" {
 test "a move that's refused starts no run, and so joins no earlier change" {
   layout = design_with([(socket, mm.limit, 200)])
   expect after(layout, [right]).notice == too_far
-  state = after(layout, [:narrow, right, down, :undo])
-  expect state.editor.layout.items == layout.items and state.editor.layout.panel.hp() == 7
+  app = after(layout, [:narrow, right, down, :undo])
+  expect app.editor.layout.items == layout.items and app.editor.layout.panel.hp() == 7
 }
 
 test "redo brings a change back, until another is made" {
@@ -47,9 +47,9 @@ test "marked items line up with the current one" {
 }
 
 test "visiting a problem turns to its side, and selects one item to move" {
-  state = after(sample.oscillator(), [:toggle_mark, :visit_problem(1), :visit_problem(1)])
-  expect state.side == :rear and state.editor.chosen() == [7]
-  expect state.notice == "J3, J4: bodies collide"
+  app = after(sample.oscillator(), [:toggle_mark, :visit_problem(1), :visit_problem(1)])
+  expect app.side == :rear and app.editor.chosen() == [7]
+  expect app.notice == "J3, J4: bodies collide"
   expect after(sample.oscillator(), [:visit_problem(-1)]).notice == "J3, T6: plug hides label"
 }
 

@@ -6,16 +6,16 @@ import ./keys
 import ./mm
 import ./part { PartType }
 
-pub fn show(edit state: App) {
-  match state.dialog else return {
-    :help => help(edit state)
-    :confirming_export => export_question(edit state)
-    :library => library(edit state)
-    :editing(editing) => form_dialog(edit state, editing.subject)
+pub fn show(edit app: App) {
+  match app.dialog else return {
+    :help => help(edit app)
+    :confirming_export => export_question(edit app)
+    :library => library(edit app)
+    :editing(editing) => form_dialog(edit app, editing.subject)
   }
 }
 
-fn help(edit state: App) {
+fn help(edit app: App) {
   ui.dialog("help", "Keys", width: :fixed(72), () => {
     for (pressed, effect) in keys.guide {
       ui.row(() => {
@@ -31,22 +31,22 @@ fn help(edit state: App) {
     if ui.is_pressed(:escape, help: "close")
         or ui.is_pressed(:char('?'))
         or ui.is_pressed(:char('q')) {
-      state.close_dialog()
+      app.close_dialog()
     }
 
     ui.key_help()
   })
 }
 
-fn export_question(edit state: App) {
+fn export_question(edit app: App) {
   ui.dialog("export", "Export anyway?", () => {
-    ui.text("This panel still has {state.editor.problems.size.with_noun("problem", "problems")}.")
+    ui.text("This panel still has {app.editor.problems.size.with_noun("problem", "problems")}.")
     if ui.is_pressed(:char('y'), help: "export") {
-      state.wants_export = true
-      state.close_dialog()
+      app.wants_export = true
+      app.close_dialog()
     }
 
-    if ui.is_pressed(:char('n'), help: "go back") or ui.is_pressed(:escape) { state.close_dialog() }
+    if ui.is_pressed(:char('n'), help: "go back") or ui.is_pressed(:escape) { app.close_dialog() }
     ui.key_help()
   })
 }
@@ -76,38 +76,38 @@ fn library_cell(part_type: PartType, column: Size) -> Text {
   }
 }
 
-fn library(edit state: App) {
+fn library(edit app: App) {
   ui.dialog("library", "Parts", width: :fixed(72), () => {
-    part_types = state.editor.layout.part_types
-    state.library_row = ui.table_list(
+    part_types = app.editor.layout.part_types
+    app.library_row = ui.table_list(
       "types",
       library_columns,
       part_types.size,
-      state.library_row,
+      app.library_row,
       height: :fixed(12),
       (row, column) => {
         ui.label(library_cell(part_types[row], column), align: library_columns[column].align)
       },
     )
-    ui.label(state.notice, style: ui.theme().error)
+    ui.label(app.notice, style: ui.theme().error)
 
     if not part_types.is_empty() {
-      if ui.is_pressed(:enter, help: "place") { state.place_part() }
-      if ui.is_pressed(:char('e'), help: "edit") { state.open_form(:part_type(state.library_row)) }
-      if ui.is_pressed(:char('x'), help: "delete") { state.remove_part_type() }
+      if ui.is_pressed(:enter, help: "place") { app.place_part() }
+      if ui.is_pressed(:char('e'), help: "edit") { app.open_form(:part_type(app.library_row)) }
+      if ui.is_pressed(:char('x'), help: "delete") { app.remove_part_type() }
     }
 
-    if ui.is_pressed(:char('n'), help: "new, like this one") { state.open_form(:new_part_type) }
-    if ui.is_pressed(:escape, help: "close") { state.close_dialog() }
+    if ui.is_pressed(:char('n'), help: "new, like this one") { app.open_form(:new_part_type) }
+    if ui.is_pressed(:escape, help: "close") { app.close_dialog() }
     ui.key_help()
   })
 }
 
-fn form_title(state: App, subject: Subject) -> Text {
+fn form_title(app: App, subject: Subject) -> Text {
   match subject {
     :panel => "Panel, rails and board (mm)"
     :new_label => "New label (mm)"
-    :item(at) => "{state.editor.layout.items[at].name}, from the {state.side.name} (mm)"
+    :item(at) => "{app.editor.layout.items[at].name}, from the {app.side.name} (mm)"
     :new_part_type => "New part type (mm, 0 for none)"
     :part_type(_) => "Part type (mm, 0 for none)"
   }
@@ -138,14 +138,14 @@ fn form_fields(edit editing: Editing) -> Bool {
   is_submitted
 }
 
-fn form_dialog(edit state: App, subject: Subject) {
-  ui.dialog("form", form_title(state, subject), width: :fixed(66), () => {
-    is_submitted = edit state.dialog is some(:editing(editing)) and form_fields(edit editing)
-    if (ui.is_pressed(:enter) or is_submitted) and state.submit_form() is some(wrong) {
+fn form_dialog(edit app: App, subject: Subject) {
+  ui.dialog("form", form_title(app, subject), width: :fixed(66), () => {
+    is_submitted = edit app.dialog is some(:editing(editing)) and form_fields(edit editing)
+    if (ui.is_pressed(:enter) or is_submitted) and app.submit_form() is some(wrong) {
       ui.focus(wrong.name)
     }
 
-    if ui.is_pressed(:escape) { state.close_dialog() }
+    if ui.is_pressed(:escape) { app.close_dialog() }
     ui.label("↑↓ field  Ctrl-U clear  Space tick  Enter accept  Esc cancel", style: Style {
       dim: true,
     })

@@ -21,11 +21,11 @@ type Figure { at: Size, shape: Footprint, style: Style }
 
 // Red means a problem on this side, and yellow one that's only on the other. The chosen items come
 // last, so that they're drawn on top.
-fn figures(state: Editor, side: Side) -> List<Figure> {
-  var colors = List<tui.Color>.filled(state.layout.items.size, :usual)
-  var is_chosen = List.filled(state.layout.items.size, false)
-  for at in state.chosen() { (colors[at], is_chosen[at]) = (:cyan, true) }
-  for problem in state.problems.value {
+fn figures(editor: Editor, side: Side) -> List<Figure> {
+  var colors = List<tui.Color>.filled(editor.layout.items.size, :usual)
+  var is_chosen = List.filled(editor.layout.items.size, false)
+  for at in editor.chosen() { (colors[at], is_chosen[at]) = (:cyan, true) }
+  for problem in editor.problems.value {
     for at in problem.items() {
       colors[at] = if problem.side() == side or colors[at] is :red { :red } else { :yellow }
     }
@@ -34,7 +34,7 @@ fn figures(state: Editor, side: Side) -> List<Figure> {
   List<Figure>
     .filled_by(colors.size, at => Figure {
       at,
-      shape: footprint_of(state.layout.value, state.layout.items[at]),
+      shape: footprint_of(editor.layout.value, editor.layout.items[at]),
       style: Style { color: colors[at], bold: is_chosen[at] },
     })
     .sorted_by(figure => figure.style.bold)
@@ -68,10 +68,10 @@ fn fitting_dot_size(panel: Panel, columns: Size, rows: Size) -> F64 {
 }
 
 // The view follows the current item.
-fn viewport_for(state: Editor, side: Side, zoom: Zoom, columns: Size, rows: Size) -> Viewport {
-  panel = state.layout.panel
-  (x, y) = if state.current() is some(at) {
-    (panel.x_from(side, state.layout.items[at].x), Int(state.layout.items[at].y))
+fn viewport_for(editor: Editor, side: Side, zoom: Zoom, columns: Size, rows: Size) -> Viewport {
+  panel = editor.layout.panel
+  (x, y) = if editor.current() is some(at) {
+    (panel.x_from(side, editor.layout.items[at].x), Int(editor.layout.items[at].y))
   } else {
     (panel.width / 2, panel.height / 2)
   }
@@ -133,8 +133,8 @@ fn put_all(edit frame: Frame, captions: [Caption]) {
 }
 
 // A label's text, or the name of a part that's large enough to hold it.
-fn caption_for(view: Viewport, state: Editor, side: Side, figure: Figure) -> Caption? {
-  item = state.layout.items[figure.at]
+fn caption_for(view: Viewport, editor: Editor, side: Side, figure: Figure) -> Caption? {
+  item = editor.layout.items[figure.at]
   if item.kind is :label(label) {
     if side is :rear { return none }
     return centered(try view.cell_of(figure.shape.center), label.text, figure.style)
@@ -142,21 +142,21 @@ fn caption_for(view: Viewport, state: Editor, side: Side, figure: Figure) -> Cap
 
   outline = if side is :front { try figure.shape.face } else { figure.shape.solids[0].outline }
   if not view.spans(outline, tui.display_width(item.name) + 2, 2) { return none }
-  centered(try view.cell_of(seen_from(side, state.layout.panel, outline)), item.name, figure.style)
+  centered(try view.cell_of(seen_from(side, editor.layout.panel, outline)), item.name, figure.style)
 }
 
 // A part that has only finger room has no outline in front, so its center is marked. Its name goes
 // on whichever side of the mark hides least, and the marks come last so that nothing hides them.
 fn center_marks(
   view: Viewport,
-  state: Editor,
+  editor: Editor,
   shown: [Figure],
   captions: [Caption],
 ) -> List<Caption> {
   bare = shown.filter_map(figure => {
     is_bare = figure.shape.finger_room > 0 and figure.shape.patched_face is none
     if is_bare and view.cell_of(figure.shape.center) is some(cell) {
-      (state.layout.items[figure.at].name, centered(cell, "+", figure.style))
+      (editor.layout.items[figure.at].name, centered(cell, "+", figure.style))
     } else {
       none
     }
@@ -188,8 +188,8 @@ fn center_marks(
   names + marks
 }
 
-fn face_view(state: Editor, side: Side, view: Viewport, shown: [Figure]) -> Frame {
-  panel = state.layout.panel
+fn face_view(editor: Editor, side: Side, view: Viewport, shown: [Figure]) -> Frame {
+  panel = editor.layout.panel
   var paper = Sketch.new(view)
   paper.draw(panel.outline(), Style {})
   match side {
@@ -198,12 +198,12 @@ fn face_view(state: Editor, side: Side, view: Viewport, shown: [Figure]) -> Fram
   }
 
   var frame = paper.frame()
-  captions = shown.filter_map(figure => caption_for(view, state, side, figure))
+  captions = shown.filter_map(figure => caption_for(view, editor, side, figure))
   put_all(edit frame, captions)
 
   // These point at the current item, even if it has nothing on this side or there are no colors.
-  if state.current() is some(at) {
-    item = state.layout.items[at]
+  if editor.current() is some(at) {
+    item = editor.layout.items[at]
     if view.cell_of(geometry.circle(panel.x_from(side, item.x), item.y, 0)) is some((column, row)) {
       frame.put(column, 0, "▼", pointer_style)
       frame.put(0, row, "▶", pointer_style)
@@ -211,7 +211,7 @@ fn face_view(state: Editor, side: Side, view: Viewport, shown: [Figure]) -> Fram
   }
 
   if side is :front {
-    put_all(edit frame, center_marks(view, state, shown, captions))
+    put_all(edit frame, center_marks(view, editor, shown, captions))
   }
 
   frame
@@ -253,13 +253,13 @@ fn side_view(panel: Panel, beside: Viewport, columns: Size, shown: [Figure]) -> 
 
 const least_columns_for_side_view = 32
 
-pub fn draw(edit frame: Frame, state: Editor, side: Side, zoom: Zoom) {
+pub fn draw(edit frame: Frame, editor: Editor, side: Side, zoom: Zoom) {
   has_side_view = side is :rear and frame.columns >= least_columns_for_side_view
   side_columns = if has_side_view { frame.columns / 4 } else { 0 }
-  view = viewport_for(state, side, zoom, frame.columns - side_columns, frame.rows)
-  shown = figures(state, side)
-  frame.put_frame(0, 0, face_view(state, side, view, shown))
+  view = viewport_for(editor, side, zoom, frame.columns - side_columns, frame.rows)
+  shown = figures(editor, side)
+  frame.put_frame(0, 0, face_view(editor, side, view, shown))
   if has_side_view {
-    frame.put_frame(view.columns, 0, side_view(state.layout.panel, view, side_columns, shown))
+    frame.put_frame(view.columns, 0, side_view(editor.layout.panel, view, side_columns, shown))
   }
 }

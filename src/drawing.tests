@@ -4,9 +4,9 @@ import ./mm { Position }
 import ./part { PartType }
 import ./sample
 
-fn picture(state: Editor, side: Side, zoom: Zoom = 0, size: (Int, Int) = (80, 45)) -> Text {
+fn picture(editor: Editor, side: Side, zoom: Zoom = 0, size: (Int, Int) = (80, 45)) -> Text {
   var frame = Frame.new(size)
-  draw(edit frame, state, side, zoom)
+  draw(edit frame, editor, side, zoom)
   frame.text()
 }
 
@@ -16,9 +16,9 @@ fn reads(shown: Str, first: Str, second: Str) -> Bool {
 }
 
 test "flipping swaps left and right, and shows only that side's things" {
-  state = Editor.new(sample.oscillator())
-  front = picture(state, :front)
-  rear = picture(state, :rear)
+  editor = Editor.new(sample.oscillator())
+  front = picture(editor, :front)
+  rear = picture(editor, :rear)
   expect reads(front, "RV2", "RV3") and reads(rear, "RV3", "RV2")
   expect front.contains("TUNE") and not rear.contains("TUNE")
   expect rear.contains("P1") and not front.contains("P1")
@@ -27,11 +27,11 @@ test "flipping swaps left and right, and shows only that side's things" {
 
 // The columns that have some of a socket at this x, and nothing of the bare panel.
 fn columns_of_socket(x: Position, side: Side) -> List<Int> {
-  state = Editor.new(design_with([(socket, x, 600)]))
-  view = viewport_for(state, side, 0, 60, 60)
-  bare = face_view(state, side, view, []).text().lines()
+  editor = Editor.new(design_with([(socket, x, 600)]))
+  view = viewport_for(editor, side, 0, 60, 60)
+  bare = face_view(editor, side, view, []).text().lines()
   var columns = List<Int>()
-  for row, line in face_view(state, side, view, figures(state, side)).text().lines() {
+  for row, line in face_view(editor, side, view, figures(editor, side)).text().lines() {
     before = bare[row].char_list()
     for column, drawn in line.char_list() {
       if before.get(column) != drawn { columns.push(column) }
@@ -106,12 +106,12 @@ test "a label doesn't hide a pad's mark, and its name hides no label or other pa
 }
 
 test "a problem is red on its own side, and yellow from the other" {
-  state = Editor.new(sample.oscillator())
+  editor = Editor.new(sample.oscillator())
   for (side, cramped, colliding) in [
     (Side.front, tui.Color.red, tui.Color.yellow),
     (Side.rear, tui.Color.yellow, tui.Color.red),
   ] {
-    colors = figures(state, side).sorted_by(figure => figure.at).map(figure => figure.style.color)
+    colors = figures(editor, side).sorted_by(figure => figure.at).map(figure => figure.style.color)
     expect colors[..8] == [:cyan, cramped, cramped, :usual, :usual, :usual, :red, colliding]
   }
 }
@@ -139,9 +139,9 @@ test "any panel can be drawn in any room" (
 }
 
 test "the side view shows how deep a body goes, at any zoom" {
-  state = Editor.new(design_with([(socket, 200, 600)]))
-  view = viewport_for(state, :rear, each(0, 2, 4), 33, 21)
-  rows = side_view(state.layout.panel, view, 11, figures(state, :rear)).text()
+  editor = Editor.new(design_with([(socket, 200, 600)]))
+  view = viewport_for(editor, :rear, each(0, 2, 4), 33, 21)
+  rows = side_view(editor.layout.panel, view, 11, figures(editor, :rear)).text()
 
   // The middle row crosses the panel, the back of the body and the board, with a gap between.
   middle = rows.lines()[10].trim()

@@ -91,17 +91,17 @@ fn compare_exports(path: Path, edit state: State) {
   state.compared = layout
 }
 
-fn export_design(path: Path, edit state: App) {
-  state.wants_export = false
-  state.notice = "Wrote drill.csv, board.csv and shop.svg."
-  allowance = state.editor.layout.panel.paint_allowance
+fn export_design(path: Path, edit app: App) {
+  app.wants_export = false
+  app.notice = "Wrote drill.csv, board.csv and shop.svg."
+  allowance = app.editor.layout.panel.paint_allowance
   if allowance > 0 {
-    state.notice.add(" Holes are {mm.text(allowance)} mm wider for paint.")
+    app.notice.add(" Holes are {mm.text(allowance)} mm wider for paint.")
   }
 
-  folder.write_exports(path, state.editor.layout.value) catch e {
+  folder.write_exports(path, app.editor.layout.value) catch e {
     // The path goes last, since the line is cut off at the edge of the screen.
-    state.notice = "Not exported: {e.reason} ({e.path})"
+    app.notice = "Not exported: {e.reason} ({e.path})"
   }
 }
 

@@ -7,10 +7,10 @@ import ./mm { Position }
 const part_spacing = 200
 const label_gap = 5
 
-fn spot(state: Editor, distance_down: Int) -> (Position, Position) {
-  panel = state.layout.panel
-  if state.current() is some(at) {
-    item = state.layout.items[at]
+fn spot(editor: Editor, distance_down: Int) -> (Position, Position) {
+  panel = editor.layout.panel
+  if editor.current() is some(at) {
+    item = editor.layout.items[at]
     y = item.y + distance_down
     if 0 <= item.x <= panel.width and 0 <= y <= panel.height { return (item.x, y) }
   }
@@ -18,15 +18,15 @@ fn spot(state: Editor, distance_down: Int) -> (Position, Position) {
   (panel.width / 2, panel.height / 2)
 }
 
-pub fn for_part(state: Editor) -> (Position, Position) { spot(state, part_spacing) }
+pub fn for_part(editor: Editor) -> (Position, Position) { spot(editor, part_spacing) }
 
 // A label goes just above the current item, clear of its knob and its plug.
-pub fn for_label(state: Editor, label: Label) -> (Position, Position) {
-  at = state.current() else return spot(state, 0)
-  current_height = match state.layout.items[at].kind {
+pub fn for_label(editor: Editor, label: Label) -> (Position, Position) {
+  at = editor.current() else return spot(editor, 0)
+  current_height = match editor.layout.items[at].kind {
     :label(other) => Int(other.height)
-    :part(placed) => state.layout.part_types[placed.part_type].patched_face()
+    :part(placed) => editor.layout.part_types[placed.part_type].patched_face()
   }
 
-  spot(state, -((current_height + label.height).ceil_div(2) + label_gap))
+  spot(editor, -((current_height + label.height).ceil_div(2) + label_gap))
 }

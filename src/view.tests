@@ -200,12 +200,12 @@ test "whatever is typed, undo leads back to the start" (
   rows: u8,
 ) {
   set_time_limit(480s)
-  var state = App.new(sample.oscillator()), session = ui.Session.new((columns / 2, rows / 4))
+  var app = App.new(sample.oscillator()), session = ui.Session.new((columns / 2, rows / 4))
   for press in presses {
     session.send_keys(press.keys)
-    _ = render(edit session, edit state)
+    _ = render(edit session, edit app)
   }
 
-  while state.editor.undo() {}
-  expect state.editor.layout.value == sample.oscillator()
+  while app.editor.undo() {}
+  expect app.editor.layout.value == sample.oscillator()
 }
