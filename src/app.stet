@@ -177,7 +177,7 @@ fn App.visit_problem(edit self, step: Int) {
   @side = problem.side()
   @notice = problem.describe(@editor.layout.value)
   @editor.clear_marks()
-  if problem.items().last() is some(item) { @editor.select(item) }
+  if problem.items().last() is some(later) { @editor.select(later) }
 }
 
 fn App.align(edit self, axis: Axis) {

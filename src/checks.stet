@@ -45,82 +45,84 @@ fn overlap(first: Outline?, second: Outline?) -> Bool {
   first is some(a) and second is some(b) and a.overlaps(b)
 }
 
-fn is_stranded(item: Footprint, panel: Panel) -> Bool {
+fn is_stranded(footprint: Footprint, panel: Panel) -> Bool {
   claim every layout: Design {
-    every placed: Item {
-      if layout.panel == panel and item.matches(layout, placed) {
-        result == rules.is_stranded(layout, placed)
+    every item: Item {
+      if layout.panel == panel and footprint.matches(layout, item) {
+        result == rules.is_stranded(layout, item)
       }
     }
   }
 
-  not (item.label else item.face else item.center).is_within(panel.outline())
+  not (footprint.label else footprint.face else footprint.center).is_within(panel.outline())
 }
 
 fn meets_a_screw(outline: Outline?, panel: Panel, diameter: Size) -> Bool {
   panel.screws().any(((x, y)) => overlap(outline, geometry.circle(x, y, diameter)))
 }
 
-fn is_under_screw(item: Footprint, panel: Panel) -> Bool {
-  meets_a_screw(item.label else item.patched_face, panel, screw_head)
+fn is_under_screw(footprint: Footprint, panel: Panel) -> Bool {
+  meets_a_screw(footprint.label else footprint.patched_face, panel, screw_head)
 }
 
-fn overhangs(item: Footprint, panel: Panel) -> Bool {
-  item.solids.any(solid => not solid.outline.is_within(panel.outline()))
+fn overhangs(footprint: Footprint, panel: Panel) -> Bool {
+  footprint.solids.any(solid => not solid.outline.is_within(panel.outline()))
 }
 
 // A body that's offset can be beside the board, even though the part's center is over it.
-fn is_over_board(item: Footprint, panel: Panel) -> Bool {
+fn is_over_board(footprint: Footprint, panel: Panel) -> Bool {
   panel.board() is some(board)
-    and item.center.is_within(board.outline)
-    and item.solids.first() is some(body)
+    and footprint.center.is_within(board.outline)
+    and footprint.solids.first() is some(body)
     and body.outline.overlaps(board.outline)
 }
 
 // Nothing says where the pins are, so all of the body counts. A shaft doesn't.
-fn is_wholly_over_board(item: Footprint, panel: Panel) -> Bool {
+fn is_wholly_over_board(footprint: Footprint, panel: Panel) -> Bool {
   panel.board() is some(board)
-    and item.solids.first() is some(body)
+    and footprint.solids.first() is some(body)
     and body.outline.is_within(board.outline)
 }
 
 // A stranded item isn't also reported for being near the edge, overhanging it or missing the board.
 // One that's in a screw's way isn't also near a screw. Hanging off the board is left out for one
 // that's stranded, overhangs or has no board under it.
-pub fn has_fault(fault: Fault, item: Footprint, panel: Panel) -> Bool {
+pub fn has_fault(fault: Fault, footprint: Footprint, panel: Panel) -> Bool {
   claim every layout: Design {
-    every placed: Item {
-      if layout.panel == panel and item.matches(layout, placed) {
-        result == rules.has_fault(fault, layout, placed)
+    every item: Item {
+      if layout.panel == panel and footprint.matches(layout, item) {
+        result == rules.has_fault(fault, layout, item)
       }
     }
   } by {
     cases fault
-    rules.parts_are_within_rail_reach(layout, placed)
+    rules.parts_are_within_rail_reach(layout, item)
   }
 
   match fault {
-    :stranded => is_stranded(item, panel)
-    :under_screw => is_under_screw(item, panel)
-    :near_edge => item.metal is some(metal)
+    :stranded => is_stranded(footprint, panel)
+    :under_screw => is_under_screw(footprint, panel)
+    :near_edge => footprint.metal is some(metal)
       and not metal.is_within(panel.outline())
-      and not is_stranded(item, panel)
-    :near_screw => meets_a_screw(item.metal, panel, panel.cut_diameter(screw_hole))
-      and not is_under_screw(item, panel)
-    :needs_font => item.needs_font
-    :overhangs => not is_stranded(item, panel) and overhangs(item, panel)
-    :hits_rail => panel.rails().any(rail => item.solids.any(solid => solid.collides(rail)))
-    :hits_board => panel.board() is some(board) and item.solids.any(solid => solid.collides(board))
-    :off_board =>
-      item.is_on_board and not is_stranded(item, panel) and not is_over_board(item, panel)
-    :hangs_off_board => item.is_on_board
-      and not is_stranded(item, panel)
-      and not overhangs(item, panel)
-      and is_over_board(item, panel)
-      and not is_wholly_over_board(item, panel)
-    :short_of_board => item.is_on_board
+      and not is_stranded(footprint, panel)
+    :near_screw => meets_a_screw(footprint.metal, panel, panel.cut_diameter(screw_hole))
+      and not is_under_screw(footprint, panel)
+    :needs_font => footprint.needs_font
+    :overhangs => not is_stranded(footprint, panel) and overhangs(footprint, panel)
+    :hits_rail => panel.rails().any(rail => footprint.solids.any(solid => solid.collides(rail)))
+    :hits_board =>
+      panel.board() is some(board) and footprint.solids.any(solid => solid.collides(board))
+    :off_board => footprint.is_on_board
+      and not is_stranded(footprint, panel)
+      and not is_over_board(footprint, panel)
+    :hangs_off_board => footprint.is_on_board
+      and not is_stranded(footprint, panel)
+      and not overhangs(footprint, panel)
+      and is_over_board(footprint, panel)
+      and not is_wholly_over_board(footprint, panel)
+    :short_of_board => footprint.is_on_board
       and panel.board() is some(board)
-      and item.solids.all(solid => solid.far < board.near or board.far < solid.near)
+      and footprint.solids.all(solid => solid.far < board.near or board.far < solid.near)
   }
 }
 
@@ -204,7 +206,7 @@ fn board_hits_rail(panel: Panel) -> Bool {
 spec fn is_passed(problem: Problem, at: Int, later: Int) -> Bool {
   match problem {
     :no_room_for_screws | :board_hits_rail => true
-    :fault(_, item) => item < at or (item == at and later > at)
+    :fault(_, owner) => owner < at or (owner == at and later > at)
     :clash(_, first, second) => first < at or (first == at and second < later)
   }
 }
@@ -236,7 +238,7 @@ pub fn find_problems(layout: Design) -> List<Problem> {
     }
 
     prove every problem: Problem {
-      found.has(problem) == (problem is :fault(fault, item) and item == at and faults.has(fault))
+      found.has(problem) == (problem is :fault(fault, owner) and owner == at and faults.has(fault))
     }
 
     problems.append(found)
@@ -299,7 +301,9 @@ pub proof fn nothing_is_left_off_the_panel(layout: Design, item: Item) {
   require layout.items.has(item)
   require not (0 <= item.x <= layout.panel.width and 0 <= item.y <= layout.panel.height)
 
-  claim if footprint_of(layout, item) returns shape { has_fault(:stranded, shape, layout.panel) }
+  claim if footprint_of(layout, item) returns footprint {
+    has_fault(:stranded, footprint, layout.panel)
+  }
 }
 
 // So is a knob or a hole that's off it by as little as half a tenth.
@@ -315,7 +319,9 @@ pub proof fn no_edge_is_left_off_the_panel(
       * min(min(item.x, layout.panel.width - item.x), min(item.y, layout.panel.height - item.y))
     < diameter
 
-  claim if footprint_of(layout, item) returns shape { has_fault(:stranded, shape, layout.panel) }
+  claim if footprint_of(layout, item) returns footprint {
+    has_fault(:stranded, footprint, layout.panel)
+  }
 }
 
 // A part that was given finger room has it from every other part that shows in front, or is

@@ -186,10 +186,10 @@ test "narrowing flags what it strands, and widening again clears it" {
     (out_label, 300, 400),
     (power_header, 310, 800),
   ])
-  placed = positions(layout)
+  before = positions(layout)
   layout.set_panel(Panel { width: 301 })
   expect report(layout) == ["J2", "T1", "P1"].map(name => "{name}: stranded off the panel")
-  expect positions(layout) == placed
+  expect positions(layout) == before
   layout.set_panel(Panel {})
   expect report(layout).is_empty()
 }

@@ -157,8 +157,8 @@ test "an offset that's typed in the rear view is saved as typed, and goes to the
 // Grows as the middle of the last item's body or label goes right, as seen from the front.
 fn across_after(typed: Str) -> Int {
   layout = empty_after(typed).layout
-  shape = footprint_of(layout, layout.items[layout.items.size - 1])
-  outline = shape.solids.first()?.outline else shape.center
+  footprint = footprint_of(layout, layout.items[layout.items.size - 1])
+  outline = footprint.solids.first()?.outline else footprint.center
   outline.left + outline.right
 }
 

@@ -17,7 +17,7 @@ const board_style = Style { color: :green }
 const pointer_style = Style { color: :cyan, bold: true }
 
 // An item as it's drawn.
-type Figure { at: Size, shape: Footprint, style: Style }
+type Figure { at: Size, footprint: Footprint, style: Style }
 
 // Red means a problem on this side, and yellow one that's only on the other. The chosen items come
 // last, so that they're drawn on top.
@@ -34,7 +34,7 @@ fn figures(editor: Editor, side: Side) -> List<Figure> {
   List<Figure>
     .filled_by(colors.size, at => Figure {
       at,
-      shape: footprint_of(editor.layout.value, editor.layout.items[at]),
+      footprint: footprint_of(editor.layout.value, editor.layout.items[at]),
       style: Style { color: colors[at], bold: is_chosen[at] },
     })
     .sorted_by(figure => figure.style.bold)
@@ -92,12 +92,14 @@ fn viewport_for(editor: Editor, side: Side, zoom: Zoom, columns: Size, rows: Siz
 fn draw_front(edit paper: Sketch, panel: Panel, shown: [Figure]) {
   for (x, y) in panel.screws() { paper.draw(geometry.circle(x, y, screw_hole), faint) }
   for figure in shown {
-    shape = figure.shape
-    if shape.plug is some(plug) { paper.draw(plug, figure.style, :dotted) }
-    if shape.label is some(label) { paper.draw(label, figure.style, :dotted) }
-    if shape.face is some(face) { paper.draw(face, figure.style) }
-    if figure.style.bold and shape.finger_room > 0 and shape.finger_outline() is some(outline) {
-      paper.draw(outline.grown(shape.finger_room), figure.style, :dotted)
+    footprint = figure.footprint
+    if footprint.plug is some(plug) { paper.draw(plug, figure.style, :dotted) }
+    if footprint.label is some(label) { paper.draw(label, figure.style, :dotted) }
+    if footprint.face is some(face) { paper.draw(face, figure.style) }
+    if figure.style.bold
+        and footprint.finger_room > 0
+        and footprint.finger_outline() is some(outline) {
+      paper.draw(outline.grown(footprint.finger_room), figure.style, :dotted)
     }
   }
 }
@@ -109,7 +111,7 @@ fn draw_rear(edit paper: Sketch, panel: Panel, shown: [Figure]) {
   }
 
   for figure in shown {
-    for solid in figure.shape.solids {
+    for solid in figure.footprint.solids {
       paper.draw(solid.outline.mirrored(panel.width), figure.style)
     }
   }
@@ -137,10 +139,15 @@ fn caption_for(view: Viewport, editor: Editor, side: Side, figure: Figure) -> Ca
   item = editor.layout.items[figure.at]
   if item.kind is :label(label) {
     if side is :rear { return none }
-    return centered(try view.cell_of(figure.shape.center), label.text, figure.style)
+    return centered(try view.cell_of(figure.footprint.center), label.text, figure.style)
   }
 
-  outline = if side is :front { try figure.shape.face } else { figure.shape.solids[0].outline }
+  outline = if side is :front {
+    try figure.footprint.face
+  } else {
+    figure.footprint.solids[0].outline
+  }
+
   if not view.spans(outline, tui.display_width(item.name) + 2, 2) { return none }
   centered(try view.cell_of(seen_from(side, editor.layout.panel, outline)), item.name, figure.style)
 }
@@ -154,8 +161,8 @@ fn center_marks(
   captions: [Caption],
 ) -> List<Caption> {
   bare = shown.filter_map(figure => {
-    is_bare = figure.shape.finger_room > 0 and figure.shape.patched_face is none
-    if is_bare and view.cell_of(figure.shape.center) is some(cell) {
+    is_bare = figure.footprint.finger_room > 0 and figure.footprint.patched_face is none
+    if is_bare and view.cell_of(figure.footprint.center) is some(cell) {
       (editor.layout.items[figure.at].name, centered(cell, "+", figure.style))
     } else {
       none
@@ -236,7 +243,7 @@ fn side_view(panel: Panel, beside: Viewport, columns: Size, shown: [Figure]) -> 
   var solids = panel.rails().map(rail => (rail, rail_style))
   if panel.board() is some(board) { solids.push((board, board_style)) }
   for figure in shown {
-    solids.extend(figure.shape.solids.map(solid => (solid, figure.style)))
+    solids.extend(figure.footprint.solids.map(solid => (solid, figure.style)))
   }
 
   deepest = solids.map(((solid, _)) => solid.far).max() else 1

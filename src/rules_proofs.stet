@@ -278,10 +278,10 @@ pub proof fn paint_changes_only_the_metal(layout: Design, bare: Design, item: It
   }
 
   prove layout.panel.screws() == bare.panel.screws()
-  prove every placed: Item {
+  prove every any_item: Item {
     every layer: Layer {
       every point: Point {
-        covers(layout, placed, layer, point) == covers(bare, placed, layer, point)
+        covers(layout, any_item, layer, point) == covers(bare, any_item, layer, point)
       }
     }
   }
