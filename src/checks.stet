@@ -18,7 +18,7 @@ pub table Fault   | side: Side | message: Str {
   overhangs       | :rear      | "body overhangs the edge"
   hits_rail       | :rear      | "body hits a rail"
   hits_board      | :rear      | "body runs into the board"
-  off_board       | :rear      | "has no board under it"
+  no_board_under  | :rear      | "has no board under it"
   hangs_off_board | :rear      | "hangs off the board"
   short_of_board  | :rear      | "doesn't reach the board"
 }
@@ -70,7 +70,7 @@ fn overhangs(footprint: Footprint, panel: Panel) -> Bool {
 }
 
 // A body that's offset can be beside the board, even though the part's center is over it.
-fn is_over_board(footprint: Footprint, panel: Panel) -> Bool {
+fn has_board_under(footprint: Footprint, panel: Panel) -> Bool {
   panel.board() is some(board)
     and footprint.center.is_within(board.outline)
     and footprint.solids.first() is some(body)
@@ -78,7 +78,7 @@ fn is_over_board(footprint: Footprint, panel: Panel) -> Bool {
 }
 
 // Nothing says where the pins are, so all of the body counts. A shaft doesn't.
-fn is_wholly_over_board(footprint: Footprint, panel: Panel) -> Bool {
+fn is_within_board_edges(footprint: Footprint, panel: Panel) -> Bool {
   panel.board() is some(board)
     and footprint.solids.first() is some(body)
     and body.outline.is_within(board.outline)
@@ -112,15 +112,15 @@ pub fn has_fault(fault: Fault, footprint: Footprint, panel: Panel) -> Bool {
     :hits_rail => panel.rails().any(rail => footprint.solids.any(solid => solid.collides(rail)))
     :hits_board =>
       panel.board() is some(board) and footprint.solids.any(solid => solid.collides(board))
-    :off_board => footprint.is_on_board
+    :no_board_under => footprint.is_soldered
       and not is_stranded(footprint, panel)
-      and not is_over_board(footprint, panel)
-    :hangs_off_board => footprint.is_on_board
+      and not has_board_under(footprint, panel)
+    :hangs_off_board => footprint.is_soldered
       and not is_stranded(footprint, panel)
       and not overhangs(footprint, panel)
-      and is_over_board(footprint, panel)
-      and not is_wholly_over_board(footprint, panel)
-    :short_of_board => footprint.is_on_board
+      and has_board_under(footprint, panel)
+      and not is_within_board_edges(footprint, panel)
+    :short_of_board => footprint.is_soldered
       and panel.board() is some(board)
       and footprint.solids.all(solid => solid.far < board.near or board.far < solid.near)
   }

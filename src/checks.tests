@@ -37,7 +37,7 @@ const shallow = PartType {
   name: "Shallow",
   prefix: "W",
   body: Body { width: 300, height: 300, far: 40 },
-  is_on_board: false,
+  is_soldered: false,
 }
 
 const deep = PartType {
@@ -214,7 +214,7 @@ test "square bodies collide at their corners, where round ones don't" {
 
 test "a shaft can't pass through the board or a rail to reach a body behind it" {
   body = Body { width: 100, height: 100, near: 200, far: 300 }
-  long_pot = PartType { name: "Long pot", prefix: "RV", hole: 60, body, is_on_board: false }
+  long_pot = PartType { name: "Long pot", prefix: "RV", hole: 60, body, is_soldered: false }
   var layout = design_with([(:part(long_pot), 200, 500)])
   expect report(layout) == ["RV1: body runs into the board"]
   layout.move_to(0, 200, 70)
@@ -274,7 +274,7 @@ test "a socket hangs off the usual board, unless it overhangs the panel or isn't
   (x, y) = each((54, 600), (45, 600), (200, 1108))
   expect report_for([(socket, x, y)]) == ["J1: hangs off the board"]
   expect report_for([(socket, 44, 600)]) == ["J1: body overhangs the edge"]
-  wired = PartType { ..part.starter_types[2], is_on_board: false }
+  wired = PartType { ..part.starter_types[2], is_soldered: false }
   expect report_for([(:part(wired), x, y)]).is_empty()
 }
 

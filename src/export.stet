@@ -40,7 +40,7 @@ fn hole_for(layout: Design, item: Item) -> Hole? {
 fn board_part_for(layout: Design, item: Item) -> BoardPart? {
   :part(placed) = item.kind else return none
   part_type = layout.part_types[placed.part_type]
-  if not part_type.is_on_board { return none }
+  if not part_type.is_soldered { return none }
 
   BoardPart {
     name: item.name,

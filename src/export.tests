@@ -11,7 +11,7 @@ test "the two lists for a small panel" {
     (power_header, 300, 600),
     (socket, -5, 700),
     (
-      :part(PartType { ..part.starter_types[3], name: "Toggle, wired", is_on_board: false }),
+      :part(PartType { ..part.starter_types[3], name: "Toggle, wired", is_soldered: false }),
       300,
       1000,
     ),
@@ -96,7 +96,7 @@ test "each list has just its own parts, whatever they're called" (
       drilled.push(names + lengths.map(tenths => mm.text(tenths)))
     }
 
-    if part_type.is_on_board {
+    if part_type.is_soldered {
       (side, end) = (panel.board_side_margin, panel.board_end_margin)
       lengths: List<Int> = [item.x - side, panel.width - item.x - side, item.y - end]
       board_side = if part_type.body.near > panel.board_depth { "back" } else { "front" }

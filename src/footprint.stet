@@ -25,7 +25,7 @@ pub data Footprint {
   finger_room: Length = 0,
   // A part's body comes first.
   solids: List<Solid> = [],
-  is_on_board: Bool = false,
+  is_soldered: Bool = false,
 }
 
 // What finger room is measured from. A part that needs some, and has no hole, knob or plug, counts
@@ -117,7 +117,7 @@ pub spec fn Footprint.matches(self, layout: Design, item: Item) -> Bool {
   is_circle_around(@center, item, 0)
     and (@label is none) == (item.kind is :part(_))
     and (@face is none) == (rules.face_diameter(layout, item) == 0)
-    and @is_on_board == rules.is_soldered(layout, item)
+    and @is_soldered == rules.is_soldered(layout, item)
     and @needs_font == rules.needs_font(item)
     and @matches_hole(layout, item)
     and @matches_behind(layout, item)
@@ -156,7 +156,7 @@ pub fn footprint_of(layout: Design, item: Item) -> Footprint {
         patched_face: circle_around(item, part_type.patched_face()),
         finger_room: part_type.finger_room,
         solids: part_type.solids(item.x, item.y, placed.turns),
-        is_on_board: part_type.is_on_board,
+        is_soldered: part_type.is_soldered,
       }
     }
   }

@@ -22,7 +22,7 @@ pub table Field     | title: Str {
   offset_y          | "Body offset down"
   near              | "Body starts at depth"
   far               | "Body ends at depth"
-  is_on_board       | "Soldered to the board"
+  is_soldered       | "Soldered to the board"
   width             | "Panel width"
   height            | "Panel height"
   rail_height       | "Rail height"

@@ -56,7 +56,7 @@ pub fn for_part_type(part_type: PartType) -> Form {
       number(:offset_y, body.offset_y),
       number(:near, body.near),
       number(:far, body.far),
-      checkbox(:is_on_board, part_type.is_on_board),
+      checkbox(:is_soldered, part_type.is_soldered),
     ],
   }
 }
@@ -88,7 +88,7 @@ pub fn read_part_type(filled: Form) -> PartType {
     plug: filled.length(:plug),
     finger_room: filled.length(:finger_room),
     body: read_body(filled),
-    is_on_board: filled.is_checked(:is_on_board),
+    is_soldered: filled.is_checked(:is_soldered),
   }
 }
 

@@ -79,7 +79,7 @@ test "each size that's typed for a part goes where its title says" {
     body,
   }
 
-  expect filled.is_checked(:is_on_board) and not filled.is_checked(:is_round)
+  expect filled.is_checked(:is_soldered) and not filled.is_checked(:is_round)
 }
 
 test "each size that's typed for the panel goes where its title says" {

@@ -1,4 +1,5 @@
 // A kind of part, as the maker defines it: what it needs in front of the panel and behind it.
+import json { Json }
 import ./geometry { Solid, covers, has_area }
 import ./mm { Extent, Length, Position }
 import ./points { Point }
@@ -39,8 +40,11 @@ pub data PartType {
   // The gap that fingers need between this part and any other.
   finger_room: Length = 0,
   body: Body,
-  is_on_board: Bool = true,
+  is_soldered: Bool = true,
 }
+
+// Saved designs already have this name for the field.
+pub PartType is Json { is_soldered as "is_on_board" }
 
 // The diameter that the part always takes up on the front.
 pub fn PartType.face(self) -> Length { max(@hole, @knob) }

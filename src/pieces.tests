@@ -44,7 +44,7 @@ pub const light_pipe = PartType {
   prefix: "LP",
   hole: 30,
   body: Body { width: 30, height: 30, is_round: true, far: 50 },
-  is_on_board: false,
+  is_soldered: false,
 }
 
 // Adds a piece with its center at (x, y). A part's type is added too, if the design lacks it.

@@ -206,7 +206,7 @@ pub spec fn screws_fit(panel: Panel) -> Bool {
 }
 
 // Whether a part's center is over the board, and so is some of its body.
-pub spec fn is_over_board(layout: Design, item: Item) -> Bool {
+pub spec fn has_board_under(layout: Design, item: Item) -> Bool {
   panel = layout.panel
   panel.board_side_margin <= item.x <= panel.width - panel.board_side_margin
     and panel.board_end_margin <= item.y <= panel.height - panel.board_end_margin
@@ -216,14 +216,14 @@ pub spec fn is_over_board(layout: Design, item: Item) -> Bool {
 }
 
 // Whether a part ends in front of the board, or starts behind it with no shaft to cross it.
-pub spec fn is_clear_of_board(layout: Design, item: Item) -> Bool {
+pub spec fn is_short_of_board(layout: Design, item: Item) -> Bool {
   part_type = type_of(layout, item) else return true
   part_type.body.far < layout.panel.board_depth
     or (part_type.hole == 0 and board_back(layout.panel) < part_type.body.near)
 }
 
 pub spec fn is_soldered(layout: Design, item: Item) -> Bool {
-  type_of(layout, item)?.is_on_board else false
+  type_of(layout, item)?.is_soldered else false
 }
 
 // Whether an item is in the way of the head of a screw that's at (x, y).
@@ -267,18 +267,18 @@ pub spec fn has_fault(fault: Fault, layout: Design, item: Item) -> Bool {
     :overhangs => not is_stranded(layout, item) and overhangs
     :hits_rail => any place: Place { fills(layout, item, place) and rail_fills(panel, place) }
     :hits_board => any place: Place { fills(layout, item, place) and board_fills(panel, place) }
-    :off_board => is_soldered(layout, item)
+    :no_board_under => is_soldered(layout, item)
       and not is_stranded(layout, item)
-      and not is_over_board(layout, item)
+      and not has_board_under(layout, item)
     :hangs_off_board => is_soldered(layout, item)
       and not is_stranded(layout, item)
       and not overhangs
-      and is_over_board(layout, item)
+      and has_board_under(layout, item)
       and any point: Point {
         body_covers(layout, item, point) and not board_covers(panel, point)
       }
     :short_of_board =>
-      is_soldered(layout, item) and has_board(panel) and is_clear_of_board(layout, item)
+      is_soldered(layout, item) and has_board(panel) and is_short_of_board(layout, item)
   }
 }
 
@@ -300,7 +300,7 @@ pub spec fn is_real(problem: Problem, layout: Design) -> Bool {
 spec fn rests_on_board(layout: Design, item: Item) -> Bool {
   body = type_of(layout, item)?.body else return false
   (body.far == layout.panel.board_depth or body.near == board_back(layout.panel))
-    and is_over_board(layout, item)
+    and has_board_under(layout, item)
     and every point: Point {
       if body_covers(layout, item, point) { board_covers(layout.panel, point) }
     }

@@ -80,7 +80,7 @@ pub proof fn board_is_within_rail_reach(panel: Panel) {
 
 // A shaft whose center is over the board can't get past it.
 proof fn a_shaft_crosses_the_board(layout: Design, item: Item, part_type: PartType) {
-  require type_of(layout, item) == part_type, part_type.hole > 0, is_over_board(layout, item)
+  require type_of(layout, item) == part_type, part_type.hole > 0, has_board_under(layout, item)
   require layout.panel.board_depth < part_type.body.near
 
   claim has_fault(:hits_board, layout, item)
@@ -160,14 +160,14 @@ proof fn a_faultless_item_fits(layout: Design, item: Item) {
     and not has_fault(:overhangs, layout, item)
     and not has_fault(:hits_rail, layout, item)
     and not has_fault(:hits_board, layout, item)
-    and not has_fault(:off_board, layout, item)
+    and not has_fault(:no_board_under, layout, item)
     and not has_fault(:hangs_off_board, layout, item)
     and not has_fault(:short_of_board, layout, item)
 
   a_faultless_hole_has_metal(layout, item)
   a_patched_face_is_both(layout, item)
   part_type = type_of(layout, item) else return
-  if not part_type.is_on_board { return }
+  if not part_type.is_soldered { return }
 
   if part_type.hole > 0 and layout.panel.board_depth < part_type.body.near {
     a_shaft_crosses_the_board(layout, item, part_type)
