@@ -37,7 +37,7 @@ const to_checkbox: Text = "p{tab_to(panel_form, :has_screws)}"
 
 // The keys that lead to each place where a key can be typed, and words that show only there.
 table Place     | keys: Text  | shows: Str      | is_form: Bool {
-  drawing       | " j"        | "1 marked"      | false
+  picture       | " j"        | "1 marked"      | false
   help          | "?"         | "undo, redo"    | false
   question      | "e"         | "Export anyway" | false
   library       | "a\x1b[B"   | "like this one" | false

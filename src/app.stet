@@ -4,7 +4,7 @@ part app_dialogs
 import ./arrange { Axis }
 import ./checks { Problem }
 import ./design { Design, Part }
-import ./drawing { Zoom }
+import ./picture { Zoom }
 import ./editor { Editor }
 import ./form { Form }
 import ./forms

@@ -1,4 +1,4 @@
-// The dialogs that open on top of the drawing. While one is open, it gets all of the keys.
+// The dialogs that open on top of the picture. While one is open, it gets all of the keys.
 import extra/term_ui as ui
 import extra/tui { Style }
 import ./app { App, Editing, Subject }

@@ -77,7 +77,7 @@ pub fn write_exports(folder: Path, layout: Design) {
   io.save("{folder}/board.csv", "")
   io.save("{folder}/drill.csv", export.drilling_list(layout))
   io.save("{folder}/board.csv", export.board_positions(layout))
-  io.save("{folder}/shop.svg", shop.drawing(layout))
+  io.save("{folder}/shop.svg", shop.svg(layout))
 }
 
 // Whether something is at the path, and either can't be read or isn't what `fresh` returns.
@@ -96,5 +96,5 @@ pub fn has_old_exports(folder: Path, layout: Design) -> Bool {
 
   is_old("{folder}/drill.csv", () => export.drilling_list(layout))
     or is_old("{folder}/board.csv", () => export.board_positions(layout))
-    or is_old("{folder}/shop.svg", () => shop.drawing(layout))
+    or is_old("{folder}/shop.svg", () => shop.svg(layout))
 }

@@ -91,7 +91,7 @@ fn exports_match(versions: [Design], folder: Path = "vco") -> Bool {
   versions.any(layout => {
     io.read_text("{folder}/drill.csv") == export.drilling_list(layout)
       and io.read_text("{folder}/board.csv") == export.board_positions(layout)
-      and io.read_text("{folder}/shop.svg") == shop.drawing(layout)
+      and io.read_text("{folder}/shop.svg") == shop.svg(layout)
   })
 }
 
@@ -101,7 +101,7 @@ fn nothing_is_mixed(versions: [Design]) -> Bool {
   versions.any(layout => {
     io.read_text("vco/drill.csv") == export.drilling_list(layout)
       and (board.is_empty() or board == export.board_positions(layout))
-      and (drawing.is_empty() or drawing == shop.drawing(layout))
+      and (drawing.is_empty() or drawing == shop.svg(layout))
   })
 }
 

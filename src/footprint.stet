@@ -1,4 +1,4 @@
-// The room that a placed item takes up, on both sides of the panel. The checks and the drawing both
+// The room that a placed item takes up, on both sides of the panel. The checks and the picture both
 // work from this, so they can't disagree.
 import unicode
 import ./design { Design, Item, Label }

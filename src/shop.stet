@@ -8,8 +8,8 @@ import ./lettering { Lettering, Vertex, units_per_tenth }
 // Lengths here are in the lettering's units, in which half of any diameter is still whole.
 type Millimeters = Decimal(4)
 
-fn length(units: Int) -> Text { Millimeters.units(units).text().without_trailing_zeros() }
-fn tenths(count: Int) -> Text { length(count * units_per_tenth) }
+fn units_as_mm(units: Int) -> Text { Millimeters.units(units).text().without_trailing_zeros() }
+fn tenths_as_mm(count: Int) -> Text { units_as_mm(count * units_per_tenth) }
 
 // A screw has no name.
 data Circle { name: Text, center: Vertex, radius: Int }
@@ -34,7 +34,8 @@ fn circles(layout: Design) -> List<Circle> {
 
 fn circle_element(circle: Circle) -> Html {
   title: Html = if circle.name.is_empty() { "" } else { "<title>{circle.name}</title>" }
-  (x, y, radius) = (length(circle.center.x), length(circle.center.y), length(circle.radius))
+  (x, y, radius) =
+    (units_as_mm(circle.center.x), units_as_mm(circle.center.y), units_as_mm(circle.radius))
   "<circle cx=\"{x}\" cy=\"{y}\" r=\"{radius}\">{title}</circle>\n"
 }
 
@@ -42,7 +43,7 @@ fn path_data(lines: Lettering) -> Text {
   var steps = List<Text>()
   for stroke in lines.strokes {
     for at, vertex in stroke {
-      steps.push("{if at == 0 { "M" } else { "L" }}{length(vertex.x)},{length(vertex.y)}")
+      steps.push("{if at == 0 { "M" } else { "L" }}{units_as_mm(vertex.x)},{units_as_mm(vertex.y)}")
     }
   }
 
@@ -52,19 +53,19 @@ fn path_data(lines: Lettering) -> Text {
 fn label_element(item: Item, label: Label) -> Html {
   title: Html = "<title>{item.name}</title>"
   if lettering.letter(label, item.x, item.y) is some(lines) {
-    return "<path stroke-width=\"{length(lines.line_width)}\" d=\"{path_data(lines)}\">{title}</path>\n"
+    return "<path stroke-width=\"{units_as_mm(lines.line_width)}\" d=\"{path_data(lines)}\">{title}</path>\n"
   }
 
   """
-    <text x="{tenths(item.x)}" y="{tenths(item.y)}" font-size="{tenths(label.height)}"
+    <text x="{tenths_as_mm(item.x)}" y="{tenths_as_mm(item.y)}" font-size="{tenths_as_mm(label.height)}"
       font-family="sans-serif" text-anchor="middle" dominant-baseline="central"
       fill="#000000" stroke="none" xml:space="preserve">{title}{label.text}</text>
 
     """
 }
 
-pub fn drawing(layout: Design) -> Text {
-  (width, height) = (tenths(layout.panel.width), tenths(layout.panel.height))
+pub fn svg(layout: Design) -> Text {
+  (width, height) = (tenths_as_mm(layout.panel.width), tenths_as_mm(layout.panel.height))
   holes = circles(layout).map(circle => circle_element(circle))
   labels = layout.items.filter_map(item => if item.kind is :label(label) {
     label_element(item, label)

@@ -60,7 +60,7 @@ fn read_attributes(source: Str) -> Map<Text, Text> {
 
 // Reads the design's drawing back, and expects every tag to be closed in order.
 fn elements_of(layout: Design) -> List<Element> {
-  file = drawing(layout)
+  file = svg(layout)
   body =
     file.strip_prefix("<?xml version=\"1.0\" encoding=\"UTF-8\"?>\n<") else panic("it isn't XML")
   var elements = List<Element>(), open = List<Text>(), group = ""
@@ -114,7 +114,7 @@ fn with_label(text: Name) -> Design { design_with([(:label(Label { text }), 200,
 test "the whole drawing of a small panel" {
   var layout =
     design_with([(led, 201, 300), (:label(Label { text: "LT" }), 201, 250), (:part(pad), 200, 800)])
-  expect drawing(layout) == `
+  expect svg(layout) == `
     <?xml version="1.0" encoding="UTF-8"?>
     <svg xmlns="http://www.w3.org/2000/svg" width="40.3mm" height="128.5mm"
       viewBox="0 0 40.3 128.5">
@@ -167,7 +167,7 @@ test "a paint allowance goes on each circle's diameter, and changes nothing else
   var painted = elements_of(layout)
   for edit element in painted {
     if edit element.attributes.get("r") is some(radius) {
-      radius = length(units(radius) - paint_allowance * units("0.05"))
+      radius = units_as_mm(units(radius) - paint_allowance * units("0.05"))
     }
   }
 

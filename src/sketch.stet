@@ -1,5 +1,5 @@
 // Draws outlines in braille dots. A terminal's cell has two dots across and four down, which makes
-// them about square. Only this drawing is approximate: no check depends on it.
+// them about square. Only this picture is approximate: no check depends on it.
 import extra/tui { Frame, Style }
 import ./geometry { Outline }
 

@@ -1,4 +1,4 @@
-// The screen: the drawing on the left, the items and the problems on the right, and a dialog on top
+// The screen: the picture on the left, the items and the problems on the right, and a dialog on top
 // if one is open.
 import unicode
 import extra/term_ui as ui
@@ -6,7 +6,7 @@ import extra/tui { Style }
 import ./app { App }
 import ./checks
 import ./dialogs
-import ./drawing
+import ./picture
 import ./editor { Editor }
 import ./keys
 import ./mm
@@ -22,7 +22,7 @@ pub fn show(edit app: App) {
   }
 
   ui.row(height: :fill, () => {
-    ui.canvas((edit frame) => drawing.draw(edit frame, app.editor, app.side, app.zoom))
+    ui.canvas((edit frame) => picture.draw(edit frame, app.editor, app.side, app.zoom))
     ui.column(width: :fixed(sidebar_columns), () => {
       item_list(app)
       problem_list(app)
@@ -95,7 +95,7 @@ fn is_about_current(problem: checks.Problem, editor: Editor) -> Bool {
   editor.current() is some(at) and problem.items().has(at)
 }
 
-// This lists the problems of both sides, in the drawing's colors, and keeps to the current item's.
+// This lists the problems of both sides, in the picture's colors, and keeps to the current item's.
 fn problem_list(app: App) {
   problems = app.editor.problems.value
   border = Style { color: if problems.is_empty() { :green } else { :red } }
