@@ -127,7 +127,7 @@ test "a power cut never leaves files from two different designs" {
 test "an export that fails at any step mixes nothing, and can be tried again" {
   versions: List<Design> = [design_with([(led, 1, 1)]), design_with([(socket, 2, 2)])]
   write_exports("vco", versions[0])
-  Fs.failing_changes = [Fs.changes_tried + each(0..export_steps)]
+  Fs.failing_changes = [each(0..export_steps)]
   write_exports("vco", versions[1]) catch _ {}
   expect nothing_is_mixed(versions)
   Fs.failing_changes = []

@@ -115,7 +115,7 @@ test "undoing back to an empty design is saved too" with scenarios {
 test "a change that's undone after a failed save doesn't stay in the file" with scenarios {
   failing_step = each(0..12)
   scene(() => {
-    main_host().edit_disk(disk => disk.failing_changes = [disk.changes_tried + failing_step])
+    main_host().edit_disk(disk => disk.failing_changes = [failing_step])
     drafter = start_drafter()
     _ = tasks.sleep(1s)
     drafter.type_text("a\r")
