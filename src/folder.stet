@@ -65,36 +65,52 @@ pub fn rescue(folder: Path, layout: Design) -> Text {
   }
 }
 
-// shop.svg and board.csv are emptied first, so that a failure can't leave an old one beside a new
-// drill.csv. The lock keeps another copy of the program from mixing its files with these.
+// The exported files, in the order that they're written.
+type Export = drilling | board | drawing
+
+// Each name is written into its path, since one that came from data would be treated as untrusted.
+fn Export.path(self, folder: Path) -> Path {
+  match self {
+    :drilling => "{folder}/drill.csv"
+    :board => "{folder}/board.csv"
+    :drawing => "{folder}/shop.svg"
+  }
+}
+
+fn Export.contents(self, layout: Design) -> Text {
+  match self {
+    :drilling => export.drilling_list(layout)
+    :board => export.board_positions(layout)
+    :drawing => shop.svg(layout)
+  }
+}
+
+// The later files are emptied first, so that a failure can't leave an old one beside a new one. The
+// lock keeps another copy of the program from mixing its files with these.
 pub fn write_exports(folder: Path, layout: Design) {
   // A save keeps a file's link and its permissions, which a removal or a rename would lose.
   claim never uses files except [io.make_folders, io.lock, io.save]
 
   io.make_folders(folder)
   _lock = io.lock("{folder}/", wait: 2s)
-  io.save("{folder}/shop.svg", "")
-  io.save("{folder}/board.csv", "")
-  io.save("{folder}/drill.csv", export.drilling_list(layout))
-  io.save("{folder}/board.csv", export.board_positions(layout))
-  io.save("{folder}/shop.svg", shop.svg(layout))
+  for _, later in reverse Export.all[1..] { io.save(later.path(folder), "") }
+  for exported in Export.all { io.save(exported.path(folder), exported.contents(layout)) }
 }
 
-// Whether something is at the path, and either can't be read or isn't what `fresh` returns.
-fn is_old(path: Path, fresh: fn() -> Text) -> Bool {
+// Whether something is in the file's place, and either can't be read or isn't this design's.
+fn Export.is_old(self, folder: Path, layout: Design) -> Bool {
+  path = @path(folder)
   is_there = io.exists(path) catch _ { return true }
   if not is_there { return false }
 
   // Only a file is read, since a pipe would keep the screen waiting.
   found = io.stat(path) catch _ { return true }
-  found?.kind != :file or not holds(path, fresh())
+  found?.kind != :file or not holds(path, @contents(layout))
 }
 
 // Whether any exported file that's there isn't what `write_exports` would write now.
 pub fn has_old_exports(folder: Path, layout: Design) -> Bool {
   claim never uses files except [files.read]
 
-  is_old("{folder}/drill.csv", () => export.drilling_list(layout))
-    or is_old("{folder}/board.csv", () => export.board_positions(layout))
-    or is_old("{folder}/shop.svg", () => shop.svg(layout))
+  Export.all.any(exported => exported.is_old(folder, layout))
 }

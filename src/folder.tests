@@ -135,6 +135,32 @@ test "an export that fails at any step mixes nothing, and can be tried again" {
   expect exports_match(versions[1..])
 }
 
+test "an export empties shop.svg and board.csv, and then writes from drill.csv to shop.svg" {
+  versions: List<Design> = [design_with([(led, 1, 1)]), design_with([(socket, 2, 2)])]
+
+  // What each failure leaves in drill.csv, board.csv and shop.svg.
+  var stages = List<Text>()
+  for step in 0..export_steps {
+    Fs.failing_changes = []
+    write_exports("vco", versions[0])
+    Fs.failing_changes = [step]
+    write_exports("vco", versions[1]) catch _ {
+      ages: List<Text> = export_names.map(name => {
+        file = io.read_text("vco/{name}")
+        if file.is_empty() { "empty" } else if file.contains("D1") { "old" } else { "new" }
+      })
+
+      stages.push(ages.join(" "))
+    }
+  }
+
+  stages.dedup()
+  expect stages == [
+    "old old old", "old old empty", "old empty empty", "new empty empty", "new new empty",
+    "new new new",
+  ]
+}
+
 test "two exports at once leave the files of one" {
   versions: List<Design> = [design_with([(led, 1, 1)]), design_with([(socket, 2, 2)])]
   _ = tasks.map(versions, layout => write_exports("vco", layout))
