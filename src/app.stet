@@ -42,8 +42,6 @@ pub data App {
   notice: Text = "",
   // Why the last save failed, or empty if it didn't.
   save_failure: Text = "",
-  // Whether an exported file didn't match the design, when they were last compared.
-  has_old_exports: Bool = false,
   dialog: Dialog? = none,
   // The part type that's selected in the library.
   library_row: Size = 0,

@@ -11,10 +11,10 @@ import extra/term_ui as ui
 import ./alt_escape
 import ./app { App }
 import ./design { Design }
+import ./exporting { Exports }
 import ./folder { Saved }
 import ./sample
 import ./view
-import ./mm
 
 // Drafts a synthesizer panel, and keeps it in FOLDER.
 data Options {
@@ -32,12 +32,7 @@ const save_interval = 500ms
 
 type Failure { message: LogLine }
 
-type State {
-  app: App,
-  saved: Saved,
-  // The design that the exported files were last compared with, unless they've been written since.
-  compared: Frozen<Design>? = none,
-}
+type State { app: App, saved: Saved, exports: Exports = Exports.new() }
 
 fn open(path: Path, wants_sample: Bool) -> State {
   saved = folder.load(path) catch e {
@@ -82,29 +77,6 @@ fn autosave(path: Path, edit state: State) {
   }
 }
 
-// The view runs several times for each key, so the files are read only after a change.
-fn compare_exports(path: Path, edit state: State) {
-  layout = state.app.editor.layout
-  if state.compared == layout { return }
-
-  state.app.has_old_exports = folder.has_old_exports(path, layout.value)
-  state.compared = layout
-}
-
-fn export_design(path: Path, edit app: App) {
-  app.wants_export = false
-  app.notice = "Wrote drill.csv, board.csv and shop.svg."
-  allowance = app.editor.layout.panel.paint_allowance
-  if allowance > 0 {
-    app.notice.add(" Holes are {mm.text(allowance)} mm wider for paint.")
-  }
-
-  folder.write_exports(path, app.editor.layout.value) catch e {
-    // The path goes last, since the line is cut off at the edge of the screen.
-    app.notice = "Not exported: {e.reason} ({e.path})"
-  }
-}
-
 // If the design can't go in its own file, it goes in another, or else on the terminal.
 fn save_at_exit(path: Path, edit state: State) {
   if not state.needs_saving() and not folder.has_lost(path, state.saved) { return }
@@ -122,12 +94,12 @@ fn save_at_exit(path: Path, edit state: State) {
 
 fn run_screen(path: Path, edit state: State) -> ui.Ending {
   ui.run(edit state, screen_options, (edit draft, edit provider) => with ui.View = edit provider {
-    compare_exports(path, edit draft)
-    view.show(edit draft.app)
+    draft.exports.compare(path, draft.app.editor.layout)
+    view.show(edit draft.app, view.Warnings { has_old_exports: draft.exports.are_old() })
     autosave(path, edit draft)
     if draft.app.wants_export {
-      export_design(path, edit draft.app)
-      draft.compared = none
+      draft.app.wants_export = false
+      draft.app.notice = draft.exports.write(path, draft.app.editor.layout.value)
     }
   })
 }

@@ -10,7 +10,11 @@ import ./view
 pub data Outcome { screen: Text, layout: Design }
 
 pub fn render(edit session: ui.Session, edit app: App) -> Text {
-  session.render((edit provider) => with ui.View = edit provider { view.show(edit app) }).text()
+  session
+    .render((edit provider) => with ui.View = edit provider {
+      view.show(edit app, view.Warnings {})
+    })
+    .text()
 }
 
 pub fn after(layout: Design, typed: Str, columns: Size = 80) -> Outcome {

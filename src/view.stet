@@ -14,9 +14,12 @@ import ./mm
 const sidebar_columns = 38
 const hints = "a part  t label  Tab next  f flip  n problem  e export  ? all keys  q quit"
 
-pub fn show(edit app: App) {
+// What's wrong with the module's files.
+pub data Warnings { has_old_exports: Bool = false }
+
+pub fn show(edit app: App, warnings: Warnings) {
   ui.intercept_keys(event => handle_key(edit app, event))
-  title_line(app)
+  title_line(app, warnings)
   if not app.save_failure.is_empty() {
     ui.label("Not saved: {app.save_failure}", style: Style { color: :red, bold: true })
   }
@@ -50,14 +53,14 @@ fn handle_key(edit app: App, event: tui.Event) -> Bool {
   true
 }
 
-fn title_line(app: App) {
+fn title_line(app: App, warnings: Warnings) {
   panel = app.editor.layout.panel
   ui.row(gap: 2, () => {
     ui.label(" {app.side.name.upper_ascii()} ", style: Style { reverse: true, bold: true })
     ui.label("{mm.text(panel.width)} × {mm.text(panel.height)} mm, {panel.hp()} HP")
     ui.label("step {mm.text(app.step.tenths)} mm")
     ui.label("zoom {1 << app.zoom}×")
-    if app.has_old_exports {
+    if warnings.has_old_exports {
       ui.label("exports are old", style: Style { color: :yellow, bold: true })
     }
   })
