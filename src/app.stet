@@ -40,8 +40,6 @@ pub data App {
   is_nudging: Bool = false,
   // This is shown until the next command.
   notice: Text = "",
-  // Why the last save failed, or empty if it didn't.
-  save_failure: Text = "",
   dialog: Dialog? = none,
   // The part type that's selected in the library.
   library_row: Size = 0,

@@ -1,10 +1,21 @@
 // A module's folder, which holds its design in panel.json, and the files that are exported from it.
+import cli
 import file_changes { Snapshot }
 import io
 import json
+import system { Setting }
 import ./design { Design }
 import ./export
 import ./shop
+
+// In a Path, /./ marks what follows as untrusted. So a folder that ends in /. couldn't be locked,
+// and no link in it could be saved to. With a slash after it, the dot is dropped as it's converted.
+pub fn path_of(named: cli.File) -> Path {
+  if not named.text().ends_with("/.") { return named.path() }
+
+  with_slash: Setting = "{named.setting()}/"
+  "{with_slash}"
+}
 
 // What panel.json held when this program last read or wrote it. Both are none if it was missing.
 pub type Saved { pub readonly layout: Frozen<Design>?, bytes: Frozen<List<u8>>? }

@@ -15,13 +15,13 @@ const sidebar_columns = 38
 const hints = "a part  t label  Tab next  f flip  n problem  e export  ? all keys  q quit"
 
 // What's wrong with the module's files.
-pub data Warnings { has_old_exports: Bool = false }
+pub data Warnings { save_failure: Text = "", has_old_exports: Bool = false }
 
 pub fn show(edit app: App, warnings: Warnings) {
   ui.intercept_keys(event => handle_key(edit app, event))
   title_line(app, warnings)
-  if not app.save_failure.is_empty() {
-    ui.label("Not saved: {app.save_failure}", style: Style { color: :red, bold: true })
+  if not warnings.save_failure.is_empty() {
+    ui.label("Not saved: {warnings.save_failure}", style: Style { color: :red, bold: true })
   }
 
   ui.row(height: :fill, () => {
