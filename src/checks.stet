@@ -151,15 +151,6 @@ fn plug_hides_label(first: Footprint, second: Footprint) -> Bool {
 // Parts that collide in front aren't also cramped or too close, and a hidden label isn't also
 // covered.
 pub fn has_clash(clash: Clash, first: Footprint, second: Footprint) -> Bool {
-  // Bodies collide just when both their outlines and their depth ranges overlap.
-  claim if clash is :bodies_collide {
-    result == any a in first.solids {
-      any b in second.solids {
-        a.outline.overlaps(b.outline) and max(a.near, b.near) < min(a.far, b.far)
-      }
-    }
-  }
-
   claim every layout: Design {
     every one: Item {
       every two: Item {

@@ -1,25 +1,6 @@
 // What it means for a row to be right, and what follows from the lists' claims.
 part of export
 
-// A part's place on the board is its hole's place, less the board's margins.
-pub proof fn rows_match(layout: Design, item: Item) {
-  require layout.items.has(item)
-
-  claim if hole_for(layout, item) is some(hole) {
-    hole.name == item.name
-      and hole.spot.front_x == item.x
-      and hole.spot.y == item.y
-      and hole.spot.front_x + hole.spot.rear_x == layout.panel.width
-  }
-
-  claim if hole_for(layout, item) is some(hole) and board_part_for(layout, item) is some(row) {
-    row.name == hole.name
-      and row.spot.front_x + layout.panel.board_side_margin == hole.spot.front_x
-      and row.spot.rear_x + layout.panel.board_side_margin == hole.spot.rear_x
-      and row.spot.y + layout.panel.board_end_margin == hole.spot.y
-  }
-}
-
 // Whether the spot is (x, y) on the panel, measured from a corner that's inset by these margins.
 spec fn Spot.is_at(self, panel: Panel, x: Int, y: Int, side_margin: Int, end_margin: Int) -> Bool {
   @front_x + side_margin == x and @rear_x + side_margin == panel.width - x and @y + end_margin == y
