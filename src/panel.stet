@@ -139,14 +139,18 @@ spec fn is_on_thread(x: Int) -> Bool {
 
 // The center of each mounting screw, as (x, y).
 pub fn Panel.screws(self) -> List<(Int, Int)> {
+  // These claims spell out their numbers, so that a slip in a constant above fails a proof.
+  // There are two screws, or four from 50 mm wide.
   claim result.size == if not @has_screws { 0 } else if @width < 500 { 2 } else { 4 }
 
-  // Each is 3 mm from an end. If there's room, it's also on a rail's thread.
+  // Each is 3 mm from an end. It's also on a rail's thread if the panel is 9.1 mm wide or more,
+  // which is the first thread's 7.5 mm and a hole's 1.6 mm radius.
   claim every screw in result {
     (screw.1 == 30 or screw.1 == @height - 30) and if @width >= 91 { is_on_thread(screw.0) }
   }
 
-  // No 3.2 mm hole breaks the edge of a panel that's 3.2 by 4.6 mm or more.
+  // No 3.2 mm hole breaks the edge of a panel that's 3.2 by 4.6 mm or more. That height is the 3 mm
+  // from an end and the radius.
   claim every screw in result {
     if @width >= 32 and @height >= 46 {
       16 <= screw.0 <= @width - 16 and 16 <= screw.1 <= @height - 16
