@@ -68,21 +68,21 @@ fn is_under_screw(footprint: Footprint, panel: Panel) -> Bool {
 }
 
 fn overhangs(footprint: Footprint, panel: Panel) -> Bool {
-  footprint.solids.any(solid => not solid.outline.is_within(panel.outline()))
+  footprint.any_solid(solid => not solid.outline.is_within(panel.outline()))
 }
 
 // A body that's offset can be beside the board, even though the part's center is over it.
 fn has_board_under(footprint: Footprint, panel: Panel) -> Bool {
   panel.board() is some(board)
     and footprint.center.is_within(board.outline)
-    and footprint.solids.first() is some(body)
+    and footprint.body is some(body)
     and body.outline.overlaps(board.outline)
 }
 
 // Nothing says where the pins are, so all of the body counts. A shaft doesn't.
 fn is_within_board_edges(footprint: Footprint, panel: Panel) -> Bool {
   panel.board() is some(board)
-    and footprint.solids.first() is some(body)
+    and footprint.body is some(body)
     and body.outline.is_within(board.outline)
 }
 
@@ -111,9 +111,9 @@ pub fn has_fault(fault: Fault, footprint: Footprint, panel: Panel) -> Bool {
       and not is_under_screw(footprint, panel)
     :needs_font => footprint.needs_font
     :overhangs => not is_stranded(footprint, panel) and overhangs(footprint, panel)
-    :hits_rail => panel.rails().any(rail => footprint.solids.any(solid => solid.collides(rail)))
+    :hits_rail => panel.rails().any(rail => footprint.any_solid(solid => solid.collides(rail)))
     :hits_board =>
-      panel.board() is some(board) and footprint.solids.any(solid => solid.collides(board))
+      panel.board() is some(board) and footprint.any_solid(solid => solid.collides(board))
     :no_board_under => footprint.is_soldered
       and not is_stranded(footprint, panel)
       and not has_board_under(footprint, panel)
@@ -124,7 +124,7 @@ pub fn has_fault(fault: Fault, footprint: Footprint, panel: Panel) -> Bool {
       and not is_within_board_edges(footprint, panel)
     :short_of_board => footprint.is_soldered
       and panel.board() is some(board)
-      and footprint.solids.all(solid => solid.far < board.near or board.far < solid.near)
+      and not footprint.any_solid(solid => board.near <= solid.far and solid.near <= board.far)
   }
 }
 
@@ -164,7 +164,7 @@ pub fn has_clash(clash: Clash, first: Footprint, second: Footprint) -> Bool {
   }
 
   match clash {
-    :bodies_collide => first.solids.any(a => second.solids.any(b => a.collides(b)))
+    :bodies_collide => first.any_solid(a => second.any_solid(b => a.collides(b)))
     :fronts_collide => overlap(first.patched_face, second.patched_face)
     :holes_close =>
       overlap(first.metal, second.cut_hole) and not overlap(first.patched_face, second.patched_face)

@@ -151,14 +151,15 @@ test "an offset that's typed in the rear view is saved as typed, and goes to the
 
   // From the rear, it's where a body with no offset would be if it were moved 10 mm to the left.
   moved = empty_after("a\rf{"h".repeat(10)}").layout
-  expect footprint_of(layout, layout.items[0]).solids == footprint_of(moved, moved.items[0]).solids
+  expect footprint_of(layout, layout.items[0]).solids()
+    == footprint_of(moved, moved.items[0]).solids()
 }
 
 // Grows as the middle of the last item's body or label goes right, as seen from the front.
 fn across_after(typed: Str) -> Int {
   layout = empty_after(typed).layout
   footprint = footprint_of(layout, layout.items[layout.items.size - 1])
-  outline = footprint.solids.first()?.outline else footprint.center
+  outline = footprint.body?.outline else footprint.center
   outline.left + outline.right
 }
 

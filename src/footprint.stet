@@ -10,7 +10,7 @@ import ./mm { Length }
 import ./points { Place, Point }
 import ./rules { Layer }
 
-// An outline is none if the item has no such thing.
+// An outline or a solid is none if the item has no such thing.
 pub data Footprint {
   center: Outline,
   label: Outline? = none,
@@ -25,9 +25,17 @@ pub data Footprint {
   // The face or the plug, whichever is larger.
   patched_face: Outline? = none,
   finger_room: Length = 0,
-  // A part's body comes first.
-  solids: List<Solid> = [],
+  body: Solid? = none,
+  shaft: Solid? = none,
   is_soldered: Bool = false,
+}
+
+// All that the item has behind the panel.
+pub fn Footprint.solids(self) -> List<Solid> { [@body, @shaft].filter_map(solid => solid) }
+
+// Like `solids().any`, but it makes no list, since the checks ask this of every pair of items.
+pub fn Footprint.any_solid(self, holds: fn(Solid) -> Bool) -> Bool {
+  (@body is some(body) and holds(body)) or (@shaft is some(shaft) and holds(shaft))
 }
 
 // What finger room is measured from. A part that needs some, and has no hole, knob or plug, counts
@@ -67,7 +75,8 @@ pub fn footprint_of(layout: Design, item: Item) -> Footprint {
         plug: circle_around(item, part_type.plug),
         patched_face: circle_around(item, part_type.patched_face()),
         finger_room: part_type.finger_room,
-        solids: part_type.solids(item.x, item.y, placed.turns),
+        body: part_type.body_at(item.x, item.y, placed.turns),
+        shaft: part_type.shaft_at(item.x, item.y),
         is_soldered: part_type.is_soldered,
       }
     }

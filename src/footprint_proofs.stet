@@ -5,25 +5,25 @@ part of footprint
 pub spec fn Footprint.matches_behind(self, layout: Design, item: Item) -> Bool {
   opaque
 
-  (every solid in @solids { has_area(solid.outline) }) and every place: Place {
-    rules.fills(layout, item, place) == any solid in @solids { solid.fills(place) }
+  (every solid in @solids() { has_area(solid.outline) }) and every place: Place {
+    rules.fills(layout, item, place) == any solid in @solids() { solid.fills(place) }
   }
 }
 
-// Whether the first solid is the body, and any other is a shaft in front of it.
+// Whether the body is the part's, and any shaft is in front of it.
 pub spec fn Footprint.matches_body(self, layout: Design, item: Item) -> Bool {
   opaque
 
-  part_type = rules.type_of(layout, item) else return @solids.is_empty()
-  body = @solids.first() else return false
-  @solids.size == (if part_type.hole > 0 and body.near > 0 { 2 } else { 1 })
+  part_type = rules.type_of(layout, item) else return @body is none and @shaft is none
+  body = @body else return false
+  (@shaft is not none) == (part_type.hole > 0 and body.near > 0)
     and body.near == part_type.body.near
     and body.far == part_type.body.far
     and has_area(body.outline)
     and (every point: Point {
       covers(body.outline, point) == rules.body_covers(layout, item, point)
     })
-    and every shaft in @solids[1..] { shaft.near == 0 and shaft.far == body.near }
+    and if @shaft is some(shaft) { shaft.near == 0 and shaft.far == body.near }
 }
 
 pub spec fn Footprint.outline_of(self, layer: Layer) -> Outline? {

@@ -52,20 +52,11 @@ pub fn PartType.face(self) -> Length { max(@hole, @knob) }
 // The diameter that it takes up with a plug in it.
 pub fn PartType.patched_face(self) -> Length { max(@face(), @plug) }
 
-// What a part that's centered on (x, y) fills behind the panel: its body, and then its shaft if the
-// body stands away from the hole.
-pub fn PartType.solids(self, x: Position, y: Position, turns: Turns) -> List<Solid> {
-  claim result.size == if @hole > 0 and @body.near > 0 { 2 } else { 1 }
-  claim every solid in result { has_area(solid.outline) }
-  claim result[0].near == @body.near and result[0].far == @body.far
+// The body of a part that's centered on (x, y).
+pub fn PartType.body_at(self, x: Position, y: Position, turns: Turns) -> Solid {
+  claim has_area(result.outline) and result.near == @body.near and result.far == @body.far
   claim every point: Point {
-    covers(result[0].outline, point) == @body.covers(point.from(x, y), turns)
-  }
-
-  claim if result.get(1) is some(shaft) {
-    shaft.near == 0 and shaft.far == @body.near and every point: Point {
-      covers(shaft.outline, point) == point.from(x, y).is_in_disc(@hole)
-    }
+    covers(result.outline, point) == @body.covers(point.from(x, y), turns)
   }
 
   body = @body
@@ -82,12 +73,20 @@ pub fn PartType.solids(self, x: Position, y: Position, turns: Turns) -> List<Sol
     geometry.rectangle(x + offset_x, y + offset_y, width, height)
   }
 
-  var solids: List<Solid> = [Solid { outline, near: body.near, far: body.far }]
-  if @hole > 0 and body.near > 0 {
-    solids.push(Solid { outline: geometry.circle(x, y, @hole), near: 0, far: body.near })
+  Solid { outline, near: body.near, far: body.far }
+}
+
+// If the body stands away from the hole, a shaft fills the gap.
+pub fn PartType.shaft_at(self, x: Position, y: Position) -> Solid? {
+  claim (result is not none) == (@hole > 0 and @body.near > 0)
+  claim if result is some(shaft) {
+    has_area(shaft.outline) and shaft.near == 0 and shaft.far == @body.near and every point: Point {
+      covers(shaft.outline, point) == point.from(x, y).is_in_disc(@hole)
+    }
   }
 
-  solids
+  if @hole == 0 or @body.near == 0 { return none }
+  Solid { outline: geometry.circle(x, y, @hole), near: 0, far: @body.near }
 }
 
 // The types that a new design starts with. Their sizes are typical, and not any one maker's.

@@ -111,7 +111,7 @@ fn draw_rear(edit paper: Sketch, panel: Panel, shown: [Figure]) {
   }
 
   for figure in shown {
-    for solid in figure.footprint.solids {
+    for solid in figure.footprint.solids() {
       paper.draw(solid.outline.mirrored(panel.width), figure.style)
     }
   }
@@ -145,7 +145,7 @@ fn caption_for(view: Viewport, editor: Editor, side: Side, figure: Figure) -> Ca
   outline = if side is :front {
     try figure.footprint.face
   } else {
-    figure.footprint.solids[0].outline
+    (try figure.footprint.body).outline
   }
 
   if not view.spans(outline, tui.display_width(item.name) + 2, 2) { return none }
@@ -243,7 +243,7 @@ fn side_view(panel: Panel, beside: Viewport, columns: Size, shown: [Figure]) -> 
   var solids = panel.rails().map(rail => (rail, rail_style))
   if panel.board() is some(board) { solids.push((board, board_style)) }
   for figure in shown {
-    solids.extend(figure.footprint.solids.map(solid => (solid, figure.style)))
+    solids.extend(figure.footprint.solids().map(solid => (solid, figure.style)))
   }
 
   deepest = solids.map(((solid, _)) => solid.far).max() else 1
