@@ -38,10 +38,12 @@ pub fn Footprint.any_solid(self, holds: fn(Solid) -> Bool) -> Bool {
   (@body is some(body) and holds(body)) or (@shaft is some(shaft) and holds(shaft))
 }
 
-// What finger room is measured from. A part that needs some, and has no hole, knob or plug, counts
-// as a point at its center.
+// A part that needs finger room, and has no hole, knob or plug, counts as a point at its center.
+pub fn Footprint.is_point(self) -> Bool { @finger_room > 0 and @patched_face is none }
+
+// What finger room is measured from.
 pub fn Footprint.finger_outline(self) -> Outline? {
-  if @finger_room > 0 { @patched_face else @center } else { @patched_face }
+  if @is_point() { @center } else { @patched_face }
 }
 
 // With no font to measure, this takes a character to be 0.8 of the label's height, which suits

@@ -17,7 +17,7 @@ const board_style = Style { color: :green }
 const pointer_style = Style { color: :cyan, bold: true }
 
 // An item as it's drawn.
-type Figure { at: Size, footprint: Footprint, style: Style }
+type Figure { at: Size, footprint: Footprint, is_chosen: Bool, style: Style }
 
 // Red means a problem on this side, and yellow one that's only on the other. The chosen items come
 // last, so that they're drawn on top.
@@ -35,9 +35,10 @@ fn figures(editor: Editor, side: Side) -> List<Figure> {
     .filled_by(colors.size, at => Figure {
       at,
       footprint: footprint_of(editor.layout.value, editor.layout.items[at]),
+      is_chosen: is_chosen[at],
       style: Style { color: colors[at], bold: is_chosen[at] },
     })
-    .sorted_by(figure => figure.style.bold)
+    .sorted_by(figure => figure.is_chosen)
 }
 
 fn seen_from(side: Side, panel: Panel, outline: Outline) -> Outline {
@@ -96,7 +97,7 @@ fn draw_front(edit paper: Sketch, panel: Panel, shown: [Figure]) {
     if footprint.plug is some(plug) { paper.draw(plug, figure.style, :dotted) }
     if footprint.label is some(label) { paper.draw(label, figure.style, :dotted) }
     if footprint.face is some(face) { paper.draw(face, figure.style) }
-    if figure.style.bold
+    if figure.is_chosen
         and footprint.finger_room > 0
         and footprint.finger_outline() is some(outline) {
       paper.draw(outline.grown(footprint.finger_room), figure.style, :dotted)
@@ -152,75 +153,81 @@ fn caption_for(view: Viewport, editor: Editor, side: Side, figure: Figure) -> Ca
   centered(try view.cell_of(seen_from(side, editor.layout.panel, outline)), item.name, figure.style)
 }
 
-// A part that has only finger room has no outline in front, so its center is marked. Its name goes
-// on whichever side of the mark hides least, and the marks come last so that nothing hides them.
+// The name, on whichever side of its mark hides least.
+fn name_beside(mark: Caption, name: Str, view: Viewport, taken: Set<(Int, Int)>) -> Caption {
+  below = centered((mark.column, mark.row + 1), name, mark.style)
+  places: List<Caption> = [
+    below,
+    Caption { ..below, column: mark.column + 1, row: mark.row },
+    Caption { ..below, column: mark.column - tui.display_width(name), row: mark.row },
+    Caption { ..below, row: mark.row - 1 },
+  ]
+
+  // The first row and column are the pointers'.
+  places.min_by(place => place.cells().count(((column, row)) => {
+    taken.has((column, row)) or not (0 < column < view.columns and 0 < row < view.rows)
+  })) else panic("there are four places")
+}
+
+// A part that counts as a point has no outline in front, so its center is marked and named. The
+// marks come after the names, so that no name hides one.
 fn center_marks(
   view: Viewport,
   editor: Editor,
   shown: [Figure],
   captions: [Caption],
 ) -> List<Caption> {
-  bare = shown.filter_map(figure => {
-    is_bare = figure.footprint.finger_room > 0 and figure.footprint.patched_face is none
-    if is_bare and view.cell_of(figure.footprint.center) is some(cell) {
+  points = shown.filter_map(figure => {
+    if figure.footprint.is_point() and view.cell_of(figure.footprint.center) is some(cell) {
       (editor.layout.items[figure.at].name, centered(cell, "+", figure.style))
     } else {
       none
     }
   })
 
-  if bare.is_empty() { return [] }
+  if points.is_empty() { return [] }
 
-  marks = bare.map(((_, mark)) => mark)
+  marks = points.map(((_, mark)) => mark)
   var taken = Set.of((marks + captions).flat_map(caption => caption.cells()))
   var names = List<Caption>()
-  for (name, mark) in bare {
-    below = centered((mark.column, mark.row + 1), name, mark.style)
-    places: List<Caption> = [
-      below,
-      Caption { ..below, column: mark.column + 1, row: mark.row },
-      Caption { ..below, column: mark.column - tui.display_width(name), row: mark.row },
-      Caption { ..below, row: mark.row - 1 },
-    ]
-
-    // The first row and column are the pointers'.
-    best = places.min_by(place => place.cells().count(((column, row)) => {
-      taken.has((column, row)) or not (0 < column < view.columns and 0 < row < view.rows)
-    })) else panic("there are four places")
-
-    taken.extend(best.cells())
-    names.push(best)
+  for (name, mark) in points {
+    caption = name_beside(mark, name, view, taken)
+    taken.extend(caption.cells())
+    names.push(caption)
   }
 
   names + marks
 }
 
+// These point at the current item, even if it has nothing on this side or there are no colors.
+fn pointers(view: Viewport, editor: Editor, side: Side) -> List<Caption> {
+  item = editor.layout.items[editor.current() else return []]
+  center = geometry.circle(editor.layout.panel.x_from(side, item.x), item.y, 0)
+  (column, row) = view.cell_of(center) else return []
+  [
+    Caption { column, row: 0, text: "▼", style: pointer_style },
+    Caption { column: 0, row, text: "▶", style: pointer_style },
+  ]
+}
+
 fn face_view(editor: Editor, side: Side, view: Viewport, shown: [Figure]) -> Frame {
   panel = editor.layout.panel
-  var paper = Sketch.new(view)
+  captions = shown.filter_map(figure => caption_for(view, editor, side, figure))
+  var paper = Sketch.new(view), marks = List<Caption>()
   paper.draw(panel.outline(), Style {})
   match side {
-    :front => draw_front(edit paper, panel, shown)
+    :front => {
+      draw_front(edit paper, panel, shown)
+      marks = center_marks(view, editor, shown, captions)
+    }
     :rear => draw_rear(edit paper, panel, shown)
   }
 
+  // A mark may be all that shows of its part, so the marks go on top of everything.
   var frame = paper.frame()
-  captions = shown.filter_map(figure => caption_for(view, editor, side, figure))
   put_all(edit frame, captions)
-
-  // These point at the current item, even if it has nothing on this side or there are no colors.
-  if editor.current() is some(at) {
-    item = editor.layout.items[at]
-    if view.cell_of(geometry.circle(panel.x_from(side, item.x), item.y, 0)) is some((column, row)) {
-      frame.put(column, 0, "▼", pointer_style)
-      frame.put(0, row, "▶", pointer_style)
-    }
-  }
-
-  if side is :front {
-    put_all(edit frame, center_marks(view, editor, shown, captions))
-  }
-
+  put_all(edit frame, pointers(view, editor, side))
+  put_all(edit frame, marks)
   frame
 }
 
