@@ -25,6 +25,8 @@ pub table Step | tenths: Int | next: Step {
 // What a form is for. The numbers are positions in the design's `items` or `part_types`.
 pub type Subject = panel | new_label | item(Size) | new_part_type | part_type(Size)
 
+pub fn Subject.is_part_type(self) -> Bool { self is :new_part_type | :part_type(_) }
+
 pub data Editing { subject: Subject, form: Form, complaint: Text = "" }
 
 pub type Dialog = help | library | confirming_export | editing(Editing)

@@ -3,8 +3,7 @@ part of app
 
 // A part type's form goes back to the library that it was opened from.
 pub fn App.close_dialog(edit self) {
-  is_from_library =
-    @dialog is some(:editing(editing)) and editing.subject is :new_part_type | :part_type(_)
+  is_from_library = @dialog is some(:editing(editing)) and editing.subject.is_part_type()
   @dialog = if is_from_library { :library } else { none }
   @notice.clear()
 }

@@ -130,7 +130,7 @@ fn form_fields(edit editing: Editing) -> Bool {
     })
   }
 
-  if editing.subject is :new_part_type | :part_type(_) {
+  if editing.subject.is_part_type() {
     ui.label("Offsets are as seen from the front, in both views.")
   }
 
