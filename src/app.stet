@@ -155,13 +155,17 @@ fn App.nudge(edit self, axis: Axis, direction: Int) {
   if @editor.layout != before { @is_nudging = true }
 }
 
-// The position that's one step from the last problem visited. It may be past an end of the list.
+// Where the next problem is if `step` is 1, or the previous if it's -1. That may be past an end of
+// the list.
 fn App.next_problem(self, step: Int) -> Int {
-  (was_at, problem) = @visited else return min(step, 0)
+  is_forward = step > 0
+
+  // Before any visit, it's the first or the last.
+  (was_at, problem) = @visited else return if is_forward { 0 } else { @editor.problems.size - 1 }
   if @editor.problems.find(problem) is some(at) { return at + step }
 
   // That problem has been mended, so the one after it has taken its place.
-  was_at + min(step, 0)
+  if is_forward { was_at } else { was_at - 1 }
 }
 
 // Selects the later of the problem's items, and turns to the side where the problem shows.

@@ -84,13 +84,15 @@ pub fn Form.position(self, field: Field) -> Position {
 
 // Reads an x that's measured from `side`, and returns it as seen from the front.
 pub fn Form.front_x(self, field: Field, panel: Panel, side: Side) -> Position {
-  tenths = @tenths(field)
-  if -2 * mm.limit <= tenths <= 2 * mm.limit
-      and Position.of(panel.x_from(side, tenths)) is some(x) {
-    return x
+  typed = @tenths(field)
+
+  // Mirroring a huge number could overflow, so it's tested first, against the limits on its side.
+  (one_end, other_end) = (panel.x_from(side, -mm.limit), panel.x_from(side, mm.limit))
+  if not (min(one_end, other_end) <= typed <= max(one_end, other_end)) {
+    fail Invalid { field, reason: "is too far from the panel" }
   }
 
-  fail Invalid { field, reason: "is too far from the panel" }
+  panel.x_from(side, typed)
 }
 
 pub fn Form.length(self, field: Field) -> Length {

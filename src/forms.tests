@@ -44,6 +44,22 @@ test "an x that's typed from the rear is mirrored, or refused if it's out of ran
   expect read_item(far, item, Panel {}, :rear) fails Invalid { field: :x, .. }
 }
 
+fn typed_x(text: Str, side: Side) -> Int? {
+  Form { entries: [words(:x, text)] }.front_x(:x, Panel {}, side) catch _ { return none }
+}
+
+// An x may be up to 10 m from the front's left edge, and this panel is 40.3 mm wide.
+test typed_x {
+  "10000", :front    => 100_000
+  "10000.1", :front  => none
+  "-10000", :front   => -100_000
+  "-10000.1", :front => none
+  "10040.3", :rear   => -100_000
+  "10040.4", :rear   => none
+  "-9959.7", :rear   => 100_000
+  "-9959.8", :rear   => none
+}
+
 // Types each text into the field that has this title on the screen.
 fn filled_in(take filled: Form, answers: [(Str, Str)]) -> Form {
   for (title, text) in answers {
