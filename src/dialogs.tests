@@ -151,8 +151,8 @@ test "an offset that's typed in the rear view is saved as typed, and goes to the
 
   // From the rear, it's where a body with no offset would be if it were moved 10 mm to the left.
   moved = empty_after("a\rf{"h".repeat(10)}").layout
-  expect footprint_of(layout, layout.items[0]).solids()
-    == footprint_of(moved, moved.items[0]).solids()
+  (offset, plain) = (footprint_of(layout, layout.items[0]), footprint_of(moved, moved.items[0]))
+  expect offset.body == plain.body and offset.shaft == plain.shaft
 }
 
 // Grows as the middle of the last item's body or label goes right, as seen from the front.

@@ -30,10 +30,13 @@ pub data Footprint {
   is_soldered: Bool = false,
 }
 
-// All that the item has behind the panel.
-pub fn Footprint.solids(self) -> List<Solid> { [@body, @shaft].filter_map(solid => solid) }
+// These two go over all that the item has behind the panel. They make no list, since they're called
+// for every item on every key.
+pub fn Footprint.for_each_solid(self, visit: fn(Solid)) {
+  if @body is some(body) { visit(body) }
+  if @shaft is some(shaft) { visit(shaft) }
+}
 
-// Like `solids().any`, but it makes no list, since the checks ask this of every pair of items.
 pub fn Footprint.any_solid(self, holds: fn(Solid) -> Bool) -> Bool {
   (@body is some(body) and holds(body)) or (@shaft is some(shaft) and holds(shaft))
 }

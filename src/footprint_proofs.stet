@@ -1,6 +1,8 @@
 // What it means for a footprint to match its item, as rules.stet describes that.
 part of footprint
 
+pub spec fn Footprint.solids(self) -> [Solid] { [@body, @shaft].filter_map(solid => solid) }
+
 // Whether the solids take up just the places that the item does behind the panel.
 pub spec fn Footprint.matches_behind(self, layout: Design, item: Item) -> Bool {
   opaque

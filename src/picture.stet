@@ -31,14 +31,13 @@ fn figures(editor: Editor, side: Side) -> List<Figure> {
     }
   }
 
-  List<Figure>
-    .filled_by(colors.size, at => Figure {
-      at,
-      footprint: footprint_of(editor.layout.value, editor.layout.items[at]),
-      is_chosen: is_chosen[at],
-      style: Style { color: colors[at], bold: is_chosen[at] },
-    })
-    .sorted_by(figure => figure.is_chosen)
+  order = List<Size>.filled_by(colors.size, at => at).sorted_by(at => is_chosen[at])
+  order.map(at => Figure {
+    at,
+    footprint: footprint_of(editor.layout.value, editor.layout.items[at]),
+    is_chosen: is_chosen[at],
+    style: Style { color: colors[at], bold: is_chosen[at] },
+  })
 }
 
 fn seen_from(side: Side, panel: Panel, outline: Outline) -> Outline {
@@ -112,9 +111,9 @@ fn draw_rear(edit paper: Sketch, panel: Panel, shown: [Figure]) {
   }
 
   for figure in shown {
-    for solid in figure.footprint.solids() {
+    figure.footprint.for_each_solid(solid => {
       paper.draw(solid.outline.mirrored(panel.width), figure.style)
-    }
+    })
   }
 }
 
@@ -250,7 +249,7 @@ fn side_view(panel: Panel, beside: Viewport, columns: Size, shown: [Figure]) -> 
   var solids = panel.rails().map(rail => (rail, rail_style))
   if panel.board() is some(board) { solids.push((board, board_style)) }
   for figure in shown {
-    solids.extend(figure.footprint.solids().map(solid => (solid, figure.style)))
+    figure.footprint.for_each_solid(solid => solids.push((solid, figure.style)))
   }
 
   deepest = solids.map(((solid, _)) => solid.far).max() else 1
