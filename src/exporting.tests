@@ -8,6 +8,23 @@ import ./runs {
   old_exports_warning, press, press_and_see, put_folder_at, saved_design, saved_names, scene,
   screen, start_drafter,
 }
+import ./typing { down }
+
+test "README.md's first panel comes out as shown" with scenarios {
+  scene(() => {
+    drafter = start_drafter("tmp/gain")
+    press_and_see(drafter, "a\ra{down}{down}\rtOUT\rj", "J1, T1: plug hides label")
+    expect leave(drafter, "ufeq") == (0, "")
+    expect io.read_text("tmp/gain/drill.csv") == """
+      name,type,front_x_mm,rear_x_mm,y_mm,diameter_mm
+      ,Mounting screw,7.5,32.8,3.0,3.2
+      ,Mounting screw,7.5,32.8,125.5,3.2
+      J1,Socket,20.1,20.2,84.2,6.0
+      RV1,Small knob,20.1,20.2,64.2,7.0
+
+      """
+  })
+}
 
 test "a clear panel is exported at once" with scenarios {
   scene(() => {
