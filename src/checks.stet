@@ -2,7 +2,6 @@
 // checked together.
 part checks_proofs
 
-import hint
 import ./design { Design, Item }
 import ./footprint { Footprint, footprint_of }
 import ./geometry { Outline }
@@ -145,11 +144,6 @@ fn is_cramped(first: Footprint, second: Footprint) -> Bool {
   overlap(first.finger_outline().map(outline => outline.grown(room)), second.finger_outline())
 }
 
-fn solids_collide(first: Footprint, second: Footprint) -> Bool {
-  hint.no_inline()  // Inlined, this slows the loop over every pair of items.
-  first.any_solid(a => second.any_solid(b => a.collides(b)))
-}
-
 fn plug_hides_label(first: Footprint, second: Footprint) -> Bool {
   overlap(first.plug, second.label) or overlap(first.label, second.plug)
 }
@@ -170,7 +164,7 @@ pub fn has_clash(clash: Clash, first: Footprint, second: Footprint) -> Bool {
   }
 
   match clash {
-    :bodies_collide => solids_collide(first, second)
+    :bodies_collide => first.any_solid(a => second.any_solid(b => a.collides(b)))
     :fronts_collide => overlap(first.patched_face, second.patched_face)
     :holes_close =>
       overlap(first.metal, second.cut_hole) and not overlap(first.patched_face, second.patched_face)
@@ -238,6 +232,8 @@ pub fn find_problems(layout: Design) -> List<Problem> {
       }
 
       clashes = Clash.all.filter(clash => has_clash(clash, footprints[at], footprints[later]))
+      if clashes.is_empty() { continue }
+
       more = clashes.map(clash => Problem.clash(clash, at, later))
       prove every clash: Clash {
         clashes.has(clash) == rules.has_clash(clash, layout, layout.items[at], layout.items[later])
